@@ -1,0 +1,19 @@
+# Notes
+
+## Open questions for the owner
+- **How does the studio write placeholders?** SPEC.md doesn't say, so the library knows the two
+  styles that are usual in C++: braces (`{name}`) and printf (`%d`). It doesn't know markup such as
+  `<b>`, or ICU's nested plurals, whose keywords it counts as words.
+- **What is a speaker context?** Here it's the speaker's name together with that speaker's note. So
+  any edit to a note sends all of that speaker's translated lines to review.
+- **Do the translators use the usual price bands?** Near matches are graded 95–99%, 85–94% and
+  75–84%, and anything less is new. So a line of three words with one changed is new.
+
+## Rules that must always hold
+1. Every source word is counted in exactly one price band per language.
+2. A translation is reused without review only when its text, placeholders and speaker context all
+   match, and it's in the language that I asked for.
+3. Among identical new lines with the same context, exactly one is charged as new.
+4. No line is left untranslated: a repeat always points to an identical line that somebody works on.
+5. A line is priced by its closest earlier translation in that language.
+6. A quote adds up: each charge is its words times its rate, and the total is the sum of the charges.
