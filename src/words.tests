@@ -1,0 +1,28 @@
+test count {
+  ""                              => 0
+  " – … !"                        => 0
+  "Välkommen till Åre, främling!" => 4
+  "Ja...nej\nkanske"              => 3
+  "EU:s e-post, 3,5 mil"          => 4
+  "ett-två-tre"                   => 1
+  "-hej - då"                     => 2
+  "svärds- och sköldmästare"      => 3
+  "tio\u{a0}mynt"                 => 2
+  "50% skada"                     => 2
+  `{player_name}`                 => 0
+  `Hej {name}, du har %d mynt`    => 4
+  `{name}s svärd`                 => 2
+}
+
+test "case, punctuation and how an accent is encoded make no difference" {
+  expect tokens("Ga\u{30a} HEM!") == [:word("gå"), :word("hem")]
+  expect tokens("får") != tokens("far")
+}
+
+test "a placeholder is never taken for a word" {
+  expect tokens(`guld {guld} %s`) == [:word("guld"), :placeholder, :placeholder]
+}
+
+test "a placeholder adds no words to any text" (text: Text) {
+  expect count(`{player_name}` + text) == count(text)
+}
