@@ -1,0 +1,45 @@
+// Grades how alike two lines are, word by word.
+
+// Stands for a word or a placeholder. Equal tokens have equal ids.
+pub type TokenId = Size
+
+// Below this percentage, an earlier translation is no help.
+pub const min_score = 75
+
+// The percentage of a near match. Only identical texts would be worth 100.
+pub type Score = Int where min_score <= it <= 99
+
+// Returns how many of a line's tokens a near match may lack.
+pub fn max_edits(token_count: Size) -> Size { token_count * (100 - min_score) / 100 }
+
+// Grades two texts that aren't identical, by the share of the longer one's tokens that need no
+// edit, rounded down. Returns none if they aren't near.
+pub fn grade(a: [TokenId], b: [TokenId]) -> Score? {
+  longer = max(a.size, b.size)
+  if longer == 0 or (a.size - b.size).abs() > max_edits(longer) { return none }
+  Score.of(min(100 * (longer - edit_distance(a, b)) / longer, 99))
+}
+
+// Counts the tokens that have to be added, removed or replaced to turn `a` into `b`.
+fn edit_distance(a: [TokenId], b: [TokenId]) -> Int {
+  // Most edits leave the start and the end of a line alone, so those are skipped.
+  shorter = min(a.size, b.size)
+  var head = 0, tail = 0
+  while head < shorter and a[head] == b[head] { head += 1 }
+  while head + tail < shorter and a[a.size - 1 - tail] == b[b.size - 1 - tail] { tail += 1 }
+  levenshtein(a[head..a.size - tail], b[head..b.size - tail])
+}
+
+fn levenshtein(a: [TokenId], b: [TokenId]) -> Int {
+  // row[j] is the distance from the part of `a` that's done to b[..j].
+  var row = List.filled_by(b.size + 1, j => Int(j))
+  for i, token in a {
+    var diagonal = replace(edit row[0], i + 1)
+    for j, other in b {
+      cheapest = min(diagonal + Int(token != other), min(row[j], row[j + 1]) + 1)
+      diagonal = replace(edit row[j + 1], cheapest)
+    }
+  }
+
+  row[b.size]
+}
