@@ -1,0 +1,116 @@
+// Decides what has to be done with each line in one language, and which price band that is in.
+
+import ./memory { Match, Translation }
+import ./placeholders
+import ./script { Utterance }
+import ./similarity { Score }
+
+// The price bands. A near band is named after its lowest score.
+pub type Band = reused | repeated | review | near_95 | near_85 | near_75 | new_text
+
+// Why a translation of the very same text still needs a review.
+pub type Doubt = other_context | broken_placeholders | disputed
+
+// An earlier translation of the same text, by its position, and the reason to check it.
+pub data Review { translation: Size, doubt: Doubt }
+
+// The closest earlier translation, by its position, and how alike the source texts are.
+pub data NearMatch { translation: Size, score: Score }
+
+// What to do with a line. `reuse` holds the position of an earlier translation, and `repeat` that
+// of the line whose new translation is to be copied.
+pub type Task = reuse(Size) | repeat(Size) | review(Review) | revise(NearMatch) | translate
+
+// One line's entry in a work list.
+pub data WorkItem { task: Task, band: Band, words: Size }
+
+pub fn Task.band(self) -> Band {
+  match self {
+    :reuse(_) => :reused
+    :repeat(_) => :repeated
+    :review(_) => :review
+    :revise(near) if near.score >= 95 => :near_95
+    :revise(near) if near.score >= 85 => :near_85
+    :revise(_) => :near_75
+    :translate => :new_text
+  }
+}
+
+// Returns a task for each line. Only the match at a line's first occurrence is read.
+pub fn plan(
+  lines: [Utterance],
+  firsts: [Size],
+  matches: [Match?],
+  earlier: [Translation],
+) -> List<Task> {
+  proved require script.are_first_occurrences(firsts, lines) and matches.size == lines.size
+
+  claim result.size == lines.size
+  claim every at, task in result {
+    reuses_only_a_full_match(task, lines[at], matches[firsts[at]], earlier)
+  }
+
+  claim every at, task in result { follows_first(task, at, firsts[at], result[firsts[at]]) }
+
+  var tasks = List<Task>()
+  for at, line in lines {
+    invariant tasks.size == at
+    invariant every i, task in tasks {
+      reuses_only_a_full_match(task, lines[i], matches[firsts[i]], earlier)
+    }
+
+    invariant every i, task in tasks { follows_first(task, i, firsts[i], tasks[firsts[i]]) }
+
+    first = firsts[at]
+    task: Task = if first == at {
+      task_for(line, matches[at], earlier)
+    } else if tasks[first] is :reuse(translation) {
+      :reuse(translation)
+    } else {
+      :repeat(first)
+    }
+
+    tasks.push(task)
+  }
+
+  tasks
+}
+
+pub spec fn reuses_only_a_full_match(
+  task: Task,
+  line: Utterance,
+  found: Match?,
+  earlier: [Translation],
+) -> Bool {
+  :reuse(at) = task else return true
+  found?.translation == at
+    and at < earlier.size
+    and earlier[at].source == line.text
+    and earlier[at].speaker == line.speaker
+    and earlier[at].note == line.note
+    and placeholders.agree(line.text, earlier[at].target)
+}
+
+pub spec fn follows_first(task: Task, at: Int, first: Size, first_task: Task) -> Bool {
+  if at == first { return task is not :repeat(_) }
+  if first_task is :reuse(_) { task == first_task } else { task == :repeat(first) }
+}
+
+fn task_for(line: Utterance, found: Match?, earlier: [Translation]) -> Task {
+  closest = found else return :translate
+  translation = closest.translation
+  if earlier[translation].source != line.text {
+    return :revise(NearMatch { translation, score: closest.score })
+  }
+
+  match doubt_about(earlier[translation], line, closest.is_disputed) {
+    some(doubt) => :review(Review { translation, doubt })
+    none => :reuse(translation)
+  }
+}
+
+fn doubt_about(translation: Translation, line: Utterance, is_disputed: Bool) -> Doubt? {
+  if not placeholders.agree(line.text, translation.target) { return :broken_placeholders }
+  if not translation.has_context_of(line) { return :other_context }
+  if is_disputed { :disputed } else { none }
+}
