@@ -1,0 +1,76 @@
+import ./src/pricing { Rate }
+import ./src/work { NearMatch, Review }
+
+const rates = Rates {
+  reused: 0,
+  repeated: 0.1,
+  review: 0.3,
+  near_95: 0.4,
+  near_85: 0.6,
+  near_75: 0.8,
+  new_text: 1.5,
+}
+
+const german = RateCard { language: "de", currency: "SEK", per_word: rates }
+const french = RateCard { language: "fr", currency: "EUR", per_word: rates }
+
+fn astrid(text: Str) -> Line { Line { text, speaker: "Astrid" } }
+
+const door = Translation {
+  language: "de",
+  source: "Öppna den röda dörren",
+  target: "Öffnen Sie die rote Tür",
+  speaker: "Astrid",
+  note: "formal",
+}
+
+const formal = SpeakerNote { speaker: "Astrid", note: "formal" }
+
+test "an update is sorted and priced for each language" {
+  lines = [
+    astrid(door.source),
+    Line { text: door.source, speaker: "Björn" },
+    astrid("Öppna den blå dörren"),
+    astrid(`Spring, {name}!`),
+    astrid(`Spring, {name}!`),
+  ]
+
+  [de, fr] = quote(lines, [door], [formal], [german, french]) else panic("there are two cards")
+  expect de.work.map(item => item.task) == [
+    :reuse(0),
+    :review(Review { translation: 0, doubt: :other_context }),
+    :revise(NearMatch { translation: 0, score: 75 }),
+    :translate,
+    :repeat(3),
+  ]
+  expect de.charges.map(charge => charge.words) == [4, 1, 4, 0, 0, 4, 1]
+  expect de.total == 6 and de.currency == "SEK"
+  expect fr.charges.map(charge => charge.words) == [0, 1, 0, 0, 0, 0, 13]
+  expect fr.total == 19.6 and fr.currency == "EUR"
+}
+
+test "changing or removing a speaker's note sends their lines to review" {
+  rude = SpeakerNote { ..formal, note: "rude" }
+  expect quote([astrid(door.source)], [door], [rude], [german])[0].work[0].band == :review
+  expect quote([astrid(door.source)], [door], [], [german])[0].work[0].band == :review
+}
+
+test "a change of case, spacing or punctuation is never reused" {
+  text = each("öppna den röda dörren", "Öppna den röda dörren ", "Öppna den röda dörren?")
+  expect quote([astrid(text)], [door], [formal], [german])[0].work[0].band == :near_95
+}
+
+test "an update without words costs nothing" {
+  expect quote([], [door], [], [german])[0].total == 0
+  expect quote([astrid(""), astrid("…"), astrid("%d")], [door], [], [german])[0].total == 0
+  expect quote([astrid("Hej")], [door], [], []).is_empty()
+}
+
+test "bad rate cards are refused" {
+  negative = RateCard { ..french, per_word: Rates { ..rates, near_85: -0.0001 } }
+  dear = RateCard { ..french, per_word: Rates { ..rates, new_text: Rate.units(Int.max_value()) } }
+  expect quote([], [], [], [german, french, german]) fails :repeated_language(2)
+  expect quote([], [], [], [german, negative]) fails :negative_rate(1)
+  expect quote([astrid("ja ".repeat(101))], [], [], [german, dear]) fails :price_too_large(1)
+  expect describe(:negative_rate(1)) == "rate card 2 has a negative rate"
+}
