@@ -61,6 +61,9 @@ export fn quote(
 // Returns a sentence that says what's wrong, counting notes and rate cards from 1.
 export fn describe(refusal: Problem) -> Text { "{refusal}" }
 
+// Text that isn't UTF-8 stops a call of `quote` without saying where it is, so test it with this.
+export fn is_utf8(text: [u8]) -> Bool { text.utf8() is not none }
+
 fn check_cards(cards: [RateCard]) fails Problem {
   for at, card in cards {
     if cards[..at].any(other => other.language == card.language) { fail :repeated_language(at) }

@@ -74,3 +74,5 @@ test "bad rate cards are refused" {
   expect quote([astrid("ja ".repeat(101))], [], [], [german, dear]) fails :price_too_large(1)
   expect describe(:negative_rate(1)) == "rate card 2 has a negative rate"
 }
+
+test "Latin-1 isn't taken for UTF-8" { expect is_utf8("Öl") and not is_utf8([0xd6, 0x6c]) }

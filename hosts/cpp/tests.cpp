@@ -1,0 +1,155 @@
+// Tests the built library, as a C++ program sees it.
+#undef NDEBUG
+#include <cassert>
+#include <chrono>
+#include <cmath>
+#include <iostream>
+#include <random>
+#include <thread>
+
+#include "workquote.hpp"
+
+using namespace workquote;
+
+namespace {
+
+const Rates rates = {0, 1000, 3000, 4000, 6000, 8000, 1'5000};
+
+Update small_update() {
+  Update update;
+  update.lines = {{"Öppna den röda dörren", "Astrid"},
+                  {"Öppna den röda dörren", "Björn"},
+                  {"Öppna den blå dörren", "Astrid"},
+                  {"Spring, {name}!", ""},
+                  {"Spring, {name}!", ""}};
+  update.earlier = {{"fr", "Hej", "Salut", "", ""},
+                    {"de", "Öppna den röda dörren", "Öffnen Sie die rote Tür", "Astrid", "formal"}};
+  update.notes = {{"Astrid", "formal"}};
+  update.cards = {{"de", "SEK", rates}, {"fr", "EUR", rates}};
+  return update;
+}
+
+std::string refusal(const Update& update) {
+  try {
+    quote(update);
+  } catch (const Error& error) {
+    return error.what();
+  }
+  return "";
+}
+
+void every_kind_of_task_comes_across() {
+  const auto quotes = quote(small_update());
+  assert(quotes.size() == 2 && quotes[0].total == 6'00 && quotes[1].total == 19'60);
+  assert(quotes[1].language == "fr" && quotes[1].currency == "EUR");
+
+  const auto& work = quotes[0].work;
+  assert(work.size() == 5);
+  assert(work[0].task.kind == workquote_Task_reuse && work[0].task.reuse == 1);
+  assert(work[1].task.kind == workquote_Task_review);
+  assert(work[1].task.review.doubt == workquote_Doubt_other_context);
+  assert(work[2].task.kind == workquote_Task_revise && work[2].task.revise.score == 75);
+  assert(work[3].task.kind == workquote_Task_translate && work[3].words == 1);
+  assert(work[4].task.kind == workquote_Task_repeat && work[4].task.repeat == 3);
+
+  const Charge& charge = quotes[0].charges.at(workquote_Band_near_75);
+  assert(charge.lines == 1 && charge.words == 4 && charge.rate == 8000 && charge.amount == 3'20);
+}
+
+void empty_lists_are_accepted() {
+  Update update;
+  assert(quote(update).empty());
+  update.cards = {{"de", "", rates}};
+  assert(quote(update).at(0).total == 0);
+}
+
+void bad_input_throws_and_the_next_call_works() {
+  Update negative = small_update();
+  negative.cards[1].per_word.review = -1;
+  assert(refusal(negative) == "rate card 2 has a negative rate");
+
+  Update latin1 = small_update();
+  latin1.lines[2].text = "\xd6ppna";
+  assert(refusal(latin1) == "line 3 isn't UTF-8");
+
+  assert(refusal(small_update()).empty());
+}
+
+void threads_can_quote_at_once() {
+  std::vector<std::thread> threads;
+  for (int i = 0; i < 4; i++) {
+    threads.emplace_back([] {
+      for (int run = 0; run < 200; run++) every_kind_of_task_comes_across();
+    });
+  }
+  for (auto& thread : threads) thread.join();
+}
+
+// A game whose `count` lines are translated into twelve languages, with a thirteenth to come.
+template <class MakeText>
+Update translated_game(int count, MakeText make_text) {
+  Update update;
+  for (int i = 0; i < 13; i++) update.cards.push_back({"l" + std::to_string(i), "SEK", rates});
+  for (int at = 0; at < count; at++) {
+    const Line line = {make_text(at), "speaker" + std::to_string(at % 50)};
+    update.lines.push_back(line);
+    for (int i = 0; i < 12; i++) {
+      update.earlier.push_back({update.cards[i].language, line.text, "done", line.speaker, ""});
+    }
+  }
+  return update;
+}
+
+std::vector<Quote> timed_quote(const char* name, const Update& update) {
+  const auto start = std::chrono::steady_clock::now();
+  auto quotes = quote(update);
+  const std::chrono::duration<double> taken = std::chrono::steady_clock::now() - start;
+  std::cout << update.lines.size() << ' ' << name << " lines: " << taken.count() << " s\n";
+  return quotes;
+}
+
+void a_large_game_is_quoted() {
+  std::mt19937 random(1);
+  Update update = translated_game(50'000, [&](int at) {
+    // As in real text, a few words are very common and most are rare.
+    std::string text = "rad" + std::to_string(at);
+    for (int i = 0; i < 11; i++) {
+      text += " åh" + std::to_string(int(std::pow(20'000, random() % 10'000 / 10'000.0)));
+    }
+    return text;
+  });
+  for (int at = 0; at < 10'000; at++) update.lines[at].text += " igen";
+
+  const auto quotes = timed_quote("varied", update);
+  assert(quotes[0].charges[workquote_Band_reused].words == 40'000 * 12);
+  assert(quotes[0].charges[workquote_Band_near_85].words == 10'000 * 13);
+  assert(quotes[12].charges[workquote_Band_new_text].words == 610'000);
+}
+
+// The search's hardest case: every line is near every earlier one.
+void lines_from_one_template_are_quoted() {
+  const auto found = [](int at) { return "Du hittade sak" + std::to_string(at) + " i kistan"; };
+  Update update = translated_game(3'000, found);
+  for (int at = 0; at < 3'000; at++) update.lines[at].text = found(3'000 + at);
+  assert(timed_quote("look-alike", update)[0].charges[workquote_Band_near_75].lines == 3'000);
+}
+
+void a_very_long_line_is_quoted() {
+  std::string credits;
+  for (int i = 0; i < 10'000; i++) credits += " namn" + std::to_string(i);
+  Update update = translated_game(1, [&](int) { return credits; });
+  update.lines[0].text = "Tack" + credits + " slut";
+  assert(timed_quote("very long", update)[0].charges[workquote_Band_near_95].words == 10'002);
+}
+
+}  // namespace
+
+int main() {
+  every_kind_of_task_comes_across();
+  empty_lists_are_accepted();
+  bad_input_throws_and_the_next_call_works();
+  threads_can_quote_at_once();
+  a_large_game_is_quoted();
+  lines_from_one_template_are_quoted();
+  a_very_long_line_is_quoted();
+}
