@@ -4,6 +4,7 @@
 import ./src/memory { Match, Memory, Translation }
 import ./src/pricing { Charge, Money, Rates }
 import ./src/problem { Problem }
+import ./src/rules
 import ./src/script { Line, SpeakerNote, Utterance }
 import ./src/words
 import ./src/work { Band, WorkItem }
@@ -29,33 +30,57 @@ export fn quote(
   notes: [SpeakerNote],
   cards: [RateCard],
 ) -> List<Quote> fails Problem {
+  claim if succeeds {
+    result.size == cards.size
+      and every at, card in cards { keeps_rules(result[at], card, lines, earlier, notes) }
+  }
+
   check_cards(cards)
   utterances = script.in_context(lines, notes)
   firsts = script.first_occurrences(utterances)
   word_counts: List<Size> = lines.map(line => words.count(line.text))
-
-  // A repeat follows its first occurrence, so only that one is looked up.
   languages = cards.map(card => card.language)
-  known = Memory(earlier, languages)
-  closest = List.filled_by(lines.size, at => if firsts[at] == at {
-    known.closest(utterances[at])
-  } else {
-    []
-  })
+  closest = look_up(Memory(earlier, languages), utterances, firsts)
 
   var quotes = List<Quote>()
   for at, card in cards {
-    tasks = work.plan(utterances, firsts, firsts.map(first => closest[first][at]), earlier)
-    items = List.filled_by(lines.size, i => WorkItem {
-      task: tasks[i],
-      band: tasks[i].band(),
-      words: word_counts[i],
-    })
+    invariant quotes.size == at
+    invariant every i, done in quotes { keeps_rules(done, cards[i], lines, earlier, notes) }
 
+    tasks = work.plan(utterances, firsts, closest.map(by_language => by_language[at]), earlier)
+    items = work.list(tasks, word_counts)
+    prove rules.lists_every_line(items, lines)
+    prove rules.reuses_only_full_matches(items, card.language, lines, earlier, notes)
+    prove rules.charges_new_text_once(items, lines)
+    prove rules.repeats_only_paid_work(items, lines)
+    prove rules.discounts_only_with_a_match(items, card.language, earlier)
     quotes.push(priced(items, card) else fail :price_too_large(at))
   }
 
   quotes
+}
+
+spec fn keeps_rules(
+  made: Quote,
+  card: RateCard,
+  lines: [Line],
+  earlier: [Translation],
+  notes: [SpeakerNote],
+) -> Bool {
+  rules.lists_every_line(made.work, lines)
+    and rules.reuses_only_full_matches(made.work, card.language, lines, earlier, notes)
+    and rules.charges_new_text_once(made.work, lines)
+    and rules.repeats_only_paid_work(made.work, lines)
+    and rules.discounts_only_with_a_match(made.work, card.language, earlier)
+    and adds_up(made, card)
+}
+
+spec fn adds_up(made: Quote, card: RateCard) -> Bool {
+  made.language == card.language
+    and made.currency == card.currency
+    and pricing.is_itemized(made.charges, made.work, card.per_word)
+    and made.charges.sum(charge => charge.words) == made.work.sum(item => item.words)
+    and made.total == made.charges.sum(charge => charge.amount)
 }
 
 // Returns a sentence that says what's wrong, counting notes and rate cards from 1.
@@ -71,9 +96,24 @@ fn check_cards(cards: [RateCard]) fails Problem {
   }
 }
 
+// Returns each line's closest match in each language, searching only once for identical lines.
+fn look_up(known: Memory, utterances: [Utterance], firsts: [Size]) -> List<List<Match?>> {
+  claim result.size == utterances.size and every matches in result { known.is_by_language(matches) }
+
+  var closest = List<List<Match?>>()
+  for at, utterance in utterances {
+    closest.push(if firsts[at] == at { known.closest(utterance) } else { closest[firsts[at]] })
+  }
+
+  closest
+}
+
 // Returns none if a price is too large to hold.
 fn priced(take items: List<WorkItem>, card: RateCard) -> Quote? {
+  claim if result is some(made) { made.work == old items and adds_up(made, card) }
+
   charges = try pricing.itemize(items, card.per_word)
+  proof pricing.charges_every_word_once(charges, items, card.per_word)
   total = try pricing.total(charges)
   Quote { language: card.language, currency: card.currency, work: items, charges, total }
 }

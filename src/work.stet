@@ -25,6 +25,10 @@ pub type Task = reuse(Size) | repeat(Size) | review(Review) | revise(NearMatch) 
 pub data WorkItem { task: Task, band: Band, words: Size }
 
 pub fn Task.band(self) -> Band {
+  claim (result == :reused) == (self is :reuse(_))
+  claim (result == :repeated) == (self is :repeat(_))
+  claim (result == :new_text) == (self is :translate)
+
   match self {
     :reuse(_) => :reused
     :repeat(_) => :repeated
@@ -33,6 +37,16 @@ pub fn Task.band(self) -> Band {
     :revise(near) if near.score >= 85 => :near_85
     :revise(_) => :near_75
     :translate => :new_text
+  }
+}
+
+// The position of the earlier translation that a task starts from.
+pub spec fn Task.translation(self) -> Size? {
+  match self {
+    :reuse(translation) => translation
+    :review(review) => review.translation
+    :revise(near) => near.translation
+    :repeat(_) | :translate => none
   }
 }
 
@@ -46,18 +60,14 @@ pub fn plan(
   proved require script.are_first_occurrences(firsts, lines) and matches.size == lines.size
 
   claim result.size == lines.size
-  claim every at, task in result {
-    reuses_only_a_full_match(task, lines[at], matches[firsts[at]], earlier)
-  }
+  claim every at, task in result { fits_match(task, lines[at], matches[firsts[at]], earlier) }
 
   claim every at, task in result { follows_first(task, at, firsts[at], result[firsts[at]]) }
 
   var tasks = List<Task>()
   for at, line in lines {
     invariant tasks.size == at
-    invariant every i, task in tasks {
-      reuses_only_a_full_match(task, lines[i], matches[firsts[i]], earlier)
-    }
+    invariant every i, task in tasks { fits_match(task, lines[i], matches[firsts[i]], earlier) }
 
     invariant every i, task in tasks { follows_first(task, i, firsts[i], tasks[firsts[i]]) }
 
@@ -76,21 +86,18 @@ pub fn plan(
   tasks
 }
 
-pub spec fn reuses_only_a_full_match(
-  task: Task,
-  line: Utterance,
-  found: Match?,
-  earlier: [Translation],
-) -> Bool {
+// A task starts from the match that was found, and only reuses it if everything about it matches.
+pub spec fn fits_match(task: Task, line: Utterance, found: Match?, earlier: [Translation]) -> Bool {
+  if task is not :repeat(_) and task.translation() != found?.translation { return false }
   :reuse(at) = task else return true
-  found?.translation == at
-    and at < earlier.size
+  at < earlier.size
     and earlier[at].source == line.text
     and earlier[at].speaker == line.speaker
     and earlier[at].note == line.note
     and placeholders.agree(line.text, earlier[at].target)
 }
 
+// A later occurrence is reused if the first one is, and otherwise repeats it.
 pub spec fn follows_first(task: Task, at: Int, first: Size, first_task: Task) -> Bool {
   if at == first { return task is not :repeat(_) }
   if first_task is :reuse(_) { task == first_task } else { task == :repeat(first) }
@@ -113,4 +120,13 @@ fn doubt_about(translation: Translation, line: Utterance, is_disputed: Bool) -> 
   if not placeholders.agree(line.text, translation.target) { return :broken_placeholders }
   if not translation.has_context_of(line) { return :other_context }
   if is_disputed { :disputed } else { none }
+}
+
+// Returns the work list for lines with these tasks and these numbers of words.
+pub fn list(tasks: [Task], word_counts: [Size]) -> List<WorkItem> {
+  List.filled_by(tasks.size, at => WorkItem {
+    task: tasks[at],
+    band: tasks[at].band(),
+    words: word_counts[at],
+  })
 }
