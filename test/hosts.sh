@@ -1,6 +1,6 @@
 #!/bin/sh
 set -e
-# Builds the library for C++, and runs its tests. It runs in the package's folder.
+# Builds the library for C++, and runs its tests and its caller. It runs in the package's folder.
 
 stet build --lib c workquote.stet -o dist
 (cd dist && cc -O2 -c workquote_rt.c workquote_try.c && ar rs libworkquote.a workquote_rt.o workquote_try.o)
@@ -11,3 +11,21 @@ build() {
 
 build tests
 dist/tests
+
+build quote_update
+dist/quote_update hosts/cpp/sample > dist/quote.txt
+diff hosts/cpp/sample/expected.txt dist/quote.txt
+
+# Damages one of the sample's files with a sed command, and expects this message and no quote.
+expect_refusal() {
+  mkdir -p dist/damaged
+  cp hosts/cpp/sample/*.tsv dist/damaged
+  sed "$2" "hosts/cpp/sample/$1" > "dist/damaged/$1"
+  status=0
+  output=$(dist/quote_update dist/damaged 2>&1) || status=$?
+  test "$status $output" = "1 quote_update: $3" || { echo "got $status $output"; exit 1; }
+}
+
+expect_refusal notes.tsv 's/Björn/Astrid/' "speaker note 2 contradicts an earlier one for its speaker"
+expect_refusal rates.tsv 's/0.0125/0.01255/' "not a rate with at most four decimals: 0.01255"
+expect_refusal lines.tsv 's/^menu.*/menu/' "dist/damaged/lines.tsv:8: expected 3 columns"

@@ -1,0 +1,135 @@
+// A small build tool, which reads an update from a folder of tab-separated files, and prints each
+// language's work list and quote. sample/ shows the files, whose first rows are headings.
+#include <fstream>
+#include <iomanip>
+#include <iostream>
+#include <regex>
+
+#include "workquote.hpp"
+
+namespace {
+
+using Row = std::vector<std::string>;
+
+std::vector<Row> read_table(const std::string& path, size_t columns) {
+  std::ifstream file(path);
+  std::vector<Row> rows;
+  std::string line;
+  for (int number = 1; std::getline(file, line); number++) {
+    if (!line.empty() && line.back() == '\r') line.pop_back();
+    if (number == 1 || line.empty()) continue;
+
+    Row row(1);
+    for (char c : line) {
+      if (c == '\t') row.emplace_back();
+      else row.back() += c;
+    }
+    if (row.size() != columns) {
+      throw std::runtime_error(path + ":" + std::to_string(number) + ": expected " +
+                               std::to_string(columns) + " columns");
+    }
+    rows.push_back(row);
+  }
+  if (!file.eof()) throw std::runtime_error("can't read " + path);
+  return rows;
+}
+
+// Reads a rate exactly, with a decimal point or the Swedish comma. 14 + 4 digits always fit.
+workquote::Rate parse_rate(const std::string& text) {
+  std::smatch parts;
+  if (!std::regex_match(text, parts, std::regex(R"((\d{1,14})(?:[.,](\d{1,4}))?)"))) {
+    throw std::runtime_error("not a rate with at most four decimals: " + text);
+  }
+  return std::stoll(parts.str(1) + (parts.str(2) + "0000").substr(0, 4));
+}
+
+// The library refers to a line by its position, so the ids stay here.
+struct Files {
+  std::vector<std::string> line_ids;
+  workquote::Update update;
+};
+
+Files read_files(const std::string& folder) {
+  Files files;
+  for (const Row& row : read_table(folder + "/lines.tsv", 3)) {
+    files.line_ids.push_back(row[0]);
+    files.update.lines.push_back({row[2], row[1]});
+  }
+  for (const Row& row : read_table(folder + "/translations.tsv", 5)) {
+    files.update.earlier.push_back({row[0], row[3], row[4], row[1], row[2]});
+  }
+  for (const Row& row : read_table(folder + "/notes.tsv", 2)) {
+    files.update.notes.push_back({row[0], row[1]});
+  }
+  for (const Row& row : read_table(folder + "/rates.tsv", 9)) {
+    const auto rate = [&](int column) { return parse_rate(row[column]); };
+    files.update.cards.push_back(
+        {row[0], row[1], {rate(2), rate(3), rate(4), rate(5), rate(6), rate(7), rate(8)}});
+  }
+  return files;
+}
+
+// These are in the order of workquote_Band and workquote_Doubt.
+const char* const band_names[] = {"reused", "repeated", "review", "95-99%",
+                                  "85-94%", "75-84%",   "new"};
+const char* const doubts[] = {"other context", "broken placeholders", "disputed"};
+
+std::string instruction(const workquote_Task& task, const Files& files) {
+  const auto& earlier = files.update.earlier;
+  switch (task.kind) {
+    case workquote_Task_reuse:
+      return "reuse: " + earlier[task.reuse].target;
+    case workquote_Task_repeat:
+      return "copy from " + files.line_ids[task.repeat];
+    case workquote_Task_review:
+      return std::string("review (") + doubts[task.review.doubt] +
+             "): " + earlier[task.review.translation].target;
+    case workquote_Task_revise:
+      return "revise (" + std::to_string(task.revise.score) +
+             "%): " + earlier[task.revise.translation].target;
+    case workquote_Task_translate:
+      return "translate";
+  }
+  throw std::logic_error("unknown kind of task");
+}
+
+std::string decimal(int64_t units, size_t places) {
+  std::string digits = std::to_string(units);
+  if (digits.size() <= places) digits.insert(0, places + 1 - digits.size(), '0');
+  return digits.insert(digits.size() - places, ".");
+}
+
+void print(const workquote::Quote& quote, const Files& files) {
+  using std::cout, std::left, std::right, std::setw;
+  cout << "Work for " << quote.language << '\n';
+  for (size_t at = 0; at < quote.work.size(); at++) {
+    cout << "  " << left << setw(8) << files.line_ids[at] << ' '
+         << instruction(quote.work[at].task, files) << '\n';
+  }
+
+  cout << "Quote for " << quote.language << '\n';
+  for (const workquote::Charge& charge : quote.charges) {
+    if (charge.lines == 0) continue;
+    cout << "  " << left << setw(8) << band_names[charge.band] << right << setw(8) << charge.words
+         << " words x " << decimal(charge.rate, 4) << " = " << setw(9) << decimal(charge.amount, 2)
+         << '\n';
+  }
+  cout << "  total " << setw(37) << decimal(quote.total, 2) << ' ' << quote.currency << '\n';
+}
+
+}  // namespace
+
+int main(int argc, char** argv) {
+  if (argc != 2) {
+    std::cerr << "usage: quote_update FOLDER\n";
+    return 2;
+  }
+  try {
+    const Files files = read_files(argv[1]);
+    for (const auto& quote : workquote::quote(files.update)) print(quote, files);
+    if (!std::cout.flush()) throw std::runtime_error("can't write the quote");
+  } catch (const std::exception& error) {
+    std::cerr << "quote_update: " << error.what() << '\n';
+    return 1;
+  }
+}

@@ -1,0 +1,3 @@
+speaker	note
+Astrid	Formal
+Björn	Blunt
