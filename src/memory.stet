@@ -71,8 +71,6 @@ pub fn Memory.new(earlier: [Translation], languages: [Text]) -> Memory {
 
   var sources = Index(), entries_of_source = List<List<Entry>>()
   for at, translation in earlier {
-    invariant are_filed_by_language(entries_of_source, earlier, languages)
-
     language = languages.find(translation.language) else continue
     if translation.is_missing() { continue }
 

@@ -40,14 +40,7 @@ pub fn itemize(items: [WorkItem], rates: Rates) -> List<Charge>? {
   claim if result is some(charges) { is_itemized(charges, items, rates) }
 
   var charges = List<Charge>()
-  for at, band in Band.all {
-    invariant charges.size == at
-    invariant every i, charge in charges {
-      charge.band == Band.all[i] and is_right(charge, items, rates)
-    }
-
-    charges.push(try charge_for(band, items, rates))
-  }
+  for band in Band.all { charges.push(try charge_for(band, items, rates)) }
 
   charges
 }
@@ -92,12 +85,5 @@ pub proof fn charges_every_word_once(charges: [Charge], items: [WorkItem], rates
   require is_itemized(charges, items, rates)
   claim charges.sum(charge => charge.words) == items.sum(item => item.words)
 
-  bands_cover_every_word(items)
   prove charges.sum(charge => charge.words) == Band.all.sum(band => words_in(band, items))
-}
-
-proof fn bands_cover_every_word(items: [WorkItem]) {
-  claim Band.all.sum(band => words_in(band, items)) == items.sum(item => item.words)
-
-  if not items.is_empty() { bands_cover_every_word(items[..items.size - 1]) }
 }

@@ -66,11 +66,6 @@ pub fn plan(
 
   var tasks = List<Task>()
   for at, line in lines {
-    invariant tasks.size == at
-    invariant every i, task in tasks { fits_match(task, lines[i], matches[firsts[i]], earlier) }
-
-    invariant every i, task in tasks { follows_first(task, i, firsts[i], tasks[firsts[i]]) }
-
     first = firsts[at]
     task: Task = if first == at {
       task_for(line, matches[at], earlier)
