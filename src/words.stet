@@ -1,7 +1,6 @@
 // Splits a line into the words that are counted and compared.
 
 import unicode
-import extra/ucd/breaks
 import ./placeholders
 
 // A word is kept without its case and with its accents composed, so that only its spelling counts.
@@ -26,17 +25,36 @@ pub fn tokens(text: Str) -> List<Token> {
 // Returns how many words a translator is paid for.
 pub fn count(text: Str) -> Size { tokens(text).count(token => token is :word(_)) }
 
-// Unicode's rules break "e-post" at its hyphen, but translators count it as one word.
+// A word is a run of letters and digits, or several that are joined by single marks.
 fn words_in(prose: Str) -> List<Str> {
   var found = List<Str>(), start = 0, end = 0
-  for part in breaks.words(prose) {
-    is_continued = not found.is_empty() and is_hyphen(prose[end..part.offset])
-    if is_continued { _ = found.pop() } else { start = part.offset }
-    end = part.offset + part.text.size
-    found.push(prose[start..end])
+  for (at, c) in unicode.char_indices(prose) {
+    is_in_word = start < end and end == at
+    if not (unicode.is_letter(c) or unicode.is_digit(c) or (is_in_word and is_accent(c))) {
+      continue
+    }
+
+    if start == end {
+      start = at
+    } else if not is_in_word and not is_joint(prose, end, at) {
+      found.push(prose[start..end])
+      start = at
+    }
+
+    end = at + c.utf8_size()
   }
 
+  if start < end { found.push(prose[start..end]) }
   found
 }
 
-fn is_hyphen(gap: Str) -> Bool { gap is "-" | "\u{2010}" | "\u{2011}" }
+fn is_accent(c: Char) -> Bool { unicode.category(c) is :nonspacing_mark | :spacing_mark }
+
+// Returns true if the gap between two runs leaves them one word, as in "e-post", "EU:s" and "3,5".
+fn is_joint(prose: Str, gap_start: Size, gap_end: Size) -> Bool {
+  match prose[gap_start..gap_end] {
+    "-" | "\u{ad}" | "\u{2010}" | "\u{2011}" | "'" | "’" | ":" | "." | "_" => true
+    "," => prose[gap_start - 1].is_digit() and prose[gap_end].is_digit()
+    else => false
+  }
+}

@@ -1,4 +1,7 @@
 test count {
+  "t.ex. 3:e, sa’n"               => 3
+  "ja,nej 1, 2"                   => 4
+  "\u{2764}\u{fe0f} hej"          => 1
   ""                              => 0
   " – … !"                        => 0
   "Välkommen till Åre, främling!" => 4
