@@ -17,3 +17,19 @@
 4. No line is left untranslated: a repeat always points to an identical line that somebody works on.
 5. A line is priced by its closest earlier translation in that language.
 6. A quote adds up: each charge is its words times its rate, and the total is the sum of the charges.
+
+## Other rules
+- A word is a run of letters and digits. A single hyphen, apostrophe, colon, full stop or underscore
+  inside it doesn't end it, nor does a comma between digits. So `e-post`, `EU:s` and `3,5` are one
+  word each. The source language has to put spaces between its words.
+- Placeholders and punctuation aren't words, but the ending in `{name}s` is. A line without words
+  is still on the work list, and costs nothing.
+- Braces with whitespace inside aren't a placeholder, and nor are `%%` and `50% skada`.
+- Texts, speakers, notes and languages are compared byte for byte, so `de` isn't `DE`.
+- A speaker without a note has an empty one. The same note may be given twice.
+- Among equally close matches, one with the same context wins, and then the latest in the list.
+- An earlier translation is ignored if its language has no rate card, or if its target is blank and
+  its source isn't.
+- Lines are only graded against earlier translations, so two new lines that are nearly the same are
+  both new.
+- Each band's amount is rounded once, half up, to a hundredth of whatever the currency is.
