@@ -2,30 +2,30 @@
 set -e
 # Builds the library for C++, and runs its tests and its caller. It runs in the package's folder.
 
-stet build --lib c workquote.stet -o dist
-(cd dist && cc -O2 -c workquote_rt.c workquote_try.c && ar rs libworkquote.a workquote_rt.o workquote_try.o)
+stet build --lib c workquote.stet -o dist/test
+(cd dist/test && cc -O2 -c workquote_rt.c workquote_try.c && ar rs libworkquote.a workquote_rt.o workquote_try.o)
 
 build() {
-  c++ -std=c++17 -O2 -Wall -Wextra -Werror -Idist "hosts/cpp/$1.cpp" dist/libworkquote.a -pthread -o "dist/$1"
+  c++ -std=c++17 -O2 -Wall -Wextra -Werror -Idist/test "hosts/cpp/$1.cpp" dist/test/libworkquote.a -pthread -o "dist/test/$1"
 }
 
 build tests
-dist/tests
+dist/test/tests
 
 build quote_update
-dist/quote_update hosts/cpp/sample > dist/quote.txt
-diff hosts/cpp/sample/expected.txt dist/quote.txt
+dist/test/quote_update hosts/cpp/sample > dist/test/quote.txt
+diff hosts/cpp/sample/expected.txt dist/test/quote.txt
 
 # Damages one of the sample's files with a sed command, and expects this message and no quote.
 expect_refusal() {
-  mkdir -p dist/damaged
-  cp hosts/cpp/sample/*.tsv dist/damaged
-  sed "$2" "hosts/cpp/sample/$1" > "dist/damaged/$1"
+  mkdir -p dist/test/damaged
+  cp hosts/cpp/sample/*.tsv dist/test/damaged
+  sed "$2" "hosts/cpp/sample/$1" > "dist/test/damaged/$1"
   status=0
-  output=$(dist/quote_update dist/damaged 2>&1) || status=$?
+  output=$(dist/test/quote_update dist/test/damaged 2>&1) || status=$?
   test "$status $output" = "1 quote_update: $3" || { echo "got $status $output"; exit 1; }
 }
 
 expect_refusal notes.tsv 's/Björn/Astrid/' "speaker note 2 contradicts an earlier one for its speaker"
 expect_refusal rates.tsv 's/0.0125/0.01255/' "not a rate with at most four decimals: 0.01255"
-expect_refusal lines.tsv 's/^menu.*/menu/' "dist/damaged/lines.tsv:8: expected 3 columns"
+expect_refusal lines.tsv 's/^menu.*/menu/' "dist/test/damaged/lines.tsv:8: expected 3 columns"
