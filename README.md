@@ -100,5 +100,5 @@ which updates are refused; and the C++ header and caller (by test/hosts.sh). Ind
 checked at run time where they aren't proved, and a failed check throws `workquote::Error`.
 
 In the tests, 50,000 lines with 600,000 earlier translations are quoted for 13 languages in about
-4 seconds and 350 MB. The slowest kind of input has every line near every earlier one. 3,000 such
+5 seconds and 350 MB. The slowest kind of input has every line near every earlier one. 3,000 such
 lines take about a second, and that time grows with the square of their number.
