@@ -23,7 +23,7 @@ table Sentence   | letters: Str {
 
 type Speaker = astrid | narrator
 type Language = de | fr
-type Wording = usual | other | without_placeholders | blank
+type Wording = usual | other | with_percentage | without_placeholders | blank
 
 data Said { sentence: Sentence, speaker: Speaker }
 data Done { said: Said, language: Language, wording: Wording, has_old_note: Bool }
@@ -36,6 +36,7 @@ fn target_of(done: Done) -> Text {
   match done.wording {
     :usual => spell(done.said.sentence)
     :other => "{spell(done.said.sentence)} ja"
+    :with_percentage => "{spell(done.said.sentence)} 10%ig"
     :without_placeholders => "ja"
     :blank => ""
   }

@@ -55,3 +55,99 @@ test "a percentage doesn't hide a placeholder that's added or lost" {
   expect unchanged("10% chans att träffa", "%d Prozent Chance") == (broken, 4, 1.6)
   expect unchanged(`{n}% chans att träffa`, "10%ige Chance zu treffen") == (broken, 3, 1.2)
 }
+
+// The rest is a slow model. It builds texts from parts, so it knows what's in them without parsing.
+
+// A part is spelled as its head and then its tail. Only a head can be a placeholder.
+table Part      | head: Str | tail: Str {
+  word          | ""        | "guld"
+  number        | ""        | "10"
+  space         | ""        | " "
+  spaced_braces | ""        | `{a b}`
+  lone_percent  | ""        | "% "
+  two_percents  | ""        | "%%"
+  named         | `{n}`     | ""
+  decimal       | "%d"      | ""
+  numbered      | "%1$s"    | ""
+  german        | "%i"      | "ge"
+  hungarian     | "%-o"     | "s"
+}
+
+type Parts = List<Part> where it.size <= 6
+
+fn spell(parts: [Part]) -> Text { parts.map(part => "{part.head}{part.tail}").join("") }
+
+fn is_placeholder(parts: [Part], at: Size, is_printf: Bool) -> Bool {
+  if not parts[at].head.starts_with("%") { return parts[at] == :named }
+  is_printf or parts[..at].last() is not some(:number | :named)
+}
+
+fn uses_printf(source: [Part]) -> Bool {
+  for at, part in source {
+    if part == :two_percents or (part != :named and is_placeholder(source, at, false)) {
+      return true
+    }
+  }
+
+  false
+}
+
+fn placeholders_of(parts: [Part], is_printf: Bool) -> List<Part> {
+  var found = List<Part>()
+  for at, part in parts {
+    if is_placeholder(parts, at, is_printf) { found.push(part) }
+  }
+
+  found
+}
+
+fn is_sound(source: [Part], target: [Part]) -> Bool {
+  wanted = placeholders_of(source, uses_printf(source))
+  given = placeholders_of(target, uses_printf(source))
+  Set.of(wanted) == Set.of(given) and in_order(wanted) == in_order(given)
+}
+
+fn in_order(found: [Part]) -> List<Part> { found.filter(part => part is not :named | :numbered) }
+
+// Returns a source's words, with `{}` for each placeholder.
+fn tokens_of(source: [Part]) -> List<Text> {
+  var spaced = ""
+  for at, part in source {
+    is_filled = is_placeholder(source, at, uses_printf(source))
+    if is_filled { spaced.add(` {} `) }
+    for byte in spell([part])[if is_filled { part.head.size } else { 0 }..].bytes {
+      spaced.push_char(if byte.is_letter() or byte.is_digit() { Char(byte) } else { ' ' })
+    }
+  }
+
+  spaced.words().map(token => Text(token))
+}
+
+fn expect_agreement(source: [Part], target: [Part]) {
+  tokens = tokens_of(source)
+
+  // The full stop keeps the target from being blank.
+  (task, words, _) = unchanged(spell(source), "{spell(target)}.")
+  expect task == if is_sound(source, target) { :reuse(0) } else { broken }
+  expect words == tokens.count(token => token != `{}`)
+
+  if tokens.is_empty() { return }
+  plainly = tokens.join(" ") + "!"
+  expect against(spell(source), plainly, "ja").0 == nearly_same
+  expect against(plainly, spell(source), "ja").0 == nearly_same
+}
+
+test "any text is read as the model does" (shared: Parts, source_end: Parts, target_end: Parts) {
+  expect_agreement(source_end, target_end)
+
+  // These two mostly have the same placeholders, so that sound translations are common.
+  expect_agreement(shared + source_end.first_items(2), shared + target_end.first_items(2))
+}
+
+test "every two parts are read as the model does, in every kind of line" {
+  start: List<Part> = [each(Part.word, :named, :decimal, :two_percents), :space]
+  pair = start + [each(Part.all), each(Part.all)]
+  expect_agreement(pair, start)
+  expect_agreement(start, pair)
+  expect_agreement(pair, pair)
+}
