@@ -1,6 +1,10 @@
 # Notes
 
 ## Open questions for the owner
+- **Should a percent sign that doesn't follow its number directly count as one?** The README's rule
+  leaves out `10 %-chans`, `10 %ige` and Turkish `%10dan`, so they're read as having the
+  placeholders `%-c`, `%i` and `%10d`, and a sound translation goes to review. That falls short of
+  rule 7, but they look just like a real placeholder, and rule 8 is the safer one to keep.
 - **How does the studio write placeholders?** SPEC.md doesn't say, so the library knows the two
   styles that are usual in C++: braces (`{name}`) and printf (`%d`). It doesn't know markup such as
   `<b>`, or ICU's nested plurals, whose keywords it counts as words.
@@ -17,6 +21,10 @@
 4. No line is left untranslated: a repeat always points to an identical line that somebody works on.
 5. A line is priced by its closest earlier translation in that language.
 6. A quote adds up: each charge is its words times its rate, and the total is the sum of the charges.
+7. A percentage in a line that isn't formatted with printf never sends a sound translation to
+   review. README.md says which `%` is a percent sign, and which lines are formatted with printf.
+8. A translation that loses or adds a real placeholder is never reused without review. README.md
+   gives the limit, which is a source such as `Spelare1%s`.
 
 ## Other rules
 - A word is a run of letters and digits. A single hyphen, apostrophe, colon, full stop or underscore
@@ -25,6 +33,9 @@
 - Placeholders and punctuation aren't words, but the ending in `{name}s` is. A line without words
   is still on the work list, and costs nothing.
 - Braces with whitespace inside aren't a placeholder, and nor are `%%` and `50% skada`.
+- A `%%` anywhere in a source marks it as formatted with printf, even inside braces. A `%d` inside
+  a placeholder in braces doesn't, since it's part of that placeholder.
+- When a line is graded against an earlier source, each decides for itself what its `%` is.
 - Texts, speakers, notes and languages are compared byte for byte, so `de` isn't `DE`.
 - A speaker without a note has an empty one. The same note may be given twice.
 - Among equally close matches, one with the same context wins, and then the latest in the list.

@@ -81,13 +81,23 @@ Placeholders look like `{name}`, `{0:>3}`, `{}`, `%d` or `%1$s`. They're never c
 match a word. A translation keeps them intact if it has the same ones as its source, with the
 unnamed ones in the same order.
 
+A `%` directly after a digit 0–9, or directly after a placeholder in braces, is a percent sign, as
+in `10%ige` and `{n}%-os`. It begins no placeholder, and what follows it is ordinary text. The
+exception is a source text that has `%%`, or a printf placeholder in any other position. The game
+formats that line with printf, so there `1%d` has a placeholder, both in the source and in its
+translations. The source decides this, and never the translation.
+
+The rule has a limit: a source whose only printf placeholders stand in those positions, such as
+`Spelare1%s`, is read as having none. So a translation that loses that `%s` can be reused.
+
 ## What's proved, and what's tested
 
 These are proved of every quote that the library returns (workquote.stet and src/rules.stet):
 - Each line is on the work list once, with all of its words in one band, and the charges count
   those words exactly once. Splitting a line into words is only tested.
 - A reused translation has the line's text, speaker and note and the quote's language, and neither
-  lacks nor adds a placeholder. Finding the placeholders, and checking their order, are only tested.
+  lacks nor adds a placeholder. Finding the placeholders, telling them from percent signs, and
+  checking their order are only tested.
 - Of identical lines with the same context, only the first can be new, and then all the others are
   its repeats. A repeat always points to an identical line that's translated, revised or reviewed.
 - A line that's neither new nor a repeat comes with an earlier translation in that language.

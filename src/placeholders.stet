@@ -3,16 +3,28 @@
 // A stretch of a line, which is either text for a translator or one whole placeholder.
 pub type Piece = prose(Str) | placeholder(Str)
 
+// Whether the game formats a line with printf. In a plain line, a % directly after a digit or a
+// placeholder in braces is a percent sign, as in "10%ige". Any other % is read alike in both.
+pub type Formatting = plain | printf
+
 // printf also has a space as a flag, but that would find a placeholder in "50% skada".
 const printf_options = ascii_set("0123456789$-+#.*")
 const printf_lengths = ascii_set("hlLjzt")
 const printf_conversions = ascii_set("diuoxXfFeEgGcs")
 
+// A source decides this for its translations too, since a damaged one can't be trusted to.
+pub fn formatting_of(source: Str) -> Formatting {
+  if not source.has('%') { return :plain }
+  is_printf = source.contains("%%") or list(source, :plain).any(found => found.starts_with("%"))
+  if is_printf { :printf } else { :plain }
+}
+
 // Splits a text into its placeholders and the prose between them.
-pub fn split(text: Str) -> List<Piece> {
+pub fn split(text: Str, formatting: Formatting) -> List<Piece> {
   var pieces = List<Piece>(), prose_start = 0, at = 0
   while at < text.size {
-    if placeholder_end(text, at) is some(end) {
+    if placeholder_end(text, at) is some(end)
+        and not (formatting == :plain and is_percent_sign(text, at, prose_start)) {
       if prose_start < at { pieces.push(:prose(text[prose_start..at])) }
       pieces.push(:placeholder(text[at..end]))
       (prose_start, at) = (end, end)
@@ -23,6 +35,12 @@ pub fn split(text: Str) -> List<Piece> {
 
   if prose_start < text.size { pieces.push(:prose(text[prose_start..])) }
   pieces
+}
+
+// `prose_start` is where the last placeholder ended, which tells its brace from a stray one.
+fn is_percent_sign(text: [u8], at: Size, prose_start: Size) -> Bool {
+  if at == 0 or text[at] != '%' { return false }
+  text[at - 1].is_digit() or (text[at - 1] == '}' and at == prose_start)
 }
 
 fn placeholder_end(text: [u8], start: Size) -> Size? {
@@ -45,8 +63,9 @@ fn printf_end(text: [u8], start: Size) -> Size? {
 }
 
 // Returns a text's placeholders, in order.
-pub fn list(text: Str) -> List<Str> {
-  split(text).filter_map(piece => if piece is :placeholder(found) { some(found) } else { none })
+pub fn list(text: Str, formatting: Formatting) -> List<Str> {
+  split(text, formatting)
+    .filter_map(piece => if piece is :placeholder(found) { some(found) } else { none })
 }
 
 // Returns true for a placeholder with no name or number, which takes whichever value comes next.
@@ -59,15 +78,19 @@ pub fn is_positional(placeholder: Str) -> Bool {
 // named placeholder to move or to be said twice, but positional ones have to keep their order.
 pub fn agree(source: Str, target: Str) -> Bool {
   // No placeholder is lost, and none is made up.
+  spec in_source = list(source, formatting_of(source))
+  spec in_target = list(target, formatting_of(source))
+
   claim if result {
-    every found in list(source) { list(target).has(found) }
+    every found in in_source { in_target.has(found) }
   }
 
   claim if result {
-    every found in list(target) { list(source).has(found) }
+    every found in in_target { in_source.has(found) }
   }
 
-  (wanted, given) = (list(source), list(target))
+  formatting = formatting_of(source)
+  (wanted, given) = (list(source, formatting), list(target, formatting))
   wanted.all(found => given.has(found))
     and given.all(found => wanted.has(found))
     and wanted.filter(is_positional) == given.filter(is_positional)

@@ -1,12 +1,30 @@
 test "placeholders are found in braces and in printf's style" {
-  expect list(`Hej {name}, du har {0} av {mål:>3} och {}`) == [`{name}`, `{0}`, `{mål:>3}`, `{}`]
-  expect list("%s fick %05.1f, %lld och %2$s") == ["%s", "%05.1f", "%lld", "%2$s"]
-  expect list(`{{name}}{a}%d%%`) == [`{name}`, `{a}`, "%d"]
+  formatting = each(Formatting.all)
+  expect list(`Hej {name}, du har {0} av {mål:>3} och {}`, formatting)
+    == [`{name}`, `{0}`, `{mål:>3}`, `{}`]
+  expect list("%s fick %05.1f, %lld och %2$s", formatting) == ["%s", "%05.1f", "%lld", "%2$s"]
+  expect list(`{{name}}{a}%d%%`, :printf) == [`{name}`, `{a}`, "%d"]
 }
 
 test "percentages and stray braces are prose" {
   text = each("50% skada", "100%", "5%%s", `{`, `} {öppen`, `{två ord}`, "%å")
-  expect split(text) == [:prose(text)]
+  expect split(text, each(Formatting.all)) == [:prose(text)]
+}
+
+test formatting_of {
+  "Hej"            => :plain
+  "50 % skada"     => :plain
+  `{n}%-os, 5%ige` => :plain
+  "Spelare1%s"     => :plain
+  `{%d}`           => :plain
+  "%d"             => :printf
+  "10%% chans"     => :printf
+  `{a%%}`          => :printf
+  "1%d%s"          => :printf
+  "1%d av %d"      => :printf
+  `{{n}}%d`        => :printf
+  `{två ord}%d`    => :printf
+  "\u{ff11}%d"     => :printf
 }
 
 test agree {
@@ -21,14 +39,18 @@ test agree {
   "%s har %d", "%d for %s"            => false
   `{} av {}`, `{}`                    => false
   `{} av {:.1f}`, `{:.1f} of {}`      => false
+  "10% chans", "10%%ige Chance"       => true
+  "10% chans", "10 %ige Chance"       => false
+  "Spelare1%s", "Spieler1"            => true
+  "%s har 5", "%s hat 5%ige"          => false
 }
 
 const fragments: List<Text> = [`{`, `}`, "%", "s", "1", "$", " ", "å"]
 
-test "splitting loses nothing" (picks: List<u8>, tail: Text) {
+test "splitting loses nothing" (picks: List<u8>, tail: Text, formatting: Formatting) {
   text = picks.map(pick => fragments[pick % 8]).join("") + tail
   var joined = ""
-  for piece in split(text) {
+  for piece in split(text, formatting) {
     match piece {
       :prose(part) | :placeholder(part) => joined.add(part)
     }

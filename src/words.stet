@@ -7,10 +7,10 @@ import ./placeholders
 // A placeholder is opaque: the letters inside it are never counted, nor compared with a word.
 pub type Token = word(Text) | placeholder
 
-// Returns a text's words and placeholders in order, without its spaces and punctuation.
+// Returns a source text's words and placeholders in order, without its spaces and punctuation.
 pub fn tokens(text: Str) -> List<Token> {
   var found = List<Token>()
-  for piece in placeholders.split(text) {
+  for piece in placeholders.split(text, placeholders.formatting_of(text)) {
     match piece {
       :placeholder(_) => found.push(:placeholder)
       :prose(prose) => {

@@ -14,6 +14,7 @@ test count {
   "50% skada"                     => 2
   `{player_name}`                 => 0
   `Hej {name}, du har %d mynt`    => 4
+  `{n}%c`                         => 1
   `{name}s svärd`                 => 2
 }
 
@@ -27,5 +28,9 @@ test "a placeholder is never taken for a word" {
 }
 
 test "a placeholder adds no words to any text" (text: Text) {
-  expect count(`{player_name}` + text) == count(text)
+  expect count(`{player_name} ` + text) == count(text)
+
+  // A % that touches the placeholder is read as it would be after a number, which is one word.
+  expected = if text.starts_with("%") { count("1" + text) - 1 } else { count(text) }
+  expect count(`{player_name}` + text) == expected
 }
