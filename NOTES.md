@@ -5,13 +5,6 @@
   leaves out `10 %-chans`, `10 %ige` and Turkish `%10dan`, so they're read as having the
   placeholders `%-c`, `%i` and `%10d`, and a sound translation goes to review. That falls short of
   rule 7, but they look just like a real placeholder, and rule 8 is the safer one to keep.
-- **How does the studio write placeholders?** SPEC.md doesn't say, so the library knows the two
-  styles that are usual in C++: braces (`{name}`) and printf (`%d`). It doesn't know markup such as
-  `<b>`, or ICU's nested plurals, whose keywords it counts as words.
-- **What is a speaker context?** Here it's the speaker's name together with that speaker's note. So
-  any edit to a note sends all of that speaker's translated lines to review.
-- **Do the translators use the usual price bands?** Near matches are graded 95–99%, 85–94% and
-  75–84%, and anything less is new. So a line of three words with one changed is new.
 
 ## Rules that must always hold
 1. Every source word is counted in exactly one price band per language.
@@ -27,6 +20,12 @@
    gives the limit, which is a source such as `Spelare1%s`.
 
 ## Other rules
+- Braces (`{name}`) and printf (`%d`) are the two styles of placeholder. Markup such as `<b>` and
+  ICU's plurals aren't recognized, so their keywords count as words.
+- The context is the speaker together with the note. So any edit to a note sends all of that
+  speaker's translated lines to review.
+- The near bands begin at 95, 85 and 75%, and anything less is new. So a line of three words with
+  one changed is new.
 - A word is a run of letters and digits. A single hyphen, apostrophe, colon, full stop or underscore
   inside it doesn't end it, nor does a comma between digits. So `e-post`, `EU:s` and `3,5` are one
   word each. The source language has to put spaces between its words.
