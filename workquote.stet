@@ -80,6 +80,10 @@ spec fn adds_up(made: Quote, card: RateCard) -> Bool {
     and made.currency == card.currency
     and pricing.is_itemized(made.charges, made.work, card.per_word)
     and made.charges.sum(charge => charge.words) == made.work.sum(item => item.words)
+    and made.charges.sum(charge => charge.lines) == made.work.size
+    and (every charge in made.charges {
+      if charge.lines == 0 { charge.words == 0 and charge.amount == 0 }
+    })
     and made.total == made.charges.sum(charge => charge.amount)
 }
 
@@ -114,6 +118,7 @@ fn priced(take items: List<WorkItem>, card: RateCard) -> Quote? {
 
   charges = try pricing.itemize(items, card.per_word)
   proof pricing.charges_every_word_once(charges, items, card.per_word)
+  proof pricing.counts_every_line_once(charges, items, card.per_word)
   total = try pricing.total(charges)
   Quote { language: card.language, currency: card.currency, work: items, charges, total }
 }

@@ -19,6 +19,8 @@ pub data Rates {
 }
 
 pub fn Rates.of(self, band: Band) -> Rate {
+  claim result == @listed()[Int(band)]
+
   match band {
     :reused => @reused
     :repeated => @repeated
@@ -30,7 +32,12 @@ pub fn Rates.of(self, band: Band) -> Rate {
   }
 }
 
-// One row of a quote. `amount` is `words` times `rate`, to the nearest hundredth.
+// A rate card lists its rates in the order of the bands.
+pub spec fn Rates.listed(self) -> [Rate] {
+  [@reused, @repeated, @review, @near_95, @near_85, @near_75, @new_text]
+}
+
+// One row of a quote. `amount` is `words` times `rate`, rounded half up to a hundredth.
 pub data Charge { band: Band, lines: Size, words: Int, rate: Rate, amount: Money }
 
 const rate_units_per_hundredth = 100
@@ -71,9 +78,12 @@ pub spec fn is_itemized(charges: [Charge], items: [WorkItem], rates: Rates) -> B
 }
 
 pub spec fn is_right(charge: Charge, items: [WorkItem], rates: Rates) -> Bool {
-  charge.words == words_in(charge.band, items)
-    and charge.rate == rates.of(charge.band)
-    and -50 <= charge.amount.units * 100 - charge.words * charge.rate.units <= 50
+  rounded_by = charge.amount.units * 100 - charge.words * charge.rate.units
+  charge.lines == items.count(item => item.band == charge.band)
+    and charge.words == words_in(charge.band, items)
+    and charge.rate == rates.listed()[Int(charge.band)]
+    and -50 <= rounded_by <= 50
+    and (if charge.rate >= 0 { rounded_by != -50 })
 }
 
 pub spec fn words_in(band: Band, items: [WorkItem]) -> Int {
@@ -86,4 +96,16 @@ pub proof fn charges_every_word_once(charges: [Charge], items: [WorkItem], rates
   claim charges.sum(charge => charge.words) == items.sum(item => item.words)
 
   prove charges.sum(charge => charge.words) == Band.all.sum(band => words_in(band, items))
+}
+
+// The same goes for lines, and a caller that leaves out the bands without any hides nothing.
+pub proof fn counts_every_line_once(charges: [Charge], items: [WorkItem], rates: Rates) {
+  require is_itemized(charges, items, rates)
+  claim charges.sum(charge => charge.lines) == items.size
+  claim every charge in charges {
+    if charge.lines == 0 { charge.words == 0 and charge.amount == 0 }
+  }
+
+  prove charges.sum(charge => charge.lines)
+    == Band.all.sum(band => items.count(item => item.band == band))
 }

@@ -9,7 +9,7 @@ import ./work { WorkItem }
 // Each line has one item, with all of the line's words, in the band that its task belongs to.
 pub spec fn lists_every_line(items: [WorkItem], lines: [Line]) -> Bool {
   items.size == lines.size and every at, item in items {
-    item.words == words.count(lines[at].text) and item.band == item.task.band()
+    item.words == words.count(lines[at].text) and item.band.covers(item.task)
   }
 }
 

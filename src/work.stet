@@ -25,9 +25,7 @@ pub type Task = reuse(Size) | repeat(Size) | review(Review) | revise(NearMatch) 
 pub data WorkItem { task: Task, band: Band, words: Size }
 
 pub fn Task.band(self) -> Band {
-  claim (result == :reused) == (self is :reuse(_))
-  claim (result == :repeated) == (self is :repeat(_))
-  claim (result == :new_text) == (self is :translate)
+  claim every band: Band { (result == band) == band.covers(self) }
 
   match self {
     :reuse(_) => :reused
@@ -37,6 +35,19 @@ pub fn Task.band(self) -> Band {
     :revise(near) if near.score >= 85 => :near_85
     :revise(_) => :near_75
     :translate => :new_text
+  }
+}
+
+// The tasks that each band is for.
+pub spec fn Band.covers(self, task: Task) -> Bool {
+  match self {
+    :reused => task is :reuse(_)
+    :repeated => task is :repeat(_)
+    :review => task is :review(_)
+    :near_95 => task is :revise(near) and 95 <= near.score <= 99
+    :near_85 => task is :revise(near) and 85 <= near.score <= 94
+    :near_75 => task is :revise(near) and 75 <= near.score <= 84
+    :new_text => task is :translate
   }
 }
 

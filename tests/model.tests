@@ -2,9 +2,9 @@
 
 import ../workquote { RateCard }
 import ../src/memory { Translation }
-import ../src/pricing { Money, Rates }
+import ../src/pricing { Charge, Money, Rate, Rates }
 import ../src/script { Line, SpeakerNote }
-import ../src/work { Doubt, NearMatch, Review, Task }
+import ../src/work { Band, Doubt, NearMatch, Review, Task, WorkItem }
 
 // Each letter stands for a word, N and M for placeholders, and ! for itself.
 table Sentence   | letters: Str {
@@ -126,14 +126,39 @@ const rates = Rates {
   new_text: 13,
 }
 
-fn rate_of(task: Task) -> Int {
+table rate_of(band: Band) -> Int {
+  :reused   => 1
+  :repeated => 2
+  :review   => 3
+  :near_95  => 5
+  :near_85  => 7
+  :near_75  => 11
+  :new_text => 13
+}
+
+fn band_of(task: Task) -> Band {
   match task {
-    :reuse(_) => 1
-    :repeat(_) => 2
-    :review(_) => 3
-    :revise(near) => if near.score < 85 { 11 } else if near.score < 95 { 7 } else { 5 }
-    :translate => 13
+    :reuse(_) => :reused
+    :repeat(_) => :repeated
+    :review(_) => :review
+    :revise(near) if near.score < 85 => :near_75
+    :revise(near) if near.score < 95 => :near_85
+    :revise(_) => :near_95
+    :translate => :new_text
   }
+}
+
+fn charges_for(items: [WorkItem]) -> List<Charge> {
+  var charges =
+    Band.all.map(band => Charge { band, lines: 0, words: 0, rate: Rate(rate_of(band)), amount: 0 })
+  for item in items {
+    edit charge = charges[Int(item.band)]
+    charge.lines += 1
+    charge.words += item.words
+    charge.amount += Money(item.words * rate_of(item.band))
+  }
+
+  charges
 }
 
 fn expect_agreement(update: [Said], history: [Done]) {
@@ -149,15 +174,17 @@ fn expect_agreement(update: [Said], history: [Done]) {
   )
 
   for position, language in Language.all {
-    var total = 0
+    var items = List<WorkItem>()
     for at, said in update {
       var task = task_alone(said, history, language)
       if task is not :reuse(_) and update[..at].find(said) is some(first) { task = :repeat(first) }
-      expect quotes[position].work[at].task == task
-      total += rate_of(task) * said.sentence.letters.bytes.count(letter => letter is 'a'..='z')
+      words = said.sentence.letters.bytes.count(letter => letter is 'a'..='z')
+      items.push(WorkItem { task, band: band_of(task), words })
     }
 
-    expect quotes[position].total == Money(total)
+    expect quotes[position].work == items
+    expect quotes[position].charges == charges_for(items)
+    expect quotes[position].total == Money(items.sum(item => item.words * rate_of(item.band)))
   }
 }
 

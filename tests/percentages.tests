@@ -28,7 +28,9 @@ fn against(line: Str, source: Str, target: Str) -> (Task, Size, Money) {
     [RateCard { language: "de", currency: "SEK", per_word: rates }],
   )
 
-  (quotes[0].work[0].task, quotes[0].work[0].words, quotes[0].total)
+  item = quotes[0].work[0]
+  expect quotes[0].charges.all(charge => charge.lines == Int(charge.band == item.band))
+  (item.task, item.words, quotes[0].total)
 }
 
 fn unchanged(line: Str, target: Str) -> (Task, Size, Money) { against(line, line, target) }
