@@ -60,6 +60,14 @@ test "a change of case, spacing or punctuation is never reused" {
   expect quote([astrid(text)], [door], [formal], [german])[0].work[0].band == :near_95
 }
 
+test "unnamed placeholders that change places are never reused" {
+  (source, target) =
+    each(("%s har %d", "%d for %s"), (`{} av {:.1f}`, `{:.1f} of {}`), (`{} har %d`, `%d for {}`))
+  swapped = Translation { ..door, source, target }
+  expect quote([astrid(source)], [swapped], [formal], [german])[0].work[0].task
+    == :review(Review { translation: 0, doubt: :broken_placeholders })
+}
+
 test "an update without words costs nothing" {
   expect quote([], [door], [], [german])[0].total == 0
   expect quote([astrid(""), astrid("…"), astrid("%d")], [door], [], [german])[0].total == 0

@@ -1,7 +1,16 @@
 // Finds the placeholders that the game replaces with names and numbers, such as {name} and %d.
 
+import ./grammar
+
 // A stretch of a line, which is either text for a translator or one whole placeholder.
 pub type Piece = prose(Str) | placeholder(Str)
+
+pub spec fn Piece.part(self) -> grammar.Part {
+  match self {
+    :prose(text) => :prose(text.bytes)
+    :placeholder(text) => :placeholder(text.bytes)
+  }
+}
 
 // Whether the game formats a line with printf. In a plain line, a % directly after a digit or a
 // placeholder in braces is a percent sign, as in "10%ige". Any other % is read alike in both.
@@ -14,6 +23,9 @@ const printf_conversions = ascii_set("diuoxXfFeEgGcs")
 
 // A source decides this for its translations too, since a damaged one can't be trusted to.
 pub fn formatting_of(source: Str) -> Formatting {
+  claim (result == :printf) == grammar.uses_printf(source)
+
+  proof grammar.printf_needs_a_percent(source)
   if not source.has('%') { return :plain }
   is_printf = source.contains("%%") or list(source, :plain).any(found => found.starts_with("%"))
   if is_printf { :printf } else { :plain }
@@ -21,8 +33,16 @@ pub fn formatting_of(source: Str) -> Formatting {
 
 // Splits a text into its placeholders and the prose between them.
 pub fn split(text: Str, formatting: Formatting) -> List<Piece> {
+  spec is_printf = formatting == :printf
+  claim result.map(piece => piece.part()) == grammar.parts_of(text, is_printf)
+
   var pieces = List<Piece>(), prose_start = 0, at = 0
   while at < text.size {
+    invariant 0 <= prose_start <= at <= text.size
+    invariant pieces.map(piece => piece.part())
+        + grammar.parts_from(text, is_printf, prose_start, at)
+      == grammar.parts_of(text, is_printf)
+
     if placeholder_end(text, at) is some(end)
         and not (formatting == :plain and is_percent_sign(text, at, prose_start)) {
       if prose_start < at { pieces.push(:prose(text[prose_start..at])) }
@@ -44,6 +64,8 @@ fn is_percent_sign(text: [u8], at: Size, prose_start: Size) -> Bool {
 }
 
 fn placeholder_end(text: [u8], start: Size) -> Size? {
+  claim result == grammar.placeholder_end(text, start)
+
   match text[start] {
     '{' => braces_end(text, start)
     '%' => printf_end(text, start)
@@ -64,12 +86,22 @@ fn printf_end(text: [u8], start: Size) -> Size? {
 
 // Returns a text's placeholders, in order.
 pub fn list(text: Str, formatting: Formatting) -> List<Str> {
-  split(text, formatting)
-    .filter_map(piece => if piece is :placeholder(found) { some(found) } else { none })
+  claim result == grammar.placeholders_in(text, formatting == :printf)
+
+  pieces = split(text, formatting)
+  proof keeps_placeholders(pieces)
+  pieces.filter_map(piece => if piece is :placeholder(found) { some(found) } else { none })
+}
+
+proof fn keeps_placeholders(pieces: [Piece]) {
+  claim pieces.filter_map(piece => if piece is :placeholder(found) { some(found) } else { none })
+    == grammar.placeholders_among(pieces.map(piece => piece.part()))
 }
 
 // Returns true for a placeholder with no name or number, which takes whichever value comes next.
 pub fn is_positional(placeholder: Str) -> Bool {
+  claim result == grammar.is_unnamed(placeholder)
+
   if placeholder.starts_with("%") { return not placeholder.has('$') }
   placeholder == `{}` or placeholder.starts_with(`{:`)
 }
@@ -77,21 +109,32 @@ pub fn is_positional(placeholder: Str) -> Bool {
 // Returns true if the game would fill in the same values in both texts. Grammar may call for a
 // named placeholder to move or to be said twice, but positional ones have to keep their order.
 pub fn agree(source: Str, target: Str) -> Bool {
-  // No placeholder is lost, and none is made up.
-  spec in_source = list(source, formatting_of(source))
-  spec in_target = list(target, formatting_of(source))
-
-  claim if result {
-    every found in in_source { in_target.has(found) }
-  }
-
-  claim if result {
-    every found in in_target { in_source.has(found) }
-  }
+  claim result == are_intact(source, target)
 
   formatting = formatting_of(source)
   (wanted, given) = (list(source, formatting), list(target, formatting))
+  proof keeps_unnamed(wanted, grammar.placeholders_in(source, formatting == :printf))
+  proof keeps_unnamed(given, grammar.placeholders_in(target, formatting == :printf))
   wanted.all(found => given.has(found))
     and given.all(found => wanted.has(found))
     and wanted.filter(is_positional) == given.filter(is_positional)
+}
+
+// No placeholder is lost or made up, and the unnamed ones come in the same order.
+pub spec fn are_intact(source: [u8], target: [u8]) -> Bool {
+  wanted = grammar.placeholders_in(source, grammar.uses_printf(source))
+  given = grammar.placeholders_in(target, grammar.uses_printf(source))
+  (every found in wanted { given.has(found) })
+    and (every found in given { wanted.has(found) })
+    and wanted.filter(found => grammar.is_unnamed(found))
+      == given.filter(found => grammar.is_unnamed(found))
+}
+
+proof fn keeps_unnamed(texts: [Str], bytes: [[u8]]) {
+  require texts == bytes
+  claim texts.filter(is_positional) == bytes.filter(found => grammar.is_unnamed(found))
+
+  if texts.size > 0 {
+    keeps_unnamed(texts[..texts.size - 1], bytes[..bytes.size - 1])
+  }
 }

@@ -27,7 +27,7 @@ pub spec fn reuses_only_full_matches(
         and earlier[used].source == lines[at].text
         and earlier[used].speaker == lines[at].speaker
         and earlier[used].note == script.note_of(lines[at].speaker, notes)
-        and placeholders.agree(lines[at].text, earlier[used].target)
+        and placeholders.are_intact(lines[at].text, earlier[used].target)
     }
   }
 }

@@ -100,7 +100,7 @@ pub spec fn fits_match(task: Task, line: Utterance, found: Match?, earlier: [Tra
     and earlier[at].source == line.text
     and earlier[at].speaker == line.speaker
     and earlier[at].note == line.note
-    and placeholders.agree(line.text, earlier[at].target)
+    and placeholders.are_intact(line.text, earlier[at].target)
 }
 
 // A later occurrence is reused if the first one is, and otherwise repeats it.

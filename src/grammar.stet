@@ -1,0 +1,91 @@
+// Says what a placeholder is, for the claims. It shares nothing with the code that finds them.
+
+pub spec type Part = prose(List<u8>) | placeholder(List<u8>)
+
+// text[start..end] is a pair of braces, with no other braces or whitespace inside.
+pub spec fn is_in_braces(text: [u8], start: Int, end: Int) -> Bool {
+  0 <= start < end - 1 < text.size
+    and text[start] == '{'
+    and text[end - 1] == '}'
+    and every at in start + 1..end - 1 { not ends_braces(text[at]) }
+}
+
+spec fn ends_braces(byte: u8) -> Bool { byte is '{' | '}' or byte.is_space() }
+
+spec fn is_option(byte: u8) -> Bool { byte is '0'..='9' | '$' | '-' | '+' | '#' | '.' | '*' }
+spec fn is_length(byte: u8) -> Bool { byte is 'h' | 'l' | 'L' | 'j' | 'z' | 't' }
+
+spec fn is_conversion(byte: u8) -> Bool {
+  byte is 'c'..='g' | 'E'..='G' | 'i' | 'o' | 's' | 'u' | 'x' | 'X'
+}
+
+// text[start..end] is a %, any options, any lengths and a conversion, as in %-5ld.
+pub spec fn is_for_printf(text: [u8], start: Int, end: Int) -> Bool {
+  0 <= start < end - 1 < text.size
+    and text[start] == '%'
+    and is_conversion(text[end - 1])
+    and every at in start + 1..end - 1 {
+      is_length(text[at]) or (is_option(text[at]) and not is_length(text[at - 1]))
+    }
+}
+
+pub spec fn is_placeholder(text: [u8], start: Int, end: Int) -> Bool {
+  is_in_braces(text, start, end) or is_for_printf(text, start, end)
+}
+
+pub spec fn placeholder_end(text: [u8], start: Int) -> Int? {
+  claim if result is some(end) { is_placeholder(text, start, end) }
+  claim if result is none {
+    every end in 0..text.size + 1 { not is_placeholder(text, start, end) }
+  }
+
+  range_list(0, text.size + 1).find_where(end => is_placeholder(text, start, end))
+}
+
+// A text's placeholders and the prose between them, read from left to right.
+pub spec fn parts_of(text: [u8], is_printf: Bool) -> [Part] { parts_from(text, is_printf, 0, 0) }
+
+// The parts that follow a placeholder which ended at `start`, if there's only prose up to `at`.
+pub spec fn parts_from(text: [u8], is_printf: Bool, start: Int, at: Int) -> [Part] {
+  require 0 <= start <= at <= text.size
+  decreases text.size - at
+  claim every part in result {
+    if part is :placeholder(found) { found.size > 0 and text.has(found[0]) }
+  }
+
+  prose: [Part] = if start < at { [:prose(text[start..at])] } else { [] }
+  if at == text.size { return prose }
+
+  follows_number = at > 0 and (text[at - 1] is '0'..='9' or (at == start and text[at - 1] == '}'))
+  is_percent_sign = text[at] == '%' and follows_number and not is_printf
+  if not is_percent_sign and placeholder_end(text, at) is some(end) {
+    return prose + [:placeholder(text[at..end])] + parts_from(text, is_printf, end, end)
+  }
+
+  is_doubled = text[at] == '%' and text.get(at + 1) == '%'
+  parts_from(text, is_printf, start, if is_doubled { at + 2 } else { at + 1 })
+}
+
+pub spec fn placeholders_in(text: [u8], is_printf: Bool) -> [[u8]] {
+  placeholders_among(parts_of(text, is_printf))
+}
+
+pub spec fn placeholders_among(parts: [Part]) -> [[u8]] {
+  parts.filter_map(part => if part is :placeholder(found) { some(found) } else { none })
+}
+
+// A source is formatted with printf if it has %%, or a placeholder that can't be a percent sign.
+pub spec fn uses_printf(source: [u8]) -> Bool {
+  source.contains("%%") or any found in placeholders_in(source, false) { found.starts_with("%") }
+}
+
+// It has no name or number, as in %d, {} and {:>3}.
+pub spec fn is_unnamed(placeholder: [u8]) -> Bool {
+  (placeholder.starts_with("%") and not placeholder.has('$'))
+    or placeholder == `{}`
+    or placeholder.starts_with(`{:`)
+}
+
+pub proof fn printf_needs_a_percent(source: [u8]) {
+  claim if uses_printf(source) { source.has('%') }
+}
