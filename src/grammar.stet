@@ -1,4 +1,6 @@
-// Says what a placeholder is, for the claims. It shares nothing with the code that finds them.
+// Says what placeholders and words are, for the claims. It calls none of the code that finds them.
+
+import unicode
 
 pub spec type Part = prose(List<u8>) | placeholder(List<u8>)
 
@@ -88,4 +90,51 @@ pub spec fn is_unnamed(placeholder: [u8]) -> Bool {
 
 pub proof fn printf_needs_a_percent(source: [u8]) {
   claim if uses_printf(source) { source.has('%') }
+}
+
+// Only a source's prose has words.
+pub spec fn word_count(source: [u8]) -> Int {
+  parts_of(source, uses_printf(source)).sum(part => part.words())
+}
+
+pub spec fn Part.words(self) -> Int {
+  if self is :prose(prose) { words_in(prose) } else { 0 }
+}
+
+pub spec fn words_in(prose: [u8]) -> Int {
+  chars = chars_of(prose)
+  range_list(0, chars.size).count(at => starts_word(chars, at))
+}
+
+// A letter or a digit starts a word, unless it follows one, directly or after a mark that joins.
+pub spec fn starts_word(chars: [Char], at: Int) -> Bool {
+  0 <= at < chars.size
+    and is_letter_or_digit(chars[at])
+    and not is_in_word(chars, at - 1)
+    and not (at >= 2
+      and is_in_word(chars, at - 2)
+      and joins(chars[at - 2], chars[at - 1], chars[at]))
+}
+
+// It's a letter or a digit, or an accent on one.
+pub spec fn is_in_word(chars: [Char], at: Int) -> Bool {
+  if not 0 <= at < chars.size { return false }
+  is_letter_or_digit(chars[at])
+    or (unicode.category(chars[at]) is :nonspacing_mark | :spacing_mark
+      and is_in_word(chars, at - 1))
+}
+
+spec fn is_letter_or_digit(c: Char) -> Bool { unicode.is_letter(c) or unicode.is_digit(c) }
+
+spec fn joins(left: Char, mark: Char, right: Char) -> Bool {
+  is_hyphen = mark is '-' | '\u{ad}' | '\u{2010}' | '\u{2011}'
+  is_apostrophe = mark is '\'' | '’'
+  is_decimal_comma = mark == ',' and left is '0'..='9' and right is '0'..='9'
+  is_hyphen or is_apostrophe or is_decimal_comma or mark is ':' | '.' | '_'
+}
+
+pub spec fn chars_of(text: [u8]) -> [Char] { utf8_chars(text).map(point => char_of(point)) }
+
+spec fn char_of(point: Int) -> Char {
+  if 0 <= point < 0x11_0000 { Char.of(u32(point)) else ' ' } else { ' ' }
 }

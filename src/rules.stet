@@ -1,15 +1,15 @@
 // The rules that every quote keeps, in terms of just what the caller passes in and gets back.
 
+import ./grammar
 import ./memory { Translation }
 import ./placeholders
 import ./script { Line, SpeakerNote }
-import ./words
 import ./work { WorkItem }
 
 // Each line has one item, with all of the line's words, in the band that its task belongs to.
 pub spec fn lists_every_line(items: [WorkItem], lines: [Line]) -> Bool {
   items.size == lines.size and every at, item in items {
-    item.words == words.count(lines[at].text) and item.band.covers(item.task)
+    item.words == grammar.word_count(lines[at].text) and item.band.covers(item.task)
   }
 }
 

@@ -1,6 +1,7 @@
 // Splits a line into the words that are counted and compared.
 
 import unicode
+import ./grammar
 import ./placeholders
 
 // A word is kept without its case and with its accents composed, so that only its spelling counts.
@@ -9,12 +10,30 @@ pub type Token = word(Text) | placeholder
 
 // Returns a source text's words and placeholders in order, without its spaces and punctuation.
 pub fn tokens(text: Str) -> List<Token> {
+  claim result.count(token => token is :word(_)) == grammar.word_count(text)
+  claim result.count(token => token is :placeholder)
+    == grammar.placeholders_in(text, grammar.uses_printf(text)).size
+
   var found = List<Token>()
-  for piece in placeholders.split(text, placeholders.formatting_of(text)) {
+  pieces = placeholders.split(text, placeholders.formatting_of(text))
+  spec parts = pieces.map(piece => piece.part())
+  for at, piece in pieces {
+    invariant found.count(token => token is :word(_)) == parts[..at].sum(part => part.words())
+    invariant found.count(token => token is :placeholder)
+      == grammar.placeholders_among(parts[..at]).size
+
+    spec before = found
     match piece {
       :placeholder(_) => found.push(:placeholder)
       :prose(prose) => {
-        for word in words_in(prose) { found.push(:word(unicode.fold_simple(unicode.nfc(word)))) }
+        for done, word in words_in(prose) {
+          invariant found.count(token => token is :word(_))
+            == before.count(token => token is :word(_)) + done
+          invariant found.count(token => token is :placeholder)
+            == before.count(token => token is :placeholder)
+
+          found.push(:word(unicode.fold_simple(unicode.nfc(word))))
+        }
       }
     }
   }
@@ -23,25 +42,48 @@ pub fn tokens(text: Str) -> List<Token> {
 }
 
 // Returns how many words a translator is paid for.
-pub fn count(text: Str) -> Size { tokens(text).count(token => token is :word(_)) }
+pub fn count(text: Str) -> Size {
+  claim result == grammar.word_count(text)
+
+  tokens(text).count(token => token is :word(_))
+}
 
 // A word is a run of letters and digits, or several that are joined by single marks.
 fn words_in(prose: Str) -> List<Str> {
-  var found = List<Str>(), start = 0, end = 0
-  for (at, c) in unicode.char_indices(prose) {
+  claim result.size == grammar.words_in(prose)
+
+  spec chars = prose.char_list()
+  prove grammar.chars_of(prose) == chars
+  spec var done = 0
+  var found = List<Str>(), start = 0, end = 0, at = 0
+  var second_last: Char = ' ', last: Char = ' '
+  for c in prose.chars {
+    invariant 0 <= done <= chars.size and _rest.chars.remaining() == chars[done..]
+    invariant 0 <= start <= end <= at and done <= at and (start < end or end == 0)
+    invariant if done >= 1 { last == chars[done - 1] }
+    invariant if done >= 2 { second_last == chars[done - 2] }
+    invariant grammar.is_in_word(chars, done - 1) == (start < end and end == at)
+    invariant (grammar.is_in_word(chars, done - 2) and end != at)
+      == (start < end and end + last.utf8_size() == at)
+    invariant found.size + Int(start < end)
+      == range_list(0, done).count(i => grammar.starts_word(chars, i))
+
     is_in_word = start < end and end == at
-    if not (unicode.is_letter(c) or unicode.is_digit(c) or (is_in_word and is_accent(c))) {
-      continue
+    if unicode.is_letter(c) or unicode.is_digit(c) or (is_in_word and is_accent(c)) {
+      if start == end {
+        start = at
+      } else if not is_in_word
+          and not (end + last.utf8_size() == at and is_joint(second_last, last, c)) {
+        found.push(prose[start..end])
+        start = at
+      }
+
+      end = at + c.utf8_size()
     }
 
-    if start == end {
-      start = at
-    } else if not is_in_word and not is_joint(prose, end, at) {
-      found.push(prose[start..end])
-      start = at
-    }
-
-    end = at + c.utf8_size()
+    (second_last, last) = (last, c)
+    at += c.utf8_size()
+    spec done += 1
   }
 
   if start < end { found.push(prose[start..end]) }
@@ -50,11 +92,11 @@ fn words_in(prose: Str) -> List<Str> {
 
 fn is_accent(c: Char) -> Bool { unicode.category(c) is :nonspacing_mark | :spacing_mark }
 
-// Returns true if the gap between two runs leaves them one word, as in "e-post", "EU:s" and "3,5".
-fn is_joint(prose: Str, gap_start: Size, gap_end: Size) -> Bool {
-  match prose[gap_start..gap_end] {
-    "-" | "\u{ad}" | "\u{2010}" | "\u{2011}" | "'" | "’" | ":" | "." | "_" => true
-    "," => prose[gap_start - 1].is_digit() and prose[gap_end].is_digit()
+// Returns true if a mark between two runs leaves them one word, as in "e-post", "EU:s" and "3,5".
+fn is_joint(left: Char, mark: Char, right: Char) -> Bool {
+  match mark {
+    '-' | '\u{ad}' | '\u{2010}' | '\u{2011}' | '\'' | '’' | ':' | '.' | '_' => true
+    ',' => left.is_digit() and right.is_digit()
     else => false
   }
 }

@@ -34,3 +34,50 @@ test "a placeholder adds no words to any text" (text: Text) {
   expected = if text.starts_with("%") { count("1" + text) - 1 } else { count(text) }
   expect count(`{player_name}` + text) == expected
 }
+
+// The count is proved, but not how each word is spelled. So this builds texts whose words it knows.
+
+table Run    | written: Str | compared: Str {
+  lower      | "hem"        | "hem"
+  upper      | "ÖL"         | "öl"
+  decomposed | "Ga\u{30a}"  | "gå"
+  greek      | "Σος"        | "σοσ"
+  digits     | "35"         | "35"
+}
+
+table Gap      | written: Str | joins: Bool {
+  nothing      | ""           | true
+  hyphen       | "-"          | true
+  wide_hyphen  | "\u{2011}"   | true
+  apostrophe   | "’"          | true
+  colon        | ":"          | true
+  comma        | ","          | false
+  space        | " "          | false
+  dash         | "–"          | false
+  two_hyphens  | "--"         | false
+  stray_accent | " \u{30a}"   | false
+  braces       | `{n}`        | false
+}
+
+test "each word is spelled as it's written, apart from its case" (
+  first: Run,
+  rest: List<(Gap, Run)>,
+) {
+  var text = Text(first.written), word = Text(first.compared), last = first
+  var expected = List<Token>()
+  for (gap, run) in rest {
+    if gap.joins or (gap == :comma and last == :digits and run == :digits) {
+      word.add(gap.written)
+    } else {
+      expected.push(:word(replace(edit word, "")))
+      if gap == :braces { expected.push(:placeholder) }
+    }
+
+    text.add(gap.written + run.written)
+    word.add(run.compared)
+    last = run
+  }
+
+  expected.push(:word(word))
+  expect tokens(text) == expected
+}
