@@ -1,5 +1,7 @@
 // Grades how alike two lines are, word by word.
 
+import ./likeness
+
 // Stands for a word or a placeholder. Equal tokens have equal ids.
 pub type TokenId = Size
 
@@ -15,6 +17,9 @@ pub fn max_edits(token_count: Size) -> Size { token_count * (100 - min_score) / 
 // Grades two texts that aren't identical, by the share of the longer one's tokens that need no
 // edit, rounded down. Returns none if they aren't near.
 pub fn grade(a: [TokenId], b: [TokenId]) -> Score? {
+  claim if result is some(score) { score == likeness.percent(a, b) }
+  claim (result is none) == (likeness.percent(a, b) < 75)
+
   longer = max(a.size, b.size)
   if longer == 0 or (a.size - b.size).abs() > max_edits(longer) { return none }
   Score.of(min(100 * (longer - edit_distance(a, b)) / longer, 99))
@@ -22,21 +27,41 @@ pub fn grade(a: [TokenId], b: [TokenId]) -> Score? {
 
 // Counts the tokens that have to be added, removed or replaced to turn `a` into `b`.
 fn edit_distance(a: [TokenId], b: [TokenId]) -> Int {
+  claim result == likeness.distance(a, b)
+
   // Most edits leave the start and the end of a line alone, so those are skipped.
   shorter = min(a.size, b.size)
   var head = 0, tail = 0
   while head < shorter and a[head] == b[head] { head += 1 }
-  while head + tail < shorter and a[a.size - 1 - tail] == b[b.size - 1 - tail] { tail += 1 }
+  while head + tail < shorter and a[a.size - 1 - tail] == b[b.size - 1 - tail] {
+    invariant every at in a.size - tail..a.size { a[at] == b[at + b.size - a.size] }
+
+    tail += 1
+  }
+
+  proof likeness.same_end_is_free(a, b, tail)
+  proof likeness.same_start_is_free(a[..a.size - tail], b[..b.size - tail], head)
   levenshtein(a[head..a.size - tail], b[head..b.size - tail])
 }
 
 fn levenshtein(a: [TokenId], b: [TokenId]) -> Int {
+  claim result == likeness.distance(a, b)
+
   // row[j] is the distance from the part of `a` that's done to b[..j].
   var row = List.filled_by(b.size + 1, j => Int(j))
   for i, token in a {
+    invariant row.size == b.size + 1
+    invariant every k in 0..row.size { row[k] == likeness.distance(a[..i], b[..k]) }
+
     var diagonal = replace(edit row[0], i + 1)
     for j, other in b {
+      invariant row.size == b.size + 1
+      invariant diagonal == likeness.distance(a[..i], b[..j])
+      invariant every k in 0..j + 1 { row[k] == likeness.distance(a[..i + 1], b[..k]) }
+      invariant every k in j + 1..row.size { row[k] == likeness.distance(a[..i], b[..k]) }
+
       cheapest = min(diagonal + Int(token != other), min(row[j], row[j + 1]) + 1)
+      prove cheapest == likeness.distance(a[..i + 1], b[..j + 1])
       diagonal = replace(edit row[j + 1], cheapest)
     }
   }
