@@ -1,5 +1,6 @@
 // Finds the texts that are near a given one, without comparing it with them all.
 
+import ./likeness
 import ./similarity { Score, TokenId }
 import ./words { Token }
 
@@ -9,21 +10,64 @@ pub type TextId = Size
 pub data Hit { text: TextId, score: Score }
 
 pub type Index {
+  pub readonly texts: ProofOnly<List<Text>> = proof_only([]),
   text_ids: Map<Text, TextId> = Map(),
   token_ids: Map<Token, TokenId> = Map(),
   tokens_of_text: List<List<TokenId>> = [],
   texts_with_token: List<List<TextId>> = [],
 }
+  claim @tokens_of_text.size == @texts.size and @texts_with_token.size == @token_ids.size
+  claim every id, text in @texts { @text_ids.get(text) == id }
+  claim every text, id in @text_ids { id < @texts.size and @texts[id] == text }
+  claim are_numbered(@token_ids)
+  claim every id, text in @texts {
+    id < @tokens_of_text.size and stand_for(@tokens_of_text[id], words.tokens(text), @token_ids)
+  }
+  claim every id, tokens in @tokens_of_text { is_listed(id, tokens, @texts_with_token) }
 
-pub fn Index.new() -> Index { Index {} }
+// No two tokens share an id, and the next id is free.
+spec fn are_numbered(token_ids: Map<Token, TokenId>) -> Bool {
+  every token, id in token_ids {
+    id < token_ids.size and every other, other_id in token_ids {
+      if id == other_id { token == other }
+    }
+  }
+}
+
+spec fn stand_for(ids: [TokenId], tokens: [Token], token_ids: Map<Token, TokenId>) -> Bool {
+  ids.size == tokens.size and every at, token in tokens { token_ids.get(token) == ids[at] }
+}
+
+// The text can be found from each of its tokens.
+spec fn is_listed(text: Int, tokens: [TokenId], texts_with_token: [List<TextId>]) -> Bool {
+  every token in tokens {
+    token < texts_with_token.size and any id in texts_with_token[token] { id == text }
+  }
+}
+
+pub fn Index.new() -> Index {
+  claim result.texts.is_empty()
+
+  Index {}
+}
 
 // Adds a text, unless it's there already, and returns its id.
 pub fn Index.add(edit self, text: Str) -> TextId {
+  claim @texts == if (old @texts).has(text) { old @texts } else { old @texts + [text] }
+  claim result < @texts.size and @texts[result] == text
+
   if @find(text) is some(known) { return known }
 
   id = @tokens_of_text.size
   var tokens = List<TokenId>()
-  for token in words.tokens(text) {
+  spelled = words.tokens(text)
+  for at, token in spelled {
+    invariant @texts_with_token.size == @token_ids.size and are_numbered(@token_ids)
+    invariant every known, known_id in old @token_ids { @token_ids.get(known) == known_id }
+    invariant every other, ids in @tokens_of_text { is_listed(other, ids, @texts_with_token) }
+    invariant stand_for(tokens, spelled[..at], @token_ids)
+    invariant is_listed(id, tokens, @texts_with_token)
+
     unused_id = @token_ids.size
     token_id = @token_ids.get_or_insert(token, unused_id)
     if token_id == unused_id { @texts_with_token.push([]) }
@@ -31,19 +75,33 @@ pub fn Index.add(edit self, text: Str) -> TextId {
     tokens.push(token_id)
   }
 
+  @texts = proof_only(@texts + [text])
   @text_ids[text] = id
   @tokens_of_text.push(tokens)
   id
 }
 
 // Returns the id of exactly this text.
-pub fn Index.find(self, text: Str) -> TextId? { @text_ids.get(text) }
+pub fn Index.find(self, text: Str) -> TextId? {
+  claim if result is some(id) { id < @texts.size }
+  claim every id, other in @texts { (other == text) == (result == id) }
+
+  @text_ids.get(text)
+}
 
 // Returns all the other texts that are near this one, in no particular order.
 pub fn Index.near(self, text: Str) -> List<Hit> {
+  claim every hit in result { @is_graded(hit, text) }
+  claim every id in 0..@texts.size { @is_covered(id, text, result) }
+
   // Words that no text has can share an id, since they're only compared with words that one has.
-  tokens: List<TokenId> =
-    words.tokens(text).map(token => @token_ids.get(token) else @token_ids.size)
+  spelled = words.tokens(text)
+  tokens: List<TokenId> = spelled.map(token => @token_ids.get(token) else @token_ids.size)
+  prove every id, other in @texts {
+    other == text or likeness.score(text, other) == likeness.percent(tokens, @tokens_of_text[id])
+  } by {
+    likeness.only_equality_matters(spelled, words.tokens(other), tokens, @tokens_of_text[id])
+  }
 
   var hits = List<Hit>(), is_seen = List.filled(@tokens_of_text.size, false)
   if @find(text) is some(itself) { is_seen[itself] = true }
@@ -51,15 +109,53 @@ pub fn Index.near(self, text: Str) -> List<Hit> {
   // A near text lacks at most `max_edits` of the tokens, so it has one of any group that's larger.
   // The rarest tokens make the group that leads to the fewest texts.
   by_rarity = tokens.sorted_by(token => @texts_with(token).size)
-  for token in by_rarity.first_items(similarity.max_edits(tokens.size) + 1) {
-    for candidate in @texts_with(token) {
+  rarest = by_rarity.first_items(similarity.max_edits(tokens.size) + 1)
+  for done, token in rarest {
+    invariant @has_graded(is_seen, text, hits) and @has_seen_all_with(rarest[..done], is_seen)
+
+    candidates = @texts_with(token)
+    for tried, candidate in candidates {
+      invariant @has_graded(is_seen, text, hits) and @has_seen_all_with(rarest[..done], is_seen)
+      invariant every id in candidates[..tried] { id < is_seen.size and is_seen[id] }
+
       if replace(edit is_seen[candidate], true) { continue }
       score = similarity.grade(tokens, @tokens_of_text[candidate]) else continue
       hits.push(Hit { text: candidate, score })
     }
   }
 
+  prove every id in 0..@texts.size {
+    is_seen[id] or likeness.percent(tokens, @tokens_of_text[id]) < 75
+  } by {
+    likeness.near_lines_share_a_token(tokens, @tokens_of_text[id], by_rarity, rarest.size)
+  }
+
   hits
+}
+
+pub spec fn Index.is_graded(self, hit: Hit, text: Str) -> Bool {
+  hit.text < @texts.size and hit.score == likeness.score(text, @texts[hit.text])
+}
+
+// The text with this id is among the hits, if it's near.
+pub spec fn Index.is_covered(self, id: Int, text: Str, hits: [Hit]) -> Bool {
+  require 0 <= id < @texts.size
+
+  not 75 <= likeness.score(text, @texts[id]) <= 99 or any hit in hits { hit.text == id }
+}
+
+spec fn Index.has_graded(self, is_seen: [Bool], text: Str, hits: [Hit]) -> Bool {
+  is_seen.size == @texts.size
+    and (every hit in hits { @is_graded(hit, text) })
+    and every id, other in @texts {
+      if is_seen[id] { @is_covered(id, text, hits) } else { other != text }
+    }
+}
+
+spec fn Index.has_seen_all_with(self, tokens: [TokenId], is_seen: [Bool]) -> Bool {
+  every id, ids in @tokens_of_text {
+    is_seen.get(id) == true or every token in tokens { not ids.has(token) }
+  }
 }
 
 fn Index.texts_with(self, token: TokenId) -> [TextId] {

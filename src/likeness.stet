@@ -1,4 +1,10 @@
-// Says how alike two lists of tokens are, for the claims, with the facts that the search relies on.
+// Says how alike two lines are, for the claims, with the facts that the search relies on.
+
+import ./words
+
+pub spec fn score(line: Str, source: Str) -> Int {
+  if line == source { 100 } else { percent(words.tokens(line), words.tokens(source)) }
+}
 
 // The fewest tokens that have to be added, removed or replaced to turn `a` into `b`.
 pub spec fn distance<T: Exact + Equal>(a: [T], b: [T]) -> Int {
@@ -52,5 +58,58 @@ pub proof fn same_start_is_free<T: Exact + Equal>(a: [T], b: [T], head: Int) {
     same_start_is_free(a[..a.size - 1], b, min(head, a.size - 1))
     same_start_is_free(a, b[..b.size - 1], min(head, b.size - 1))
     same_start_is_free(a[..a.size - 1], b[..b.size - 1], min(head, min(a.size, b.size) - 1))
+  }
+}
+
+// Tokens can be replaced by ids, as long as the same pairs are equal.
+pub proof fn only_equality_matters<T: Exact + Equal, Id: Exact + Equal>(
+  a: [T],
+  b: [T],
+  a_ids: [Id],
+  b_ids: [Id],
+) {
+  require a.size == a_ids.size and b.size == b_ids.size
+  require every i in 0..a.size {
+    every j in 0..b.size { (a[i] == b[j]) == (a_ids[i] == b_ids[j]) }
+  }
+
+  decreases a.size + b.size
+  claim distance(a, b) == distance(a_ids, b_ids)
+
+  if a.size > 0 and b.size > 0 {
+    (i, j) = (a.size - 1, b.size - 1)
+    only_equality_matters(a[..i], b, a_ids[..i], b_ids)
+    only_equality_matters(a, b[..j], a_ids, b_ids[..j])
+    only_equality_matters(a[..i], b[..j], a_ids[..i], b_ids[..j])
+  }
+}
+
+proof fn only_shared_tokens_are_kept<T: Exact + Equal>(a: [T], b: [T], known: [T]) {
+  require every token in b { known.has(token) }
+  decreases a.size + b.size
+  claim max(a.size, b.size) - distance(a, b) <= a.count(token => known.has(token))
+
+  if a.size > 0 and b.size > 0 {
+    (i, j) = (a.size - 1, b.size - 1)
+    only_shared_tokens_are_kept(a[..i], b, known)
+    only_shared_tokens_are_kept(a, b[..j], known)
+    only_shared_tokens_are_kept(a[..i], b[..j], known)
+  }
+}
+
+// However a line's tokens are ordered, a near line has one of the first quarter, or the next one.
+pub proof fn near_lines_share_a_token<T: Exact + Equal>(a: [T], b: [T], ordered: [T], tried: Int) {
+  require is_permutation(ordered, a) and min(a.size / 4 + 1, a.size) <= tried <= a.size
+  claim if percent(a, b) >= 75 {
+    any at in 0..tried { b.has(ordered[at]) }
+  }
+
+  only_shared_tokens_are_kept(a, b, b)
+  prove ordered.count(token => b.has(token)) == a.count(token => b.has(token))
+  count_join(ordered[..tried], ordered[tried..], token => b.has(token))
+  count_range(ordered[..tried], token => b.has(token))
+  count_range(ordered[tried..], token => b.has(token))
+  prove if percent(a, b) >= 75 {
+    a.size > 0 and 4 * a.count(token => b.has(token)) >= 3 * a.size
   }
 }
