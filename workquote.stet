@@ -1,6 +1,7 @@
 // Sorts a game's text into reused, repeated, nearly translated and new lines, and prices the work
 // for each language.
 
+import ./src/grammar
 import ./src/memory { Match, Memory, Translation }
 import ./src/pricing { Charge, Money, Rates }
 import ./src/problem { Problem }
@@ -35,6 +36,19 @@ export fn quote(
       and every at, card in cards { keeps_rules(result[at], card, lines, earlier, notes) }
   }
 
+  // An update is refused if it has a fault, and only for one that it has.
+  claim if succeeds {
+    are_valid(cards) and every at in 0..notes.size { not script.is_contradiction(at, notes) }
+  }
+
+  claim if fails :conflicting_note(at) { script.is_contradiction(at, notes) }
+  claim if fails :repeated_language(at) { repeats_a_language(at, cards) }
+  claim if fails :negative_rate(at) { has_a_negative_rate(at, cards) }
+  claim if fails :price_too_large(at) {
+    at < cards.size
+      and pricing.is_too_dear(lines.sum(line => grammar.word_count(line.text)), cards[at].per_word)
+  }
+
   check_cards(cards)
   utterances = script.in_context(lines, notes)
   firsts = script.first_occurrences(utterances)
@@ -54,6 +68,8 @@ export fn quote(
     prove rules.charges_new_text_once(items, lines)
     prove rules.repeats_only_paid_work(items, lines)
     prove rules.discounts_only_with_a_match(items, card.language, earlier)
+    prove items.map(item => Int(item.words)) == lines.map(line => grammar.word_count(line.text))
+    prove items.sum(item => item.words) == lines.sum(line => grammar.word_count(line.text))
     quotes.push(priced(items, card) else fail :price_too_large(at))
   }
 
@@ -93,7 +109,27 @@ export fn describe(refusal: Problem) -> Text { "{refusal}" }
 // Text that isn't UTF-8 stops a call of `quote` without saying where it is, so test it with this.
 export fn is_utf8(text: [u8]) -> Bool { text.utf8() is not none }
 
+spec fn are_valid(cards: [RateCard]) -> Bool {
+  every at in 0..cards.size {
+    not repeats_a_language(at, cards) and not has_a_negative_rate(at, cards)
+  }
+}
+
+spec fn repeats_a_language(at: Int, cards: [RateCard]) -> Bool {
+  0 <= at < cards.size and any other in cards[..at] { other.language == cards[at].language }
+}
+
+spec fn has_a_negative_rate(at: Int, cards: [RateCard]) -> Bool {
+  0 <= at < cards.size and any rate in cards[at].per_word.listed() { rate < 0 }
+}
+
 fn check_cards(cards: [RateCard]) fails Problem {
+  claim succeeds == are_valid(cards)
+  claim if fails {
+    (fails :repeated_language(at) and repeats_a_language(at, cards))
+      or (fails :negative_rate(at) and has_a_negative_rate(at, cards))
+  }
+
   for at, card in cards {
     if cards[..at].any(other => other.language == card.language) { fail :repeated_language(at) }
     if Band.all.any(band => card.per_word.of(band) < 0) { fail :negative_rate(at) }
@@ -114,11 +150,16 @@ fn look_up(known: Memory, utterances: [Utterance], firsts: [Size]) -> List<List<
 
 // Returns none if a price is too large to hold.
 fn priced(take items: List<WorkItem>, card: RateCard) -> Quote? {
+  proved require every rate in card.per_word.listed() { rate >= 0 }
   claim if result is some(made) { made.work == old items and adds_up(made, card) }
+  claim if result is none {
+    pricing.is_too_dear(items.sum(item => item.words), card.per_word)
+  }
 
   charges = try pricing.itemize(items, card.per_word)
   proof pricing.charges_every_word_once(charges, items, card.per_word)
   proof pricing.counts_every_line_once(charges, items, card.per_word)
+  proof pricing.total_fits(charges, items, card.per_word)
   total = try pricing.total(charges)
   Quote { language: card.language, currency: card.currency, work: items, charges, total }
 }

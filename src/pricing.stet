@@ -44,7 +44,9 @@ const rate_units_per_hundredth = 100
 
 // Returns a charge for every band in order, or none if an amount is too large to hold.
 pub fn itemize(items: [WorkItem], rates: Rates) -> List<Charge>? {
+  proved require every rate in rates.listed() { rate >= 0 }
   claim if result is some(charges) { is_itemized(charges, items, rates) }
+  claim if result is none { is_too_dear(items.sum(item => item.words), rates) }
 
   var charges = List<Charge>()
   for band in Band.all { charges.push(try charge_for(band, items, rates)) }
@@ -53,11 +55,15 @@ pub fn itemize(items: [WorkItem], rates: Rates) -> List<Charge>? {
 }
 
 fn charge_for(band: Band, items: [WorkItem], rates: Rates) -> Charge? {
+  proved require every rate in rates.listed() { rate >= 0 }
   claim if result is some(charge) { charge.band == band and is_right(charge, items, rates) }
+  claim if result is none { is_too_dear(items.sum(item => item.words), rates) }
 
   lines = items.count(item => item.band == band)
   words = items.sum(item => if item.band == band { item.words } else { 0 })
   rate = rates.of(band)
+  prove 0 <= words <= items.sum(item => item.words)
+  prove 0 <= words * rate.units <= items.sum(item => item.words) * rate.units
   hundredths = try rate.units.mul_div(words, rate_units_per_hundredth, :half_up)
   Charge { band, lines, words, rate, amount: Money.units(hundredths) }
 }
@@ -65,6 +71,9 @@ fn charge_for(band: Band, items: [WorkItem], rates: Rates) -> Charge? {
 // Adds up the charges, or returns none if the sum is too large to hold.
 pub fn total(charges: [Charge]) -> Money? {
   claim if result is some(sum) { sum == charges.sum(charge => charge.amount) }
+  claim if result is none and (every charge in charges { charge.amount >= 0 }) {
+    charges.sum(charge => charge.amount.units) > Int.max_value()
+  }
 
   var sum: Money = 0
   for charge in charges { sum = try sum.checked_add(charge.amount) }
@@ -82,12 +91,16 @@ pub spec fn is_right(charge: Charge, items: [WorkItem], rates: Rates) -> Bool {
   charge.lines == items.count(item => item.band == charge.band)
     and charge.words == words_in(charge.band, items)
     and charge.rate == rates.listed()[Int(charge.band)]
-    and -50 <= rounded_by <= 50
-    and (if charge.rate >= 0 { rounded_by != -50 })
+    and -50 < rounded_by <= 50
 }
 
 pub spec fn words_in(band: Band, items: [WorkItem]) -> Int {
   items.sum(item => if item.band == band { item.words } else { 0 })
+}
+
+// At one of the rates, the words would cost over 9e18 hundredths. Money holds up to 9.22e18.
+pub spec fn is_too_dear(words: Int, rates: Rates) -> Bool {
+  any rate in rates.listed() { words * rate.units > 100 * 9_000_000_000_000_000_000 }
 }
 
 // No word is charged twice, and none is left out.
@@ -108,4 +121,39 @@ pub proof fn counts_every_line_once(charges: [Charge], items: [WorkItem], rates:
 
   prove charges.sum(charge => charge.lines)
     == Band.all.sum(band => items.count(item => item.band == band))
+}
+
+pub proof fn total_fits(charges: [Charge], items: [WorkItem], rates: Rates) {
+  require is_itemized(charges, items, rates), every rate in rates.listed() { rate >= 0 }
+  claim every charge in charges { charge.amount >= 0 }
+  claim is_too_dear(items.sum(item => item.words), rates)
+    or charges.sum(charge => charge.amount.units) <= Int.max_value()
+
+  prove every charge in charges { charge.words >= 0 and charge.rate >= 0 }
+
+  charges_every_word_once(charges, items, rates)
+  costs_no_more_than_at(highest(rates.listed()).units, charges)
+}
+
+spec fn highest(rates: [Rate]) -> Rate {
+  require rates.size > 0
+  claim rates.has(result) and every rate in rates { rate <= result }
+
+  if rates.size == 1 or rates[0] > highest(rates[1..]) { rates[0] } else { highest(rates[1..]) }
+}
+
+proof fn costs_no_more_than_at(rate_units: Int, charges: [Charge]) {
+  require every charge in charges {
+    charge.words >= 0
+      and charge.rate.units <= rate_units
+      and charge.amount.units * 100 <= charge.words * charge.rate.units + 50
+  }
+
+  claim charges.sum(charge => charge.amount.units) * 100
+    <= charges.sum(charge => charge.words) * rate_units + 50 * charges.size
+
+  if charges.last() is some(last) {
+    costs_no_more_than_at(rate_units, charges[..charges.size - 1])
+    prove last.words * last.rate.units <= last.words * rate_units
+  }
 }

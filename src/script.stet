@@ -16,8 +16,16 @@ pub spec fn note_of(speaker: Str, notes: [SpeakerNote]) -> Str {
   if notes.find_where(each => each.speaker == speaker) is some(at) { notes[at].note } else { "" }
 }
 
+pub spec fn is_contradiction(at: Int, notes: [SpeakerNote]) -> Bool {
+  0 <= at < notes.size and any other in notes[..at] {
+    other.speaker == notes[at].speaker and other.note != notes[at].note
+  }
+}
+
 // Gives each line its speaker's note, which is empty if the speaker has none.
 pub fn in_context(lines: [Line], notes: [SpeakerNote]) -> List<Utterance> fails Problem {
+  claim fails == any at in 0..notes.size { is_contradiction(at, notes) }
+  claim if fails { fails :conflicting_note(at) and is_contradiction(at, notes) }
   claim if succeeds {
     result.size == lines.size and every at, line in lines {
       result[at].text == line.text
@@ -35,6 +43,8 @@ pub fn in_context(lines: [Line], notes: [SpeakerNote]) -> List<Utterance> fails 
 }
 
 fn notes_by_speaker(notes: [SpeakerNote]) -> Map<Text, Text> fails Problem {
+  claim fails == any at in 0..notes.size { is_contradiction(at, notes) }
+  claim if fails { fails :conflicting_note(at) and is_contradiction(at, notes) }
   claim if succeeds {
     every speaker: Text { (result.get(speaker) else "") == note_of(speaker, notes) }
   }
