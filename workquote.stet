@@ -138,7 +138,9 @@ fn check_cards(cards: [RateCard]) fails Problem {
 
 // Returns each line's closest match in each language, searching only once for identical lines.
 fn look_up(known: Memory, utterances: [Utterance], firsts: [Size]) -> List<List<Match?>> {
-  claim result.size == utterances.size and every matches in result { known.is_by_language(matches) }
+  proved require script.are_first_occurrences(firsts, utterances)
+  claim result.size == utterances.size
+  claim every at, matches in result { known.are_best_matches(matches, utterances[at]) }
 
   var closest = List<List<Match?>>()
   for at, utterance in utterances {

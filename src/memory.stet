@@ -1,7 +1,10 @@
 // The translation memory, which finds a line's closest earlier translation in each language.
 
+part proofs/memory
+
 import unicode
 import ./index { Index, TextId }
+import ./likeness
 import ./script { Utterance }
 import ./similarity
 
@@ -26,12 +29,65 @@ pub data Match {
   is_disputed: Bool = false,
 }
 
-pub spec fn is_in_language(found: Match?, earlier: [Translation], language: Str) -> Bool {
-  if found is some(best) {
-    best.translation < earlier.size and earlier[best.translation].language == language
-  } else {
-    true
+// It's in this language, and somebody has made it.
+pub spec fn Translation.counts_for(self, language: Str) -> Bool {
+  @language == language and (unicode.trim(@target) != "" or unicode.trim(@source) == "")
+}
+
+// It was made for this very text, speaker and note.
+pub spec fn Translation.is_of(self, line: Utterance) -> Bool {
+  @source == line.text and @speaker == line.speaker and @note == line.note
+}
+
+// Translations are ranked by their score, then by having the line's context, and then by position.
+pub spec fn outranks(a: Int, b: Int, line: Utterance, earlier: [Translation]) -> Bool {
+  require 0 <= a < earlier.size and 0 <= b < earlier.size
+
+  a_score = likeness.score(line.text, earlier[a].source)
+  b_score = likeness.score(line.text, earlier[b].source)
+  a_fits = earlier[a].speaker == line.speaker and earlier[a].note == line.note
+  b_fits = earlier[b].speaker == line.speaker and earlier[b].note == line.note
+  a_score > b_score
+    or (a_score == b_score and ((a_fits and not b_fits) or (a_fits == b_fits and a > b)))
+}
+
+pub spec fn is_closest(at: Int, line: Utterance, language: Str, earlier: [Translation]) -> Bool {
+  0 <= at < earlier.size
+    and earlier[at].counts_for(language)
+    and every other, translation in earlier {
+      if translation.counts_for(language) { not outranks(other, at, line, earlier) }
+    }
+}
+
+pub spec fn is_new(text: Str, language: Str, earlier: [Translation]) -> Bool {
+  every translation in earlier {
+    if translation.counts_for(language) { likeness.score(text, translation.source) < 75 }
   }
+}
+
+pub spec fn has_other_wording(
+  target: Str,
+  line: Utterance,
+  language: Str,
+  earlier: [Translation],
+) -> Bool {
+  any rival in earlier {
+    rival.counts_for(language) and rival.is_of(line) and rival.target != target
+  }
+}
+
+// It's what holding the line against every translation would find.
+pub spec fn is_best_match(
+  found: Match?,
+  line: Utterance,
+  language: Str,
+  earlier: [Translation],
+) -> Bool {
+  best = found else return is_new(line.text, language, earlier)
+  is_closest(best.translation, line, language, earlier)
+    and best.score == likeness.score(line.text, earlier[best.translation].source)
+    and best.is_disputed
+      == has_other_wording(earlier[best.translation].target, line, language, earlier)
 }
 
 // The positions of a translation and of its language.
@@ -44,39 +100,73 @@ pub type Memory {
   sources: Index,
   entries_of_source: List<List<Entry>>,
 }
-  claim are_filed_by_language(@entries_of_source, @earlier, @languages)
+  claim are_filed_rightly(@entries_of_source, @sources.texts, @earlier, @languages)
+  claim are_all_filed(@entries_of_source, @earlier, @languages)
 
-spec fn are_filed_by_language(
+// Each entry is under its own source text, and has its own language.
+spec fn are_filed_rightly(
   entries_of_source: [List<Entry>],
+  sources: [Text],
   earlier: [Translation],
   languages: [Text],
 ) -> Bool {
-  every entries in entries_of_source {
+  entries_of_source.size == sources.size and every source, entries in entries_of_source {
     every entry in entries {
       entry.translation < earlier.size
         and entry.language < languages.size
-        and earlier[entry.translation].language == languages[entry.language]
+        and earlier[entry.translation].counts_for(languages[entry.language])
+        and earlier[entry.translation].source == sources[source]
     }
   }
 }
 
-// There's a place for each language, and a match is never in another language's place.
-pub spec fn Memory.is_by_language(self, matches: [Match?]) -> Bool {
+spec fn are_all_filed(
+  entries_of_source: [List<Entry>],
+  earlier: [Translation],
+  languages: [Text],
+) -> Bool {
+  every at, translation in earlier {
+    every language, name in languages {
+      if translation.counts_for(name) { is_filed(at, language, entries_of_source) }
+    }
+  }
+}
+
+spec fn is_filed(translation: Int, language: Int, entries_of_source: [List<Entry>]) -> Bool {
+  any entries in entries_of_source {
+    any entry in entries {
+      entry.translation == translation and entry.language == language
+    }
+  }
+}
+
+pub spec fn Memory.are_best_matches(self, matches: [Match?], line: Utterance) -> Bool {
   matches.size == @languages.size
-    and every at, found in matches { is_in_language(found, @earlier, @languages[at]) }
+    and every at, found in matches { is_best_match(found, line, @languages[at], @earlier) }
 }
 
 pub fn Memory.new(earlier: [Translation], languages: [Text]) -> Memory {
+  proved require every at, language in languages { not languages[..at].has(language) }
   claim result.earlier == earlier and result.languages == languages
 
   var sources = Index(), entries_of_source = List<List<Entry>>()
   for at, translation in earlier {
+    invariant are_filed_rightly(entries_of_source, sources.texts, earlier, languages)
+    invariant are_all_filed(entries_of_source, earlier[..at], languages)
+
     language = languages.find(translation.language) else continue
     if translation.is_missing() { continue }
 
+    spec before = entries_of_source
     source = sources.add(translation.source)
     if source == entries_of_source.size { entries_of_source.push([]) }
     entries_of_source[source].push(Entry { translation: at, language })
+    prove is_filed(at, language, entries_of_source)
+    prove every i in 0..at {
+      every j in 0..languages.size {
+        if is_filed(i, j, before) { is_filed(i, j, entries_of_source) }
+      }
+    }
   }
 
   Memory { earlier, languages, sources, entries_of_source }
@@ -84,16 +174,40 @@ pub fn Memory.new(earlier: [Translation], languages: [Text]) -> Memory {
 
 // Returns the closest match in each language, or none where nothing is near.
 pub fn Memory.closest(self, utterance: Utterance) -> List<Match?> {
-  claim @is_by_language(result)
+  claim @are_best_matches(result, utterance)
 
   var best = List<Match?>.filled(@languages.size, none)
   if @sources.find(utterance.text) is some(source) {
     @offer(edit best, source, identical_score, utterance)
+    spec offered = best
     @mark_disputes(edit best, source, utterance)
+    proof exact_matches_are_best(self, best, offered, source, utterance)
+  } else {
+    proof nothing_is_exact(self, best, utterance)
   }
 
+  spec exact = best
+  prove @are_exact_matches(exact, utterance)
   if best.any(found => found is none) {
-    for hit in @sources.near(utterance.text) { @offer(edit best, hit.text, hit.score, utterance) }
+    hits = @sources.near(utterance.text)
+    for done, hit in hits {
+      invariant @are_graded(best, utterance)
+      invariant every at, found in best {
+        if exact[at] is none { found?.is_disputed != true } else { found == exact[at] }
+      }
+
+      invariant every tried in hits[..done] { @was_offered(tried.text, best, utterance) }
+
+      @offer(edit best, hit.text, hit.score, utterance)
+    }
+
+    prove every source, text in @sources.texts {
+      if 75 <= likeness.score(utterance.text, text) <= 99 { @was_offered(source, best, utterance) }
+    }
+  }
+
+  prove every at, found in best { is_best_match(found, utterance, @languages[at], @earlier) } by {
+    if exact[at] is none { near_match_is_best(self, best, at, utterance) }
   }
 
   best
@@ -101,10 +215,20 @@ pub fn Memory.closest(self, utterance: Utterance) -> List<Match?> {
 
 // Lets each translation of a source text replace its language's best match, if it's better.
 fn Memory.offer(self, edit best: [Match?], source: TextId, score: Int, utterance: Utterance) {
-  proved require @is_by_language(best)
-  claim @is_by_language(best)
+  proved require @are_graded(best, utterance) and source < @sources.texts.size
+  proved require score == likeness.score(utterance.text, @sources.texts[source])
+  claim @are_improved(best, old best, score, utterance)
+  claim @was_offered(source, best, utterance)
+  claim every other in 0..@sources.texts.size {
+    if @was_offered(other, old best, utterance) { @was_offered(other, best, utterance) }
+  }
 
-  for entry in @entries_of_source[source] {
+  for done, entry in @entries_of_source[source] {
+    invariant @are_improved(best, old best, score, utterance)
+    invariant every tried in @entries_of_source[source][..done] {
+      @is_matched(tried, best, utterance)
+    }
+
     candidate = Match { translation: entry.translation, score }
     if best[entry.language] is some(leader) and not @is_better(candidate, leader, utterance) {
       continue
@@ -123,10 +247,13 @@ fn Memory.is_better(self, a: Match, b: Match, utterance: Utterance) -> Bool {
 }
 
 fn Memory.mark_disputes(self, edit best: [Match?], source: TextId, utterance: Utterance) {
-  proved require @is_by_language(best)
-  claim @is_by_language(best)
+  proved require @are_graded(best, utterance) and source < @sources.texts.size
+  proved require @sources.texts[source] == utterance.text
+  claim @are_marked(best, old best, @entries_of_source[source], utterance)
 
-  for entry in @entries_of_source[source] {
+  for done, entry in @entries_of_source[source] {
+    invariant @are_marked(best, old best, @entries_of_source[source][..done], utterance)
+
     rival = @earlier[entry.translation]
     if edit best[entry.language] is some(leader) {
       if rival.has_context_of(utterance) and rival.target != @earlier[leader.translation].target {
