@@ -63,11 +63,11 @@ export fn quote(
 
     tasks = work.plan(utterances, firsts, closest.map(by_language => by_language[at]), earlier)
     items = work.list(tasks, word_counts)
-    prove rules.lists_every_line(items, lines)
-    prove rules.reuses_only_full_matches(items, card.language, lines, earlier, notes)
-    prove rules.charges_new_text_once(items, lines)
-    prove rules.repeats_only_paid_work(items, lines)
-    prove rules.discounts_only_with_a_match(items, card.language, earlier)
+    prove every i, item in items {
+      if firsts[i] == i { item.task.suits(utterances[i], card.language, earlier) }
+    }
+
+    proof rules.follow_from_plan(items, card.language, lines, earlier, notes, firsts)
     prove items.map(item => Int(item.words)) == lines.map(line => grammar.word_count(line.text))
     prove items.sum(item => item.words) == lines.sum(line => grammar.word_count(line.text))
     quotes.push(priced(items, card) else fail :price_too_large(at))
@@ -83,12 +83,7 @@ spec fn keeps_rules(
   earlier: [Translation],
   notes: [SpeakerNote],
 ) -> Bool {
-  rules.lists_every_line(made.work, lines)
-    and rules.reuses_only_full_matches(made.work, card.language, lines, earlier, notes)
-    and rules.charges_new_text_once(made.work, lines)
-    and rules.repeats_only_paid_work(made.work, lines)
-    and rules.discounts_only_with_a_match(made.work, card.language, earlier)
-    and adds_up(made, card)
+  rules.are_kept(made.work, card.language, lines, earlier, notes) and adds_up(made, card)
 }
 
 spec fn adds_up(made: Quote, card: RateCard) -> Bool {

@@ -28,6 +28,13 @@ pub spec fn reuses_only_full_matches(
         and earlier[used].speaker == lines[at].speaker
         and earlier[used].note == script.note_of(lines[at].speaker, notes)
         and placeholders.are_intact(lines[at].text, earlier[used].target)
+        and earlier[used].counts_for(language)
+        and not memory.has_other_wording(
+          earlier[used].target,
+          lines[at].with_note(notes),
+          language,
+          earlier,
+        )
     }
   }
 }
@@ -65,4 +72,143 @@ pub spec fn discounts_only_with_a_match(
       none => item.band is :new_text | :repeated
     }
   }
+}
+
+// A line that's said for the first time is priced by its closest translation, or is new.
+pub spec fn prices_by_closest_match(
+  items: [WorkItem],
+  language: Str,
+  lines: [Line],
+  earlier: [Translation],
+  notes: [SpeakerNote],
+) -> Bool {
+  every at, item in items {
+    if not lines[..at].has(lines[at]) {
+      item.task.suits(lines[at].with_note(notes), language, earlier)
+    }
+  }
+}
+
+// The studio never pays again for a sound translation that it has.
+pub spec fn reuses_every_full_match(
+  items: [WorkItem],
+  language: Str,
+  lines: [Line],
+  earlier: [Translation],
+  notes: [SpeakerNote],
+) -> Bool {
+  every at, item in items {
+    line = lines[at].with_note(notes)
+    every done in earlier {
+      if done.counts_for(language)
+          and done.is_of(line)
+          and placeholders.are_intact(line.text, done.target)
+          and not memory.has_other_wording(done.target, line, language, earlier) {
+        item.task is :reuse(used) and used < earlier.size and earlier[used].target == done.target
+      }
+    }
+  }
+}
+
+// A translator is paid in full exactly once for a line that nothing is near, and never otherwise.
+pub spec fn charges_just_new_text_as_new(
+  items: [WorkItem],
+  language: Str,
+  lines: [Line],
+  earlier: [Translation],
+) -> Bool {
+  every line in lines {
+    times_charged_as_new(line, items, lines) == Int(memory.is_new(line.text, language, earlier))
+  }
+}
+
+pub spec fn times_charged_as_new(line: Line, items: [WorkItem], lines: [Line]) -> Int {
+  range_list(0, lines.size).count(at => lines.get(at) == line and items.get(at)?.band == :new_text)
+}
+
+// All of the rules about a work list.
+pub spec fn are_kept(
+  items: [WorkItem],
+  language: Str,
+  lines: [Line],
+  earlier: [Translation],
+  notes: [SpeakerNote],
+) -> Bool {
+  lists_every_line(items, lines)
+    and reuses_only_full_matches(items, language, lines, earlier, notes)
+    and reuses_every_full_match(items, language, lines, earlier, notes)
+    and charges_new_text_once(items, lines)
+    and charges_just_new_text_as_new(items, language, lines, earlier)
+    and repeats_only_paid_work(items, lines)
+    and discounts_only_with_a_match(items, language, earlier)
+    and prices_by_closest_match(items, language, lines, earlier, notes)
+}
+
+// They're kept if each first occurrence has the task that suits it, and the others follow that.
+pub proof fn follow_from_plan(
+  items: [WorkItem],
+  language: Str,
+  lines: [Line],
+  earlier: [Translation],
+  notes: [SpeakerNote],
+  firsts: [Size],
+) {
+  require lists_every_line(items, lines)
+  require script.are_first_occurrences(firsts, lines.map(line => line.with_note(notes)))
+  require every at, item in items {
+    work.follows_first(item.task, at, firsts[at], items[firsts[at]].task)
+      and (if firsts[at] == at {
+        item.task.suits(lines[at].with_note(notes), language, earlier)
+      })
+  }
+
+  claim are_kept(items, language, lines, earlier, notes)
+
+  prove every at, first in firsts {
+    first <= at and firsts[first] == first and lines[first] == lines[at]
+  }
+
+  prove every at, first in firsts {
+    items[first].task.suits(lines[at].with_note(notes), language, earlier)
+  }
+
+  prove every i in 0..lines.size {
+    every j in 0..lines.size {
+      if lines[i] == lines[j] { firsts[i] == firsts[j] }
+    }
+  }
+
+  prove reuses_only_full_matches(items, language, lines, earlier, notes)
+  prove reuses_every_full_match(items, language, lines, earlier, notes)
+  prove charges_new_text_once(items, lines)
+  prove repeats_only_paid_work(items, lines)
+  prove discounts_only_with_a_match(items, language, earlier)
+  prove prices_by_closest_match(items, language, lines, earlier, notes)
+  prove every at, first in firsts {
+    (items[first].band == :new_text) == memory.is_new(lines[at].text, language, earlier)
+  }
+
+  prove every at, first in firsts {
+    times_charged_as_new(lines[at], items, lines) == Int(items[first].band == :new_text)
+  } by {
+    only_the_first_counts(items, lines, first)
+  }
+
+  prove charges_just_new_text_as_new(items, language, lines, earlier)
+}
+
+proof fn only_the_first_counts(items: [WorkItem], lines: [Line], first: Int) {
+  require items.size == lines.size and 0 <= first < lines.size
+  require every at, item in items {
+    if lines[at] == lines[first] and item.band == :new_text { at == first }
+  }
+
+  claim times_charged_as_new(lines[first], items, lines) == Int(items[first].band == :new_text)
+
+  count_differs_at(
+    range_list(0, lines.size),
+    first,
+    at => lines.get(at) == lines[first] and items.get(at)?.band == :new_text,
+    _ => false,
+  )
 }

@@ -16,6 +16,10 @@ pub spec fn note_of(speaker: Str, notes: [SpeakerNote]) -> Str {
   if notes.find_where(each => each.speaker == speaker) is some(at) { notes[at].note } else { "" }
 }
 
+pub spec fn Line.with_note(self, notes: [SpeakerNote]) -> Utterance {
+  Utterance { text: @text, speaker: @speaker, note: note_of(@speaker, notes) }
+}
+
 pub spec fn is_contradiction(at: Int, notes: [SpeakerNote]) -> Bool {
   0 <= at < notes.size and any other in notes[..at] {
     other.speaker == notes[at].speaker and other.note != notes[at].note
@@ -27,11 +31,7 @@ pub fn in_context(lines: [Line], notes: [SpeakerNote]) -> List<Utterance> fails 
   claim fails == any at in 0..notes.size { is_contradiction(at, notes) }
   claim if fails { fails :conflicting_note(at) and is_contradiction(at, notes) }
   claim if succeeds {
-    result.size == lines.size and every at, line in lines {
-      result[at].text == line.text
-        and result[at].speaker == line.speaker
-        and result[at].note == note_of(line.speaker, notes)
-    }
+    result.size == lines.size and every at, line in lines { result[at] == line.with_note(notes) }
   }
 
   by_speaker = notes_by_speaker(notes)

@@ -1,5 +1,6 @@
 // Decides what has to be done with each line in one language, and which price band that is in.
 
+import ./likeness
 import ./memory { Match, Translation }
 import ./placeholders
 import ./script { Utterance }
@@ -71,7 +72,9 @@ pub fn plan(
   proved require script.are_first_occurrences(firsts, lines) and matches.size == lines.size
 
   claim result.size == lines.size
-  claim every at, task in result { fits_match(task, lines[at], matches[firsts[at]], earlier) }
+  claim every at, task in result {
+    if firsts[at] == at { fits_match(task, lines[at], matches[at], earlier) }
+  }
 
   claim every at, task in result { follows_first(task, at, firsts[at], result[firsts[at]]) }
 
@@ -92,15 +95,34 @@ pub fn plan(
   tasks
 }
 
-// A task starts from the match that was found, and only reuses it if everything about it matches.
+// What a line calls for by itself, going by the README's table of bands.
+pub spec fn Task.suits(self, line: Utterance, language: Str, earlier: [Translation]) -> Bool {
+  match self {
+    :reuse(at) => memory.is_closest(at, line, language, earlier)
+      and earlier[at].source == line.text
+      and first_doubt(earlier[at], line, earlier) is none
+    :review(review) => memory.is_closest(review.translation, line, language, earlier)
+      and earlier[review.translation].source == line.text
+      and first_doubt(earlier[review.translation], line, earlier) == review.doubt
+    :revise(near) => memory.is_closest(near.translation, line, language, earlier)
+      and near.score == likeness.score(line.text, earlier[near.translation].source)
+    :translate => memory.is_new(line.text, language, earlier)
+    :repeat(_) => false
+  }
+}
+
+pub spec fn first_doubt(found: Translation, line: Utterance, earlier: [Translation]) -> Doubt? {
+  if not placeholders.are_intact(line.text, found.target) { return :broken_placeholders }
+  if not found.is_of(line) { return :other_context }
+  if memory.has_other_wording(found.target, line, found.language, earlier) { return :disputed }
+  none
+}
+
+// The task suits the line, in whichever language this is its best match.
 pub spec fn fits_match(task: Task, line: Utterance, found: Match?, earlier: [Translation]) -> Bool {
-  if task is not :repeat(_) and task.translation() != found?.translation { return false }
-  :reuse(at) = task else return true
-  at < earlier.size
-    and earlier[at].source == line.text
-    and earlier[at].speaker == line.speaker
-    and earlier[at].note == line.note
-    and placeholders.are_intact(line.text, earlier[at].target)
+  every language: Text {
+    if memory.is_best_match(found, line, language, earlier) { task.suits(line, language, earlier) }
+  }
 }
 
 // A later occurrence is reused if the first one is, and otherwise repeats it.
@@ -110,6 +132,8 @@ pub spec fn follows_first(task: Task, at: Int, first: Size, first_task: Task) ->
 }
 
 fn task_for(line: Utterance, found: Match?, earlier: [Translation]) -> Task {
+  claim fits_match(result, line, found, earlier) and result is not :repeat(_)
+
   closest = found else return :translate
   translation = closest.translation
   if earlier[translation].source != line.text {
