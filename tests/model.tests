@@ -1,5 +1,6 @@
 // Compares whole quotes with a slow model, which holds each line against every translation.
 
+import random
 import ../workquote { RateCard }
 import ../src/memory { Translation }
 import ../src/pricing { Charge, Money, Rate, Rates }
@@ -25,18 +26,18 @@ type Speaker = astrid | narrator
 type Language = de | fr
 type Wording = usual | other | with_percentage | without_placeholders | blank
 
-data Said { sentence: Sentence, speaker: Speaker }
+data Said { letters: Text, speaker: Speaker }
 data Done { said: Said, language: Language, wording: Wording, has_old_note: Bool }
 
-fn spell(sentence: Sentence) -> Text {
-  sentence.letters.char_list().map(c => if c is 'N' | 'M' { "\{{c}}" } else { "{c}" }).join(" ")
+fn spell(letters: Str) -> Text {
+  letters.char_list().map(c => if c is 'N' | 'M' { "\{{c}}" } else { "{c}" }).join(" ")
 }
 
 fn target_of(done: Done) -> Text {
   match done.wording {
-    :usual => spell(done.said.sentence)
-    :other => "{spell(done.said.sentence)} ja"
-    :with_percentage => "{spell(done.said.sentence)} 10%ig"
+    :usual => spell(done.said.letters)
+    :other => "{spell(done.said.letters)} ja"
+    :with_percentage => "{spell(done.said.letters)} 10%ig"
     :without_placeholders => "ja"
     :blank => ""
   }
@@ -53,7 +54,7 @@ fn translation_of(done: Done) -> Translation {
 
   Translation {
     language: done.language.name,
-    source: spell(done.said.sentence),
+    source: spell(done.said.letters),
     target: target_of(done),
     speaker: done.said.speaker.name,
     note,
@@ -61,41 +62,41 @@ fn translation_of(done: Done) -> Translation {
 }
 
 fn distance(a: [u8], b: [u8]) -> Int {
-  var cost = Map<(Int, Int), Int>()
+  var cost = List.filled(a.size + 1, List.filled(b.size + 1, 0))
   for i in 0..=a.size {
     for j in 0..=b.size {
-      cost[(i, j)] = if i == 0 or j == 0 {
+      cost[i][j] = if i == 0 or j == 0 {
         i + j
       } else {
-        replaced = cost[(i - 1, j - 1)] + Int(a[i - 1] != b[j - 1])
-        min(replaced, min(cost[(i - 1, j)], cost[(i, j - 1)]) + 1)
+        replaced = cost[i - 1][j - 1] + Int(a[i - 1] != b[j - 1])
+        min(replaced, min(cost[i - 1][j], cost[i][j - 1]) + 1)
       }
     }
   }
 
-  cost[(a.size, b.size)]
+  cost[a.size][b.size]
 }
 
 // Grading ignores punctuation, and what a placeholder is called.
-fn compared(sentence: Sentence) -> Text { sentence.letters.trim_suffix("!").replace("M", "N") }
+fn compared(letters: Str) -> Text { letters.replace("!", "").replace("M", "N") }
 
-fn score_of(one: Sentence, other: Sentence) -> Int {
+fn score_of(one: Str, other: Str) -> Int {
   if one == other { return 100 }
   (a, b) = (compared(one), compared(other))
   longer = max(a.size, b.size)
-  min(99, (longer - distance(a, b)) * 100 / longer)
+  if longer == 0 { 0 } else { min(99, (longer - distance(a, b)) * 100 / longer) }
 }
 
-const scores: List<List<Int>> =
-  Sentence.all.map(one => Sentence.all.map(other => score_of(one, other)))
-
 fn task_alone(said: Said, history: [Done], language: Language) -> Task {
-  var ranks = List<(Int, Bool, Size)>(), wordings = Set<Wording>()
+  var ranks = List<(Int, Bool, Size)>(), wordings = Set<Text>()
   for at, done in history {
-    if done.language != language or done.wording == :blank { continue }
+    if done.language != language or (done.wording == :blank and done.said.letters != "") {
+      continue
+    }
+
     fits = done.said.speaker == said.speaker and not done.has_old_note
-    ranks.push((scores[Int(said.sentence)][Int(done.said.sentence)], fits, at))
-    if fits and done.said == said { _ = wordings.add(done.wording) }
+    ranks.push((score_of(said.letters, done.said.letters), fits, at))
+    if fits and done.said == said { _ = wordings.add(target_of(done)) }
   }
 
   (score, fits, translation) = ranks.max() else return :translate
@@ -103,7 +104,7 @@ fn task_alone(said: Said, history: [Done], language: Language) -> Task {
   if score < 100 { return :revise(NearMatch { translation, score }) }
 
   is_broken =
-    history[translation].wording == :without_placeholders and said.sentence is :named | :renamed
+    history[translation].wording == :without_placeholders and compared(said.letters).has('N')
   if not is_broken and fits and wordings.size == 1 { return :reuse(translation) }
   doubt: Doubt = if is_broken {
     :broken_placeholders
@@ -163,7 +164,7 @@ fn charges_for(items: [WorkItem]) -> List<Charge> {
 
 fn expect_agreement(update: [Said], history: [Done]) {
   quotes = workquote.quote(
-    update.map(said => Line { text: spell(said.sentence), speaker: said.speaker.name }),
+    update.map(said => Line { text: spell(said.letters), speaker: said.speaker.name }),
     history.map(translation_of),
     [SpeakerNote { speaker: "astrid", note: "formal" }],
     Language.all.map(language => RateCard {
@@ -178,7 +179,7 @@ fn expect_agreement(update: [Said], history: [Done]) {
     for at, said in update {
       var task = task_alone(said, history, language)
       if task is not :reuse(_) and update[..at].find(said) is some(first) { task = :repeat(first) }
-      words = said.sentence.letters.bytes.count(letter => letter is 'a'..='z')
+      words = said.letters.bytes.count(letter => letter is 'a'..='z')
       items.push(WorkItem { task, band: band_of(task), words })
     }
 
@@ -188,16 +189,98 @@ fn expect_agreement(update: [Said], history: [Done]) {
   }
 }
 
-test "any update is quoted as the model does" (update: List<Said>, history: List<Done>) {
+data Pick { sentence: Sentence, speaker: Speaker }
+
+fn Pick.said(self) -> Said { Said { letters: @sentence.letters, speaker: @speaker } }
+
+test "any update of those sentences is quoted as the model does" (
+  picks: List<Pick>,
+  translated: List<(Pick, Language, Wording, Bool)>,
+) {
+  history = translated.map(((pick, language, wording, has_old_note)) => Done {
+    said: pick.said(),
+    language,
+    wording,
+    has_old_note,
+  })
+
   // Half of the history is said again, so that exact matches are common.
-  expect_agreement(update + history[..history.size / 2].map(done => done.said), history)
+  said_again = history[..history.size / 2].map(done => done.said)
+  expect_agreement(picks.map(pick => pick.said()) + said_again, history)
 }
 
 test "every pair of sentences is quoted as the model does" {
-  said = Said { sentence: each(Sentence.all), speaker: :astrid }
-  before = Said { sentence: each(Sentence.all), speaker: each(Speaker.all) }
+  said = Said { letters: each(Sentence.all).letters, speaker: :astrid }
+  before = Said { letters: each(Sentence.all).letters, speaker: each(Speaker.all) }
   expect_agreement(
     [said, said],
     [Done { said: before, language: :de, wording: each(Wording.all), has_old_note: false }],
   )
+}
+
+fn draw<T: Copy>(edit rng: random.Rng, choices: [T]) -> T { choices[rng.below(choices.size)] }
+
+// Each sentence but the first is a few edits away from one before it. So a line has several near
+// matches to choose from, with ties and with scores on both sides of each band's limit.
+fn draw_sentences(edit rng: random.Rng) -> List<Text> {
+  // With few words, every word is common. With many, the search has rare ones to go by.
+  alphabet = "abN!cdMefghijklmnopqrstuvwxyz"[..2 + rng.below(28)].char_list()
+  var first = ""
+  for _ in 0..rng.below(28) { first.push_char(draw(edit rng, alphabet)) }
+
+  var sentences: List<Text> = [first]
+  for _ in 0..24 {
+    var letters = draw(edit rng, sentences)
+    for _ in 0..=rng.below(4) {
+      start = rng.below(letters.size + 1)
+      end = min(start + rng.below(2), letters.size)
+      added = "{draw(edit rng, alphabet)}".repeat(rng.below(2))
+      letters = "{letters[..start]}{added}{letters[end..]}"
+    }
+
+    sentences.push(letters)
+  }
+
+  sentences
+}
+
+fn draw_said(edit rng: random.Rng, sentences: [Text]) -> Said {
+  Said { letters: draw(edit rng, sentences), speaker: draw(edit rng, Speaker.all) }
+}
+
+// Returns an update and its history.
+fn draw_game(seed: u32) -> (List<Said>, List<Done>) {
+  var rng = random.new(seed), update = List<Said>(), history = List<Done>()
+  sentences = draw_sentences(edit rng)
+  for _ in 0..20 { update.push(draw_said(edit rng, sentences)) }
+  for _ in 0..rng.below(50) {
+    history.push(Done {
+      said: draw_said(edit rng, sentences),
+      language: draw(edit rng, Language.all),
+      wording: draw(edit rng, Wording.all),
+      has_old_note: rng.below(4) == 0,
+    })
+  }
+
+  (update, history)
+}
+
+test "any update of drawn sentences is quoted as the model does" (seed: u32) {
+  (update, history) = draw_game(seed)
+  expect_agreement(update, history)
+}
+
+test "the drawn updates reach every doubt, and both ends of every near band" {
+  var doubts = Set<Doubt>(), scores = Set<Int>()
+  for seed in 0..40 {
+    (update, history) = draw_game(u32(seed))
+    for said in update {
+      task = task_alone(said, history, :de)
+      if task is :review(review) { _ = doubts.add(review.doubt) }
+      if task is :revise(near) { _ = scores.add(near.score) }
+    }
+  }
+
+  expect doubts == Set.of(Doubt.all)
+  expect [75, 84, 85, 94, 95, 99].all(score => scores.has(score))
 }
