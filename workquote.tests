@@ -80,7 +80,13 @@ test "bad rate cards are refused" {
   expect quote([], [], [], [german, french, german]) fails :repeated_language(2)
   expect quote([], [], [], [german, negative]) fails :negative_rate(1)
   expect quote([astrid("ja ".repeat(101))], [], [], [german, dear]) fails :price_too_large(1)
-  expect describe(:negative_rate(1)) == "rate card 2 has a negative rate"
+}
+
+test describe {
+  :conflicting_note(0)  => "speaker note 1 contradicts an earlier one for its speaker"
+  :repeated_language(2) => "rate card 3 is for a language that already has one"
+  :negative_rate(1)     => "rate card 2 has a negative rate"
+  :price_too_large(3)   => "rate card 4 leads to a price that's too large to hold"
 }
 
 test "Latin-1 isn't taken for UTF-8" { expect is_utf8("Öl") and not is_utf8([0xd6, 0x6c]) }

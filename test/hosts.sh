@@ -16,6 +16,10 @@ build quote_update
 dist/test/quote_update hosts/cpp/sample > dist/test/quote.txt
 diff hosts/cpp/sample/expected.txt dist/test/quote.txt
 
+# This update has every band and doubt. Its only repeat has no words, and is still on the quote.
+dist/test/quote_update hosts/cpp/every_band > dist/test/quote.txt
+diff hosts/cpp/every_band/expected.txt dist/test/quote.txt
+
 # Damages one of the sample's files with a sed command, and expects this message and no quote.
 expect_refusal() {
   mkdir -p dist/test/damaged

@@ -75,6 +75,24 @@ void bad_input_throws_and_the_next_call_works() {
   assert(refusal(small_update()).empty());
 }
 
+void every_text_is_checked_for_utf8() {
+  Update update = small_update();
+  const auto expect_checked = [&](const std::string& place, std::vector<std::string*> texts) {
+    for (std::string* text : texts) {
+      text->push_back('\xd6');
+      assert(refusal(update) == place + " isn't UTF-8");
+      text->pop_back();
+    }
+  };
+
+  Translation& done = update.earlier[1];
+  expect_checked("line 1", {&update.lines[0].text, &update.lines[0].speaker});
+  expect_checked("earlier translation 2",
+                 {&done.language, &done.source, &done.target, &done.speaker, &done.note});
+  expect_checked("speaker note 1", {&update.notes[0].speaker, &update.notes[0].note});
+  expect_checked("rate card 2", {&update.cards[1].language, &update.cards[1].currency});
+}
+
 void threads_can_quote_at_once() {
   std::vector<std::thread> threads;
   for (int i = 0; i < 4; i++) {
@@ -148,6 +166,7 @@ int main() {
   every_kind_of_task_comes_across();
   empty_lists_are_accepted();
   bad_input_throws_and_the_next_call_works();
+  every_text_is_checked_for_utf8();
   threads_can_quote_at_once();
   a_large_game_is_quoted();
   lines_from_one_template_are_quoted();

@@ -1,0 +1,2 @@
+speaker	note
+Astrid	Formal
