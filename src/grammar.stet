@@ -88,10 +88,6 @@ pub spec fn is_unnamed(placeholder: [u8]) -> Bool {
     or placeholder.starts_with(`{:`)
 }
 
-pub proof fn printf_needs_a_percent(source: [u8]) {
-  claim if uses_printf(source) { source.has('%') }
-}
-
 // Only a source's prose has words.
 pub spec fn word_count(source: [u8]) -> Int {
   parts_of(source, uses_printf(source)).sum(part => part.words())

@@ -10,6 +10,7 @@ pub type TextId = Size
 pub data Hit { text: TextId, score: Score }
 
 pub type Index {
+  // Each id's text, for the claims.
   pub readonly texts: ProofOnly<List<Text>> = proof_only([]),
   text_ids: Map<Text, TextId> = Map(),
   token_ids: Map<Token, TokenId> = Map(),

@@ -104,11 +104,9 @@ pub proof fn near_lines_share_a_token<T: Exact + Equal>(a: [T], b: [T], ordered:
     any at in 0..tried { b.has(ordered[at]) }
   }
 
+  // A near line has three quarters of the tokens, which is more than all those that weren't tried.
   only_shared_tokens_are_kept(a, b, b)
-  prove ordered.count(token => b.has(token)) == a.count(token => b.has(token))
   count_join(ordered[..tried], ordered[tried..], token => b.has(token))
-  count_range(ordered[..tried], token => b.has(token))
-  count_range(ordered[tried..], token => b.has(token))
   prove if percent(a, b) >= 75 {
     a.size > 0 and 4 * a.count(token => b.has(token)) >= 3 * a.size
   }

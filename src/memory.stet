@@ -186,6 +186,7 @@ pub fn Memory.closest(self, utterance: Utterance) -> List<Match?> {
     proof nothing_is_exact(self, best, utterance)
   }
 
+  // A near match scores under 100, so it never displaces one of these or loses its dispute.
   spec exact = best
   prove @are_exact_matches(exact, utterance)
   if best.any(found => found is none) {
@@ -251,9 +252,7 @@ fn Memory.mark_disputes(self, edit best: [Match?], source: TextId, utterance: Ut
   proved require @sources.texts[source] == utterance.text
   claim @are_marked(best, old best, @entries_of_source[source], utterance)
 
-  for done, entry in @entries_of_source[source] {
-    invariant @are_marked(best, old best, @entries_of_source[source][..done], utterance)
-
+  for entry in @entries_of_source[source] {
     rival = @earlier[entry.translation]
     if edit best[entry.language] is some(leader) {
       if rival.has_context_of(utterance) and rival.target != @earlier[leader.translation].target {

@@ -25,7 +25,6 @@ const printf_conversions = ascii_set("diuoxXfFeEgGcs")
 pub fn formatting_of(source: Str) -> Formatting {
   claim (result == :printf) == grammar.uses_printf(source)
 
-  proof grammar.printf_needs_a_percent(source)
   if not source.has('%') { return :plain }
   is_printf = source.contains("%%") or list(source, :plain).any(found => found.starts_with("%"))
   if is_printf { :printf } else { :plain }
@@ -38,7 +37,6 @@ pub fn split(text: Str, formatting: Formatting) -> List<Piece> {
 
   var pieces = List<Piece>(), prose_start = 0, at = 0
   while at < text.size {
-    invariant 0 <= prose_start <= at <= text.size
     invariant pieces.map(piece => piece.part())
         + grammar.parts_from(text, is_printf, prose_start, at)
       == grammar.parts_of(text, is_printf)

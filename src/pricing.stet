@@ -62,8 +62,6 @@ fn charge_for(band: Band, items: [WorkItem], rates: Rates) -> Charge? {
   lines = items.count(item => item.band == band)
   words = items.sum(item => if item.band == band { item.words } else { 0 })
   rate = rates.of(band)
-  prove 0 <= words <= items.sum(item => item.words)
-  prove 0 <= words * rate.units <= items.sum(item => item.words) * rate.units
   hundredths = try rate.units.mul_div(words, rate_units_per_hundredth, :half_up)
   Charge { band, lines, words, rate, amount: Money.units(hundredths) }
 }
@@ -129,8 +127,6 @@ pub proof fn total_fits(charges: [Charge], items: [WorkItem], rates: Rates) {
   claim is_too_dear(items.sum(item => item.words), rates)
     or charges.sum(charge => charge.amount.units) <= Int.max_value()
 
-  prove every charge in charges { charge.words >= 0 and charge.rate >= 0 }
-
   charges_every_word_once(charges, items, rates)
   costs_no_more_than_at(highest(rates.listed()).units, charges)
 }
@@ -154,6 +150,5 @@ proof fn costs_no_more_than_at(rate_units: Int, charges: [Charge]) {
 
   if charges.last() is some(last) {
     costs_no_more_than_at(rate_units, charges[..charges.size - 1])
-    prove last.words * last.rate.units <= last.words * rate_units
   }
 }

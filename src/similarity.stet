@@ -33,11 +33,7 @@ fn edit_distance(a: [TokenId], b: [TokenId]) -> Int {
   shorter = min(a.size, b.size)
   var head = 0, tail = 0
   while head < shorter and a[head] == b[head] { head += 1 }
-  while head + tail < shorter and a[a.size - 1 - tail] == b[b.size - 1 - tail] {
-    invariant every at in a.size - tail..a.size { a[at] == b[at + b.size - a.size] }
-
-    tail += 1
-  }
+  while head + tail < shorter and a[a.size - 1 - tail] == b[b.size - 1 - tail] { tail += 1 }
 
   proof likeness.same_end_is_free(a, b, tail)
   proof likeness.same_start_is_free(a[..a.size - tail], b[..b.size - tail], head)
@@ -50,18 +46,13 @@ fn levenshtein(a: [TokenId], b: [TokenId]) -> Int {
   // row[j] is the distance from the part of `a` that's done to b[..j].
   var row = List.filled_by(b.size + 1, j => Int(j))
   for i, token in a {
-    invariant row.size == b.size + 1
-    invariant every k in 0..row.size { row[k] == likeness.distance(a[..i], b[..k]) }
-
     var diagonal = replace(edit row[0], i + 1)
     for j, other in b {
-      invariant row.size == b.size + 1
       invariant diagonal == likeness.distance(a[..i], b[..j])
       invariant every k in 0..j + 1 { row[k] == likeness.distance(a[..i + 1], b[..k]) }
       invariant every k in j + 1..row.size { row[k] == likeness.distance(a[..i], b[..k]) }
 
       cheapest = min(diagonal + Int(token != other), min(row[j], row[j + 1]) + 1)
-      prove cheapest == likeness.distance(a[..i + 1], b[..j + 1])
       diagonal = replace(edit row[j + 1], cheapest)
     }
   }

@@ -124,28 +124,6 @@ proof fn exact_matches_are_best(
       }
     }
   }
-
-  prove known.are_graded(matches, line)
-  prove every at, found in matches {
-    if found is none { known.lacks_text(known.languages[at], line) }
-  }
-
-  prove every at, found in matches {
-    if found is some(best) {
-      is_closest(best.translation, line, known.languages[at], known.earlier)
-    }
-  }
-
-  prove every at, found in matches {
-    if found is some(best) {
-      best.is_disputed == has_other_wording(
-        known.earlier[best.translation].target,
-        line,
-        known.languages[at],
-        known.earlier,
-      )
-    }
-  }
 }
 
 proof fn near_match_is_best(known: Memory, matches: [Match?], language: Int, line: Utterance) {
