@@ -1,6 +1,14 @@
 # Notes
 
 ## Open questions for the owner
+- **Should a stray `%` in the translation of a printf line send it to review?** `%s deals 10% damage`
+  is reused for `%s ger 10%% skada`, but printf reads its `% d` as a placeholder, so the game would
+  print garbage. That falls short of rule 8, as does adding or losing a rare form such as `%n`, `%S`
+  or `%'d`. It's unchanged, since you asked for printf lines to be read exactly as they were. I'd
+  send such a line to review whenever its translation has a `%` that's neither doubled nor in a
+  placeholder, and add the rare forms that the game uses.
+- **Does the game treat `{{` as a literal brace,** as `std::format` does? The library doesn't, so
+  `Hallo {{name}}` is reused for `Hej {name}`. If the game does, that falls short of rule 8 too.
 - **Should a percent sign that doesn't follow its number directly count as one?** The README's rule
   leaves out `10 %-chans`, `10 %ige` and Turkish `%10dan`, so they're read as having the
   placeholders `%-c`, `%i` and `%10d`, and a sound translation goes to review. That falls short of
@@ -17,7 +25,7 @@
 7. A percentage in a line that isn't formatted with printf never sends a sound translation to
    review. README.md says which `%` is a percent sign, and which lines are formatted with printf.
 8. A translation that loses or adds a real placeholder is never reused without review. README.md
-   gives the limit, which is a source such as `Spelare1%s`.
+   gives the limits, such as the source `Spelare1%s`.
 
 ## Other rules
 - Braces (`{name}`) and printf (`%d`) are the two styles of placeholder. Markup such as `<b>` and

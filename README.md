@@ -88,7 +88,9 @@ formats that line with printf, so there `1%d` has a placeholder, both in the sou
 translations. The source decides this, and never the translation.
 
 The rule has a limit: a source whose only printf placeholders stand in those positions, such as
-`Spelare1%s`, is read as having none. So a translation that loses that `%s` can be reused.
+`Spelare1%s`, is read as having none. So a translation that loses that `%s` can be reused. So can
+one that loses or adds a form that the library doesn't know: printf's `% d` (as in `10% damage`),
+`%'d`, `%a`, `%n`, `%p` or `%S`. Doubled braces escape nothing, so `{{name}}` has a placeholder.
 
 ## What's proved, and what's tested
 

@@ -45,6 +45,13 @@ test agree {
   "%s har 5", "%s hat 5%ige"          => false
 }
 
+// These are the limits that README.md gives, and that NOTES.md asks the owner about.
+test "a space flag, a rare conversion and doubled braces go unnoticed" {
+  expect agree("%s ger 10%% skada", "%s deals 10% damage")
+  expect agree("%s har " + each("%'d", "%a", "%n", "%p", "%S"), "%s has")
+  expect agree(`Hej {name}`, `Hallo {{name}}`)
+}
+
 const fragments: List<Text> = [`{`, `}`, "%", "s", "1", "$", " ", "å"]
 
 test "splitting loses nothing" (picks: List<u8>, tail: Text, formatting: Formatting) {
