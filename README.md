@@ -95,21 +95,38 @@ one that loses or adds a form that the library doesn't know: printf's `% d` (as 
 ## What's proved, and what's tested
 
 These are proved of every quote that the library returns (workquote.stet and src/rules.stet):
-- Each line is on the work list once, with all of its words in one band, and the charges count
-  those words exactly once. Splitting a line into words is only tested.
-- A reused translation has the line's text, speaker and note and the quote's language, and neither
-  lacks nor adds a placeholder. Finding the placeholders, telling them from percent signs, and
-  checking their order are only tested.
-- Of identical lines with the same context, only the first can be new, and then all the others are
-  its repeats. A repeat always points to an identical line that's translated, revised or reviewed.
-- A line that's neither new nor a repeat comes with an earlier translation in that language.
-- Each charge is its words times its rate, to the nearest hundredth, and the total is the sum of
-  the charges. Taking each band's rate from the rate card is only tested.
+- Each line is on the work list once, with all of its words in the band that the table gives, and
+  the charges count each line and each word exactly once. A band without lines costs nothing.
+- A reused translation has the line's text, speaker and note and the quote's language, and no other
+  such translation words it differently. It neither lacks nor adds a placeholder, and has the
+  unnamed ones in the same order. Whenever there is such a translation, it's reused.
+- Of identical lines with the same context, exactly one is charged as new if no translation in that
+  language scores 75% or more, and the others are its repeats. Otherwise none of them is new.
+- A repeat always points to an identical line that's translated, revised or reviewed.
+- A line that's neither new nor a repeat comes with its closest translation in that language, as if
+  it had been compared with them all. Its score, or the reason for its review, is the true one.
+- Each charge is its words times the card's rate for its band, rounded half up to a hundredth, and
+  the total is the sum of the charges.
 
-These are only tested too: that the match is the closest one, its score and band, and that a line is
-reused when it can be, but not if its translations disagree (all against a slow model, in tests/);
-which updates are refused; and the C++ header and caller (by test/hosts.sh). Indexes and sums are
-checked at run time where they aren't proved, and a failed check throws `workquote::Error`.
+It's also proved that an update is refused if it has clashing notes, a repeated language or a
+negative rate, and that the note or card that's named has that fault. The only other refusal is a
+price that's too large, and then the update's words would cost over 9 × 10¹⁶ at one of that card's
+rates.
+
+The proofs stop here:
+- **They go by definitions,** which are written apart from the code: src/grammar.stet for words,
+  placeholders and percent signs, and src/likeness.stet for the score. They have the limits given
+  above, and nothing checks them against the game's own formatter.
+- **Spelling out the words that a score compares is only tested.** The numbers of words and
+  placeholders are proved, but not their order, each word's letters, or that case and the encoding
+  of accents are ignored. Stet's Unicode tables are taken as right.
+- **They're about calls that end normally.** Indexes and sums are checked at run time where they
+  aren't proved, and a failed check throws `workquote::Error`.
+- **The C++ header and caller are only tested** (by test/hosts.sh), as are the check for UTF-8, the
+  wording of errors, calls from several threads, and speed.
+
+Two slow models in tests/ check whole quotes without those definitions. One draws updates of
+sentences that are a few edits apart, and the other draws texts with percent signs.
 
 In the tests, 50,000 lines with 600,000 earlier translations are quoted for 13 languages in about
 5 seconds and 350 MB. The slowest kind of input has every line near every earlier one. 3,000 such
