@@ -58,6 +58,24 @@ test "a percentage doesn't hide a placeholder that's added or lost" {
   expect unchanged(`{n}% chans att träffa`, "10%ige Chance zu treffen") == (broken, 3, 1.2)
 }
 
+test "a printf line is reviewed if it or its translation has a stray percent sign" {
+  expect unchanged("%s ger 10%% skada", "%s deals 10% damage") == (broken, 3, 1.2)
+  expect unchanged("+%d%% fart", "+%d% speed") == (broken, 1, 0.4)
+  expect unchanged("Hälsa: %d%%", "Health: %d%") == (broken, 1, 0.4)
+  expect unchanged("%s har %'d mynt", "%s has coins") == (broken, 3, 1.2)
+}
+
+test "a percent sign may be doubled or spelled out, and needn't be without printf" {
+  expect unchanged("%d%% chans", "%%%d şans") == (:reuse(0), 1, 0)
+  expect unchanged("%s ger 10%% skada", "%s deals 10 percent damage") == (:reuse(0), 3, 0)
+  expect unchanged(`{name} ger 10% skada`, `{name} inflige 10 % de dégâts`) == (:reuse(0), 3, 0)
+}
+
+test "a stray percent sign doesn't change a near match" {
+  expect against("%s ger 10%% skada!", "%s ger 10%% skada", "%s deals 10% damage")
+    == (nearly_same, 3, 1.5)
+}
+
 // The rest is a slow model. It builds texts from parts, so it knows what's in them without parsing.
 
 // A part is spelled as its head and then its tail. Only a head can be a placeholder.
