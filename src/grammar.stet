@@ -81,6 +81,29 @@ pub spec fn uses_printf(source: [u8]) -> Bool {
   source.contains("%%") or any found in placeholders_in(source, false) { found.starts_with("%") }
 }
 
+// Reading on from `at`, there's a % that's neither half of a %% nor part of a placeholder.
+pub spec fn has_stray_percent(text: [u8], at: Int) -> Bool {
+  decreases text.size - at
+
+  if not 0 <= at < text.size { return false }
+  if placeholder_end(text, at) is some(end) { return has_stray_percent(text, end) }
+  if text[at] != '%' { return has_stray_percent(text, at + 1) }
+  text.get(at + 1) != '%' or has_stray_percent(text, at + 2)
+}
+
+// printf knows nothing of braces, and tries to fill in a value at every % that isn't doubled.
+// From `at` on, it finds one of these placeholders each time.
+pub spec fn printf_fills_only(known: [[u8]], text: [u8], at: Int) -> Bool {
+  decreases text.size - at
+
+  if not 0 <= at < text.size { return true }
+  if text[at] != '%' { return printf_fills_only(known, text, at + 1) }
+  if text.get(at + 1) == '%' { return printf_fills_only(known, text, at + 2) }
+  placeholder_end(text, at) is some(end)
+    and known.has(text[at..end])
+    and printf_fills_only(known, text, end)
+}
+
 // It has no name or number, as in %d, {} and {:>3}.
 pub spec fn is_unnamed(placeholder: [u8]) -> Bool {
   (placeholder.starts_with("%") and not placeholder.has('$'))

@@ -118,7 +118,8 @@ pub fn agree(source: Str, target: Str) -> Bool {
     and wanted.filter(is_positional) == given.filter(is_positional)
 }
 
-// No placeholder is lost or made up, and the unnamed ones come in the same order.
+// No placeholder is lost or made up, and the unnamed ones come in the same order. If the line is
+// formatted with printf, neither text has a stray %.
 pub spec fn are_intact(source: [u8], target: [u8]) -> Bool {
   wanted = grammar.placeholders_in(source, grammar.uses_printf(source))
   given = grammar.placeholders_in(target, grammar.uses_printf(source))
@@ -126,6 +127,54 @@ pub spec fn are_intact(source: [u8], target: [u8]) -> Bool {
     and (every found in given { wanted.has(found) })
     and wanted.filter(found => grammar.is_unnamed(found))
       == given.filter(found => grammar.is_unnamed(found))
+    and (if grammar.uses_printf(source) {
+      not grammar.has_stray_percent(source, 0) and not grammar.has_stray_percent(target, 0)
+    })
+}
+
+// printf finds nothing to fill in but the source's placeholders, unless one has a % in its braces.
+pub spec fn is_safe_for_printf(source: [u8], target: [u8]) -> Bool {
+  wanted = grammar.placeholders_in(source, true)
+  (any found in wanted { found.starts_with(`{`) and found.has('%') })
+    or grammar.printf_fills_only(wanted, target, 0)
+}
+
+pub proof fn intact_is_safe(source: [u8], target: [u8]) {
+  require grammar.uses_printf(source) and are_intact(source, target)
+  claim is_safe_for_printf(source, target)
+
+  wanted = grammar.placeholders_in(source, true)
+  if not any found in wanted { found.starts_with(`{`) and found.has('%') } {
+    printf_reads_alike(wanted, target, 0, 0)
+  }
+}
+
+proof fn printf_reads_alike(known: [[u8]], text: [u8], start: Int, at: Int) {
+  require 0 <= start <= at <= text.size and not grammar.has_stray_percent(text, at)
+  require every part in grammar.parts_from(text, true, start, at) {
+    if part is :placeholder(found) {
+      known.has(found) and not (found.starts_with(`{`) and found.has('%'))
+    }
+  }
+
+  decreases text.size - at
+  claim grammar.printf_fills_only(known, text, at)
+
+  if grammar.placeholder_end(text, at) is some(end) {
+    prove grammar.parts_from(text, true, start, at).has(:placeholder(text[at..end]))
+    printf_reads_alike(known, text, end, end)
+    if text[at] == '{' { printf_skips(known, text, at, end) }
+  } else if at < text.size {
+    printf_reads_alike(known, text, start, if text[at] == '%' { at + 2 } else { at + 1 })
+  }
+}
+
+proof fn printf_skips(known: [[u8]], text: [u8], at: Int, end: Int) {
+  require 0 <= at <= end <= text.size and every i in at..end { text[i] != '%' }
+  decreases end - at
+  claim grammar.printf_fills_only(known, text, at) == grammar.printf_fills_only(known, text, end)
+
+  if at < end { printf_skips(known, text, at + 1, end) }
 }
 
 proof fn keeps_unnamed(texts: [Str], bytes: [[u8]]) {

@@ -45,11 +45,32 @@ test agree {
   "%s har 5", "%s hat 5%ige"          => false
 }
 
-// These are the limits that README.md gives, and that NOTES.md asks the owner about.
-test "a space flag, a rare conversion and doubled braces go unnoticed" {
-  expect agree("%s ger 10%% skada", "%s deals 10% damage")
-  expect agree("%s har " + each("%'d", "%a", "%n", "%p", "%S"), "%s has")
+test "in a printf line, percent signs that begin no placeholder have to pair up" {
+  signs = each(0..6)
+  after = each("", " damage", "'d", "a", "n", "p", "S", "5", "l", "å", `{n}`, `{n}%%`)
+  (text, sound) = ("%s" + "%".repeat(signs) + after, "%s" + after)
+  is_paired = signs % 2 == 0
+  expect agree(sound, text) == is_paired
+  expect agree(text, sound) == is_paired
+  expect agree(text, text) == is_paired
+}
+
+test "two percent signs with something between them aren't a pair" {
+  expect not agree(`%s {n}`, each(`%s %{n}%`, `%s {n}% %`, `%s {n}%5%`))
+}
+
+// These three are the limits that README.md gives.
+test "a source with only unknown forms isn't formatted with printf" {
+  expect agree(each("% d", "%'d", "%a", "%n", "%p", "%S") + " vann", "won 10% damage")
+}
+
+test "braces escape nothing, and a percent sign in a placeholder's braces isn't stray" {
   expect agree(`Hej {name}`, `Hallo {{name}}`)
+  expect agree(`%s ger {n:.0%}`, `{n:.0%} from %s`)
+}
+
+test "a percent sign that doesn't follow its number can be read as a placeholder" {
+  expect not agree("10% chans", each("10 %ige", "10 %-chans", "%10dan"))
 }
 
 const fragments: List<Text> = [`{`, `}`, "%", "s", "1", "$", " ", "å"]

@@ -39,6 +39,19 @@ pub spec fn reuses_only_full_matches(
   }
 }
 
+// A translation that nobody looks at never hands printf a placeholder that the game doesn't expect.
+pub spec fn reuses_only_what_printf_can_fill(
+  items: [WorkItem],
+  lines: [Line],
+  earlier: [Translation],
+) -> Bool {
+  every at, item in items {
+    if item.task is :reuse(used) and grammar.uses_printf(lines[at].text) {
+      used < earlier.size and placeholders.is_safe_for_printf(lines[at].text, earlier[used].target)
+    }
+  }
+}
+
 // Of identical lines, only the first can be new, and then all the others are its repeats.
 pub spec fn charges_new_text_once(items: [WorkItem], lines: [Line]) -> Bool {
   every later, item in items {
@@ -136,6 +149,7 @@ pub spec fn are_kept(
 ) -> Bool {
   lists_every_line(items, lines)
     and reuses_only_full_matches(items, language, lines, earlier, notes)
+    and reuses_only_what_printf_can_fill(items, lines, earlier)
     and reuses_every_full_match(items, language, lines, earlier, notes)
     and charges_new_text_once(items, lines)
     and charges_just_new_text_as_new(items, language, lines, earlier)
@@ -179,6 +193,16 @@ pub proof fn follow_from_plan(
   }
 
   prove reuses_only_full_matches(items, language, lines, earlier, notes)
+  prove every at, item in items {
+    if item.task is :reuse(used) and grammar.uses_printf(lines[at].text) {
+      placeholders.is_safe_for_printf(lines[at].text, earlier[used].target)
+    }
+  } by {
+    if item.task is :reuse(used) {
+      placeholders.intact_is_safe(lines[at].text, earlier[used].target)
+    }
+  }
+
   prove reuses_every_full_match(items, language, lines, earlier, notes)
   prove charges_new_text_once(items, lines)
   prove repeats_only_paid_work(items, lines)

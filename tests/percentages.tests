@@ -85,6 +85,7 @@ table Part      | head: Str | tail: Str {
   space         | ""        | " "
   spaced_braces | ""        | `{a b}`
   lone_percent  | ""        | "% "
+  unknown_form  | ""        | "%'d"
   two_percents  | ""        | "%%"
   named         | `{n}`     | ""
   decimal       | "%d"      | ""
@@ -122,6 +123,10 @@ fn placeholders_of(parts: [Part], is_printf: Bool) -> List<Part> {
 }
 
 fn is_sound(source: [Part], target: [Part]) -> Bool {
+  if uses_printf(source) and (source + target).any(part => part is :lone_percent | :unknown_form) {
+    return false
+  }
+
   wanted = placeholders_of(source, uses_printf(source))
   given = placeholders_of(target, uses_printf(source))
   Set.of(wanted) == Set.of(given) and in_order(wanted) == in_order(given)
