@@ -82,6 +82,29 @@ fn printf_end(text: [u8], start: Size) -> Size? {
   if printf_conversions.has(try text.get(last)) { last + 1 } else { none }
 }
 
+// Returns true if a % in a printf line is neither half of a %% nor part of a placeholder. printf
+// would still try to fill it in, as with the "% d" in "10% damage".
+fn has_stray_percent(text: [u8]) -> Bool {
+  claim result == grammar.has_stray_percent(text, 0)
+
+  var at = 0
+  while at < text.size {
+    invariant grammar.has_stray_percent(text, at) == grammar.has_stray_percent(text, 0)
+
+    if placeholder_end(text, at) is some(end) {
+      at = end
+    } else if text[at] != '%' {
+      at += 1
+    } else if text.get(at + 1) == '%' {
+      at += 2
+    } else {
+      return true
+    }
+  }
+
+  false
+}
+
 // Returns a text's placeholders, in order.
 pub fn list(text: Str, formatting: Formatting) -> List<Str> {
   claim result == grammar.placeholders_in(text, formatting == :printf)
@@ -110,6 +133,10 @@ pub fn agree(source: Str, target: Str) -> Bool {
   claim result == are_intact(source, target)
 
   formatting = formatting_of(source)
+  if formatting == :printf and (has_stray_percent(source) or has_stray_percent(target)) {
+    return false
+  }
+
   (wanted, given) = (list(source, formatting), list(target, formatting))
   proof keeps_unnamed(wanted, grammar.placeholders_in(source, formatting == :printf))
   proof keeps_unnamed(given, grammar.placeholders_in(target, formatting == :printf))
