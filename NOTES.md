@@ -1,18 +1,9 @@
 # Notes
 
 ## Open questions for the owner
-- **Should a stray `%` in the translation of a printf line send it to review?** `%s deals 10% damage`
-  is reused for `%s ger 10%% skada`, but printf reads its `% d` as a placeholder, so the game would
-  print garbage. That falls short of rule 8, as does adding or losing a rare form such as `%n`, `%S`
-  or `%'d`. It's unchanged, since you asked for printf lines to be read exactly as they were. I'd
-  send such a line to review whenever its translation has a `%` that's neither doubled nor in a
-  placeholder, and add the rare forms that the game uses.
-- **Does the game treat `{{` as a literal brace,** as `std::format` does? The library doesn't, so
-  `Hallo {{name}}` is reused for `Hej {name}`. If the game does, that falls short of rule 8 too.
-- **Should a percent sign that doesn't follow its number directly count as one?** The README's rule
-  leaves out `10 %-chans`, `10 %ige` and Turkish `%10dan`, so they're read as having the
-  placeholders `%-c`, `%i` and `%10d`, and a sound translation goes to review. That falls short of
-  rule 7, but they look just like a real placeholder, and rule 8 is the safer one to keep.
+- **Does the game fill in braces before it calls printf?** A `%` inside a placeholder in braces is
+  part of that placeholder, so it isn't stray, and `{n:.0%} from %s` is reused for `%s ger {n:.0%}`.
+  If printf gets to see that `%`, it should count as stray too.
 
 ## Rules that must always hold
 1. Every source word is counted in exactly one price band per language.
@@ -23,9 +14,11 @@
 5. A line is priced by its closest earlier translation in that language.
 6. A quote adds up: each charge is its words times its rate, and the total is the sum of the charges.
 7. A percentage in a line that isn't formatted with printf never sends a sound translation to
-   review. README.md says which `%` is a percent sign, and which lines are formatted with printf.
+   review. README.md says which `%` is a percent sign, and which lines are formatted with printf. It
+   also gives the limit: `10 %ige`, `10 %-chans` and `%10dan` are read as having placeholders.
 8. A translation that loses or adds a real placeholder is never reused without review. README.md
-   gives the limits, such as the source `Spelare1%s`.
+   gives the limits, such as the sources `Spelare1%s` and `%S vann`.
+9. A line that's formatted with printf is never reused when it or its translation has a stray `%`.
 
 ## Other rules
 - Braces (`{name}`) and printf (`%d`) are the two styles of placeholder. Markup such as `<b>` and

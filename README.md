@@ -87,10 +87,23 @@ exception is a source text that has `%%`, or a printf placeholder in any other p
 formats that line with printf, so there `1%d` has a placeholder, both in the source and in its
 translations. The source decides this, and never the translation.
 
-The rule has a limit: a source whose only printf placeholders stand in those positions, such as
-`Spelare1%s`, is read as having none. So a translation that loses that `%s` can be reused. So can
-one that loses or adds a form that the library doesn't know: printf's `% d` (as in `10% damage`),
-`%'d`, `%a`, `%n`, `%p` or `%S`. Doubled braces escape nothing, so `{{name}}` has a placeholder.
+In a line that's formatted with printf, a `%` is *stray* if, reading from left to right, it's neither
+half of a `%%` nor part of a placeholder, as in `%s deals 10% damage`. If the translation or its
+source has a stray `%`, the placeholders aren't intact, so an earlier translation of that same text
+goes to review for broken placeholders. That changes no word count, score or choice of closest match.
+
+These rules have limits:
+- The library doesn't know printf's `% d`, `%'d`, `%a`, `%n`, `%p` or `%S`, so their `%` is stray. A
+  printf source with a stray `%`, such as `%s har %'d mynt`, is never reused until the studio
+  rewrites it.
+- A source isn't seen as formatted with printf if it has only unknown forms, as `%S vann` does, or
+  only placeholders that stand where a percent sign would, as `Spelare1%s` does. So a translation
+  that loses or adds one of those, or has a lone `%`, can be reused.
+- `10 %ige`, `10 %-chans` and `%10dan` are read as having the placeholders `%i`, `%-c` and `%10d`,
+  and a source with one of them as formatted with printf. So a sound translation can go to review,
+  which is the smaller harm.
+- Doubled braces escape nothing, so `{{name}}` has the placeholder `{name}`.
+- A `%` inside a placeholder in braces, as in `{n:.0%}`, is never stray.
 
 ## What's proved, and what's tested
 
@@ -99,7 +112,10 @@ These are proved of every quote that the library returns (workquote.stet and src
   the charges count each line and each word exactly once. A band without lines costs nothing.
 - A reused translation has the line's text, speaker and note and the quote's language, and no other
   such translation words it differently. It neither lacks nor adds a placeholder, and has the
-  unnamed ones in the same order. Whenever there is such a translation, it's reused.
+  unnamed ones in the same order. If the line is formatted with printf, neither it nor the
+  translation has a stray `%`. Whenever there is such a translation, it's reused.
+- In the reused translation of a printf line, each `%` that printf would try to fill in begins one
+  of the source's placeholders. That leaves out a source with a `%` inside a placeholder in braces.
 - Of identical lines with the same context, exactly one is charged as new if no translation in that
   language scores 75% or more, and the others are its repeats. Otherwise none of them is new.
 - A repeat always points to an identical line that's translated, revised or reviewed.
