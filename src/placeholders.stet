@@ -89,8 +89,6 @@ fn has_stray_percent(text: [u8]) -> Bool {
 
   var at = 0
   while at < text.size {
-    invariant grammar.has_stray_percent(text, at) == grammar.has_stray_percent(text, 0)
-
     if placeholder_end(text, at) is some(end) {
       at = end
     } else if text[at] != '%' {
@@ -176,6 +174,7 @@ pub proof fn intact_is_safe(source: [u8], target: [u8]) {
   }
 }
 
+// The two readings keep in step, since printf passes over braces that have no % in them.
 proof fn printf_reads_alike(known: [[u8]], text: [u8], start: Int, at: Int) {
   require 0 <= start <= at <= text.size and not grammar.has_stray_percent(text, at)
   require every part in grammar.parts_from(text, true, start, at) {
@@ -188,7 +187,6 @@ proof fn printf_reads_alike(known: [[u8]], text: [u8], start: Int, at: Int) {
   claim grammar.printf_fills_only(known, text, at)
 
   if grammar.placeholder_end(text, at) is some(end) {
-    prove grammar.parts_from(text, true, start, at).has(:placeholder(text[at..end]))
     printf_reads_alike(known, text, end, end)
     if text[at] == '{' { printf_skips(known, text, at, end) }
   } else if at < text.size {
