@@ -76,6 +76,20 @@ test "a stray percent sign doesn't change a near match" {
     == (nearly_same, 3, 1.5)
 }
 
+test "in a printf line, braces don't let an unnamed placeholder move, double or go" {
+  expect unchanged(`{%s} har %d mynt`, `%d coins for {%s}`) == (broken, 2, 0.8)
+  expect unchanged(`{color=%s}%s vann`, `%s {color=%s}won`) == (broken, 1, 0.4)
+  expect unchanged(`Ta %d {icon_%s}`, `Take %d {icon_%s} {icon_%s}`) == (broken, 1, 0.4)
+  expect unchanged(`{%d} av {%d} till %s`, `{%d} for %s`) == (broken, 2, 0.8)
+}
+
+test "braces may stay, and may move if printf takes no value in turn for them" {
+  expect unchanged(`{%s} har %d mynt`, `{%s} has %d coins`) == (:reuse(0), 2, 0)
+  expect unchanged(`{%1$s} har %2$d mynt`, `%2$d coins for {%1$s}`) == (:reuse(0), 2, 0)
+  expect unchanged(`{a%%s} har %d mynt`, `%d coins for {a%%s}`) == (:reuse(0), 2, 0)
+  expect unchanged(`{start:%F} till {end:%F}`, `to {end:%F} from {start:%F}`) == (:reuse(0), 1, 0)
+}
+
 // The rest is a slow model. It builds texts from parts, so it knows what's in them without parsing.
 
 // A part is spelled as its head and then its tail. Only a head can be a placeholder.
