@@ -104,11 +104,14 @@ pub spec fn printf_fills_only(known: [[u8]], text: [u8], at: Int) -> Bool {
     and printf_fills_only(known, text, end)
 }
 
-// It has no name or number, as in %d, {} and {:>3}.
-pub spec fn is_unnamed(placeholder: [u8]) -> Bool {
+// It has no name or number, as in %d, {} and {:>3}, or printf finds such a one in it, as in {%d}.
+pub spec fn is_unnamed(placeholder: [u8], is_printf: Bool) -> Bool {
   (placeholder.starts_with("%") and not placeholder.has('$'))
     or placeholder == `{}`
     or placeholder.starts_with(`{:`)
+    or (is_printf
+      and placeholder.strip_prefix(`{`) is some(inside)
+      and any found in placeholders_in(inside, true) { not found.has('$') })
 }
 
 // Only a source's prose has words.

@@ -119,7 +119,7 @@ proof fn keeps_placeholders(pieces: [Piece]) {
 
 // Returns true for a placeholder with no name or number, which takes whichever value comes next.
 pub fn is_positional(placeholder: Str) -> Bool {
-  claim result == grammar.is_unnamed(placeholder)
+  claim result == grammar.is_unnamed(placeholder, false)
 
   if placeholder.starts_with("%") { return not placeholder.has('$') }
   placeholder == `{}` or placeholder.starts_with(`{:`)
@@ -146,13 +146,14 @@ pub fn agree(source: Str, target: Str) -> Bool {
 // No placeholder is lost or made up, and the unnamed ones come in the same order. If the line is
 // formatted with printf, neither text has a stray %.
 pub spec fn are_intact(source: [u8], target: [u8]) -> Bool {
-  wanted = grammar.placeholders_in(source, grammar.uses_printf(source))
-  given = grammar.placeholders_in(target, grammar.uses_printf(source))
+  is_printf = grammar.uses_printf(source)
+  wanted = grammar.placeholders_in(source, is_printf)
+  given = grammar.placeholders_in(target, is_printf)
   (every found in wanted { given.has(found) })
     and (every found in given { wanted.has(found) })
-    and wanted.filter(found => grammar.is_unnamed(found))
-      == given.filter(found => grammar.is_unnamed(found))
-    and (if grammar.uses_printf(source) {
+    and wanted.filter(found => grammar.is_unnamed(found, is_printf))
+      == given.filter(found => grammar.is_unnamed(found, is_printf))
+    and (if is_printf {
       not grammar.has_stray_percent(source, 0) and not grammar.has_stray_percent(target, 0)
     })
 }
@@ -204,7 +205,7 @@ proof fn printf_skips(known: [[u8]], text: [u8], at: Int, end: Int) {
 
 proof fn keeps_unnamed(texts: [Str], bytes: [[u8]]) {
   require texts == bytes
-  claim texts.filter(is_positional) == bytes.filter(found => grammar.is_unnamed(found))
+  claim texts.filter(is_positional) == bytes.filter(found => grammar.is_unnamed(found, false))
 
   if texts.size > 0 {
     keeps_unnamed(texts[..texts.size - 1], bytes[..bytes.size - 1])

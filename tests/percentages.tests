@@ -90,6 +90,28 @@ test "braces may stay, and may move if printf takes no value in turn for them" {
   expect unchanged(`{start:%F} till {end:%F}`, `to {end:%F} from {start:%F}`) == (:reuse(0), 1, 0)
 }
 
+// Returns the conversions that printf takes a value for, in order. It knows nothing of braces.
+fn values_taken(format: Str) -> List<u8> {
+  format.replace("%%", "").split('%').list()[1..].map(rest => rest[0])
+}
+
+const fragments: List<Text> = [`{`, `}`, "%s", "%d", "%%", "s", " ", `{%s}`, `{icon:%d}`]
+
+type Picks = List<u8> where 1 <= it.size <= 8
+
+test "a reused printf line takes the same values as its source" (picks: Picks, from: u8, to: u8) {
+  parts = picks.map(pick => fragments[pick % fragments.size])
+  var changed = copy parts
+  part = changed.remove(from % parts.size)
+
+  // That part is lost, moved or doubled.
+  for _ in 0..each(0..3) { changed.insert(to % parts.size, part) }
+  (source, target) = ("%% " + parts.join(""), "%% " + changed.join(""))
+  task = unchanged(source, target).0
+  if values_taken(source) != values_taken(target) { expect task == broken }
+  if source == target { expect task == :reuse(0) }
+}
+
 // The rest is a slow model. It builds texts from parts, so it knows what's in them without parsing.
 
 // A part is spelled as its head and then its tail. Only a head can be a placeholder.
