@@ -92,6 +92,9 @@ half of a `%%` nor part of a placeholder, as in `%s deals 10% damage`. If the tr
 source has a stray `%`, the placeholders aren't intact, so an earlier translation of that same text
 goes to review for broken placeholders. That changes no word count, score or choice of closest match.
 
+printf knows nothing of braces. So in such a line, braces that hold an unnamed printf placeholder,
+as `{color=%s}` does, count as unnamed too, and have to keep their order.
+
 These rules have limits:
 - The library doesn't know printf's `% d`, `%'d`, `%a`, `%n`, `%p` or `%S`, so their `%` is stray. A
   printf source with a stray `%`, such as `%s har %'d mynt`, is never reused until the studio

@@ -118,11 +118,31 @@ proof fn keeps_placeholders(pieces: [Piece]) {
 }
 
 // Returns true for a placeholder with no name or number, which takes whichever value comes next.
-pub fn is_positional(placeholder: Str) -> Bool {
-  claim result == grammar.is_unnamed(placeholder, false)
+pub fn is_positional(placeholder: Str, formatting: Formatting) -> Bool {
+  claim result == grammar.is_unnamed(placeholder, formatting == :printf)
 
   if placeholder.starts_with("%") { return not placeholder.has('$') }
-  placeholder == `{}` or placeholder.starts_with(`{:`)
+  if placeholder == `{}` or placeholder.starts_with(`{:`) { return true }
+
+  // printf knows nothing of braces, so it takes the next value for {color=%s} too.
+  formatting == :printf
+    and placeholder.strip_prefix(`{`) is some(inside)
+    and list(inside, :printf).any(found => not found.has('$'))
+}
+
+fn positional_among(placeholders: [Str], formatting: Formatting) -> List<Str> {
+  spec bytes = placeholders.map(found => found.bytes)
+  claim result == bytes.filter(found => grammar.is_unnamed(found, formatting == :printf))
+
+  var positional = List<Str>()
+  for at, placeholder in placeholders {
+    invariant positional
+      == bytes[..at].filter(found => grammar.is_unnamed(found, formatting == :printf))
+
+    if is_positional(placeholder, formatting) { positional.push(placeholder) }
+  }
+
+  positional
 }
 
 // Returns true if the game would fill in the same values in both texts. Grammar may call for a
@@ -136,11 +156,11 @@ pub fn agree(source: Str, target: Str) -> Bool {
   }
 
   (wanted, given) = (list(source, formatting), list(target, formatting))
-  proof keeps_unnamed(wanted, grammar.placeholders_in(source, formatting == :printf))
-  proof keeps_unnamed(given, grammar.placeholders_in(target, formatting == :printf))
+  prove wanted.map(found => found.bytes) == grammar.placeholders_in(source, formatting == :printf)
+  prove given.map(found => found.bytes) == grammar.placeholders_in(target, formatting == :printf)
   wanted.all(found => given.has(found))
     and given.all(found => wanted.has(found))
-    and wanted.filter(is_positional) == given.filter(is_positional)
+    and positional_among(wanted, formatting) == positional_among(given, formatting)
 }
 
 // No placeholder is lost or made up, and the unnamed ones come in the same order. If the line is
@@ -201,13 +221,4 @@ proof fn printf_skips(known: [[u8]], text: [u8], at: Int, end: Int) {
   claim grammar.printf_fills_only(known, text, at) == grammar.printf_fills_only(known, text, end)
 
   if at < end { printf_skips(known, text, at + 1, end) }
-}
-
-proof fn keeps_unnamed(texts: [Str], bytes: [[u8]]) {
-  require texts == bytes
-  claim texts.filter(is_positional) == bytes.filter(found => grammar.is_unnamed(found, false))
-
-  if texts.size > 0 {
-    keeps_unnamed(texts[..texts.size - 1], bytes[..bytes.size - 1])
-  }
 }

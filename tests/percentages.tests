@@ -78,7 +78,7 @@ test "a stray percent sign doesn't change a near match" {
 
 test "in a printf line, braces don't let an unnamed placeholder move, double or go" {
   expect unchanged(`{%s} har %d mynt`, `%d coins for {%s}`) == (broken, 2, 0.8)
-  expect unchanged(`{color=%s}%s vann`, `%s {color=%s}won`) == (broken, 1, 0.4)
+  expect unchanged(`{color=%s} %s vann`, `%s {color=%s} won`) == (broken, 1, 0.4)
   expect unchanged(`Ta %d {icon_%s}`, `Take %d {icon_%s} {icon_%s}`) == (broken, 1, 0.4)
   expect unchanged(`{%d} av {%d} till %s`, `{%d} for %s`) == (broken, 2, 0.8)
 }
