@@ -3,6 +3,7 @@
 #include <cassert>
 #include <chrono>
 #include <cmath>
+#include <ctime>
 #include <iostream>
 #include <random>
 #include <thread>
@@ -126,22 +127,50 @@ std::vector<Quote> timed_quote(const char* name, const Update& update) {
   return quotes;
 }
 
-void a_large_game_is_quoted() {
+Update varied_game(int count, int words_per_line) {
   std::mt19937 random(1);
-  Update update = translated_game(50'000, [&](int at) {
+  return translated_game(count, [&](int at) {
     // As in real text, a few words are very common and most are rare.
     std::string text = "rad" + std::to_string(at);
-    for (int i = 0; i < 11; i++) {
+    for (int i = 1; i < words_per_line; i++) {
       text += " åh" + std::to_string(int(std::pow(20'000, random() % 10'000 / 10'000.0)));
     }
     return text;
   });
+}
+
+void a_large_game_is_quoted() {
+  Update update = varied_game(50'000, 12);
   for (int at = 0; at < 10'000; at++) update.lines[at].text += " igen";
 
   const auto quotes = timed_quote("varied", update);
   assert(quotes[0].charges[workquote_Band_reused].words == 40'000 * 12);
   assert(quotes[0].charges[workquote_Band_near_85].words == 10'000 * 13);
   assert(quotes[12].charges[workquote_Band_new_text].words == 610'000);
+}
+
+// Returns the processor time for 200,000 words, when each line is near just one earlier line.
+double seconds_for_lines_of(int words) {
+  Update update = varied_game(200'000 / words, words);
+  for (Line& line : update.lines) line.text += " igen";
+
+  const std::clock_t start = std::clock();
+  const auto work = quote(update)[0].work;
+  const double seconds = double(std::clock() - start) / CLOCKS_PER_SEC;
+  std::cout << work.size() << " lines of " << words << " words: " << seconds << " s" << std::endl;
+
+  for (size_t at = 0; at < work.size(); at++) {
+    const workquote_Task& task = work[at].task;
+    assert(task.kind == workquote_Task_revise);
+    assert(update.earlier[task.revise.translation].source + " igen" == update.lines[at].text);
+  }
+  return seconds;
+}
+
+// It goes by a ratio, so that a slow machine passes too.
+void paragraphs_take_little_longer_than_sentences() {
+  const double limit = 10 * seconds_for_lines_of(10);
+  assert(seconds_for_lines_of(200) < limit);
 }
 
 // The search's hardest case: every line is near every earlier one.
@@ -169,6 +198,7 @@ int main() {
   every_text_is_checked_for_utf8();
   threads_can_quote_at_once();
   a_large_game_is_quoted();
+  paragraphs_take_little_longer_than_sentences();
   lines_from_one_template_are_quoted();
   a_very_long_line_is_quoted();
 }
