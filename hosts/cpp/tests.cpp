@@ -170,7 +170,7 @@ double seconds_for_lines_of(int words) {
 // It goes by a ratio, so that a slow machine passes too.
 void paragraphs_take_little_longer_than_sentences() {
   const double limit = 10 * seconds_for_lines_of(10);
-  assert(seconds_for_lines_of(200) < limit);
+  for (int words = 25; words <= 1'600; words *= 2) assert(seconds_for_lines_of(words) < limit);
 }
 
 // The search's hardest case: every line is near every earlier one.
