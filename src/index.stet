@@ -107,6 +107,8 @@ pub fn Index.near(self, text: Str) -> List<Hit> {
   var hits = List<Hit>(), is_seen = List.filled(@tokens_of_text.size, false)
   if @find(text) is some(itself) { is_seen[itself] = true }
 
+  is_in_text = marks_for(tokens, @token_ids.size + 1)  // The last id is for unknown words.
+
   // A near text lacks at most `max_edits` of the tokens, so it has one of any group that's larger.
   // The rarest tokens make the group that leads to the fewest texts.
   by_rarity = tokens.sorted_by(token => @texts_with(token).size)
@@ -120,6 +122,7 @@ pub fn Index.near(self, text: Str) -> List<Hit> {
       invariant every id in candidates[..tried] { id < is_seen.size and is_seen[id] }
 
       if replace(edit is_seen[candidate], true) { continue }
+      if shares_too_few(tokens, is_in_text, @tokens_of_text[candidate]) { continue }
       score = similarity.grade(tokens, @tokens_of_text[candidate]) else continue
       hits.push(Hit { text: candidate, score })
     }
@@ -132,6 +135,28 @@ pub fn Index.near(self, text: Str) -> List<Hit> {
   }
 
   hits
+}
+
+// Returns, for each of the first `id_count` ids, whether it's among the tokens.
+fn marks_for(tokens: [TokenId], id_count: Size) -> List<Bool> {
+  claim every token in tokens { result.get(token) == true }
+
+  var marks = List.filled(id_count, false)
+  for token in tokens { marks[token] = true }
+  marks
+}
+
+// Most long texts have a rare token in common. This rules them out far more cheaply than grading.
+fn shares_too_few(text: [TokenId], is_in_text: [Bool], other: [TokenId]) -> Bool {
+  proved require every token in text { is_in_text.get(token) == true }
+  claim if result { likeness.percent(text, other) < 75 }
+
+  longer = max(text.size, other.size)
+  shared = other.count(token => is_in_text[token])
+  proof likeness.only_shared_tokens_are_kept(other, text, text)
+  proof likeness.is_symmetric(text, other)
+  prove other.count(token => text.has(token)) <= shared
+  longer - shared > similarity.max_edits(longer)
 }
 
 pub spec fn Index.is_graded(self, hit: Hit, text: Str) -> Bool {

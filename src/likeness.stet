@@ -84,7 +84,19 @@ pub proof fn only_equality_matters<T: Exact + Equal, Id: Exact + Equal>(
   }
 }
 
-proof fn only_shared_tokens_are_kept<T: Exact + Equal>(a: [T], b: [T], known: [T]) {
+pub proof fn is_symmetric<T: Exact + Equal>(a: [T], b: [T]) {
+  decreases a.size + b.size
+  claim distance(a, b) == distance(b, a)
+
+  if a.size > 0 and b.size > 0 {
+    (i, j) = (a.size - 1, b.size - 1)
+    is_symmetric(a[..i], b)
+    is_symmetric(a, b[..j])
+    is_symmetric(a[..i], b[..j])
+  }
+}
+
+pub proof fn only_shared_tokens_are_kept<T: Exact + Equal>(a: [T], b: [T], known: [T]) {
   require every token in b { known.has(token) }
   decreases a.size + b.size
   claim max(a.size, b.size) - distance(a, b) <= a.count(token => known.has(token))
