@@ -33,3 +33,4 @@ expect_refusal() {
 expect_refusal notes.tsv 's/Björn/Astrid/' "speaker note 2 contradicts an earlier one for its speaker"
 expect_refusal rates.tsv 's/0.0125/0.01255/' "not a rate with at most four decimals: 0.01255"
 expect_refusal lines.tsv 's/^menu.*/menu/' "dist/test/damaged/lines.tsv:8: expected 3 columns"
+expect_refusal lines.tsv 1d "dist/test/damaged/lines.tsv:1: expected the headings id, speaker, text"
