@@ -20,11 +20,16 @@ diff hosts/cpp/sample/expected.txt dist/test/quote.txt
 dist/test/quote_update hosts/cpp/every_band > dist/test/quote.txt
 diff hosts/cpp/every_band/expected.txt dist/test/quote.txt
 
-# Damages one of the sample's files with a sed command, and expects this message and no quote.
-expect_refusal() {
+# Copies the sample, and changes one of its files with a sed command.
+damage() {
   mkdir -p dist/test/damaged
   cp hosts/cpp/sample/*.tsv dist/test/damaged
   sed "$2" "hosts/cpp/sample/$1" > "dist/test/damaged/$1"
+}
+
+# Damages a file in that way, and expects this message and no quote.
+expect_refusal() {
+  damage "$1" "$2"
   status=0
   output=$(dist/test/quote_update dist/test/damaged 2>&1) || status=$?
   test "$status $output" = "1 quote_update: $3" || { echo "got $status $output"; exit 1; }
@@ -33,4 +38,22 @@ expect_refusal() {
 expect_refusal notes.tsv 's/Björn/Astrid/' "speaker note 2 contradicts an earlier one for its speaker"
 expect_refusal rates.tsv 's/0.0125/0.01255/' "not a rate with at most four decimals: 0.01255"
 expect_refusal lines.tsv 's/^menu.*/menu/' "dist/test/damaged/lines.tsv:8: expected 3 columns"
-expect_refusal lines.tsv 1d "dist/test/damaged/lines.tsv:1: expected the headings id, speaker, text"
+
+tab=$(printf '\t')
+cr=$(printf '\r')
+byte_order_mark=$(printf '\357\273\277')
+for file in lines.tsv translations.tsv notes.tsv rates.tsv; do
+  headings=$(sed -n "1s/$tab/, /gp" "hosts/cpp/sample/$file")
+  message="dist/test/damaged/$file:1: expected the headings $headings"
+
+  # The file lacks its headings, is empty, has two columns swapped, or ends its rows with CR alone.
+  expect_refusal "$file" 1d "$message"
+  expect_refusal "$file" d "$message"
+  expect_refusal "$file" "s/\([^$tab]*\)$tab\([^$tab]*\)\$/\2$tab\1/" "$message"
+  expect_refusal "$file" "1h; 1!H; \$!d; x; s/\n/$cr/g" "$message"
+
+  # A file that's saved as Windows does gives the same quote.
+  damage "$file" "1s/^/$byte_order_mark/; s/\$/$cr/"
+  dist/test/quote_update dist/test/damaged > dist/test/quote.txt
+  diff hosts/cpp/sample/expected.txt dist/test/quote.txt
+done
