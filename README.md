@@ -31,6 +31,8 @@ Quote for de
 …
 ```
 
+Your own files need the same headings as the sample's, in the same order.
+
 ## Call it
 
 Build your program as quote_update is built above.

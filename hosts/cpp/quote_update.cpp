@@ -1,5 +1,5 @@
 // A small build tool, which reads an update from a folder of tab-separated files, and prints each
-// language's work list and quote. sample/ shows the files, whose first rows are headings.
+// language's work list and quote. sample/ shows the files, and the headings that they must have.
 #include <fstream>
 #include <iomanip>
 #include <iostream>
@@ -11,22 +11,40 @@ namespace {
 
 using Row = std::vector<std::string>;
 
-std::vector<Row> read_table(const std::string& path, size_t columns) {
-  std::ifstream file(path);
-  std::vector<Row> rows;
-  std::string line;
-  for (int number = 1; std::getline(file, line); number++) {
-    if (!line.empty() && line.back() == '\r') line.pop_back();
-    if (number == 1 || line.empty()) continue;
+Row split_row(std::string line) {
+  if (!line.empty() && line.back() == '\r') line.pop_back();
+  Row row(1);
+  for (char c : line) {
+    if (c == '\t') row.emplace_back();
+    else row.back() += c;
+  }
+  return row;
+}
 
-    Row row(1);
-    for (char c : line) {
-      if (c == '\t') row.emplace_back();
-      else row.back() += c;
-    }
-    if (row.size() != columns) {
+// Any other first row may be data that would go unquoted, or name the columns in another order.
+void check_headings(const std::string& path, std::string line, const Row& headings) {
+  const std::string byte_order_mark = "\xef\xbb\xbf";
+  if (line.rfind(byte_order_mark, 0) == 0) line.erase(0, byte_order_mark.size());
+  if (split_row(line) == headings) return;
+
+  std::string names;
+  for (const std::string& name : headings) names += (names.empty() ? "" : ", ") + name;
+  throw std::runtime_error(path + ":1: expected the headings " + names);
+}
+
+std::vector<Row> read_table(const std::string& path, const Row& headings) {
+  std::ifstream file(path);
+  std::string line;
+  if (!std::getline(file, line) && !file.eof()) throw std::runtime_error("can't read " + path);
+  check_headings(path, line, headings);
+
+  std::vector<Row> rows;
+  for (int number = 2; std::getline(file, line); number++) {
+    const Row row = split_row(line);
+    if (row == Row{""}) continue;
+    if (row.size() != headings.size()) {
       throw std::runtime_error(path + ":" + std::to_string(number) + ": expected " +
-                               std::to_string(columns) + " columns");
+                               std::to_string(headings.size()) + " columns");
     }
     rows.push_back(row);
   }
@@ -49,19 +67,25 @@ struct Files {
   workquote::Update update;
 };
 
+const Row line_headings = {"id", "speaker", "text"};
+const Row translation_headings = {"language", "speaker", "note", "source", "target"};
+const Row note_headings = {"speaker", "note"};
+const Row rate_headings = {"language", "currency", "reused", "repeated", "review",
+                           "95-99%",   "85-94%",   "75-84%", "new"};
+
 Files read_files(const std::string& folder) {
   Files files;
-  for (const Row& row : read_table(folder + "/lines.tsv", 3)) {
+  for (const Row& row : read_table(folder + "/lines.tsv", line_headings)) {
     files.line_ids.push_back(row[0]);
     files.update.lines.push_back({row[2], row[1]});
   }
-  for (const Row& row : read_table(folder + "/translations.tsv", 5)) {
+  for (const Row& row : read_table(folder + "/translations.tsv", translation_headings)) {
     files.update.earlier.push_back({row[0], row[3], row[4], row[1], row[2]});
   }
-  for (const Row& row : read_table(folder + "/notes.tsv", 2)) {
+  for (const Row& row : read_table(folder + "/notes.tsv", note_headings)) {
     files.update.notes.push_back({row[0], row[1]});
   }
-  for (const Row& row : read_table(folder + "/rates.tsv", 9)) {
+  for (const Row& row : read_table(folder + "/rates.tsv", rate_headings)) {
     const auto rate = [&](int column) { return parse_rate(row[column]); };
     files.update.cards.push_back(
         {row[0], row[1], {rate(2), rate(3), rate(4), rate(5), rate(6), rate(7), rate(8)}});
