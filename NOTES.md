@@ -3,7 +3,17 @@
 ## Open questions for the owner
 - **Does the game fill in braces before it calls printf?** A `%` inside a placeholder in braces is
   part of that placeholder, so it isn't stray, and `{n:.0%} from %s` is reused for `%s ger {n:.0%}`.
-  If printf gets to see that `%`, it should count as stray too.
+  If printf gets to see that `%`, it should count as stray too. And `{%s} slår {%d}` should then
+  count as formatted with printf. Today `{%d} hit by {%s}` is reused for it, which would crash
+  printf. But the same rule would take a date such as `{start:%F}` for printf's.
+- **Does the game fill in braces as `std::format` does?** A translation is reused though it loses
+  `{n: >5}` or the `n` of `{n:>{width}}`, or adds a lone `{`. If so, the first two should be
+  placeholders, and a lone brace should send a line to review as a stray `%` does.
+- **Should a mark inside a word count toward the score?** It does, so changing `sa'n` to `sa’n`, or
+  adding a soft hyphen, changes a word, and a short line is then charged as new. Otherwise it would
+  score 99%, as other punctuation does.
+- **May a translation number its source's unnamed placeholders?** `%2$d for %1$s` goes to review for
+  `%s har %d` at every update. It could be reused if the game's printf knows that form.
 
 ## Rules that must always hold
 1. Every source word is counted in exactly one price band per language.
@@ -40,7 +50,7 @@
 - A speaker without a note has an empty one. The same note may be given twice.
 - Among equally close matches, one with the same context wins, and then the latest in the list.
 - An earlier translation is ignored if its language has no rate card, or if its target is blank and
-  its source isn't.
+  its source isn't. Only whitespace is blank, so a zero-width space counts as a translation.
 - Lines are only graded against earlier translations, so two new lines that are nearly the same are
   both new.
 - Each band's amount is rounded once, half up, to a hundredth of whatever the currency is.

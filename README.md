@@ -77,11 +77,12 @@ A line goes in the first band that fits. Its *context* is its speaker and that s
 | `new_text` | has no such match |
 
 The score is 100% less the words and placeholders that have to be added, removed or replaced, as a
-share of the longer line. A change of just case, punctuation or a placeholder's name scores 99%.
+share of the longer line. A change of just case, the punctuation between words or a placeholder's
+name scores 99%. A mark inside a word is part of its spelling, so `sa'n` and `sa’n` differ.
 
 Placeholders look like `{name}`, `{0:>3}`, `{}`, `%d` or `%1$s`. They're never charged, and never
 match a word. A translation keeps them intact if it has the same ones as its source, with the
-unnamed ones in the same order.
+unnamed ones in the same order. A named one may be said more or fewer times.
 
 A `%` directly after a digit 0–9, or directly after a placeholder in braces, is a percent sign, as
 in `10%ige` and `{n}%-os`. It begins no placeholder, and what follows it is ordinary text. The
@@ -98,17 +99,21 @@ printf knows nothing of braces. So in such a line, braces that hold an unnamed p
 as `{color=%s}` does, count as unnamed too, and have to keep their order.
 
 These rules have limits:
-- The library doesn't know printf's `% d`, `%'d`, `%a`, `%n`, `%p` or `%S`, so their `%` is stray. A
-  printf source with a stray `%`, such as `%s har %'d mynt`, is never reused until the studio
-  rewrites it.
+- The library doesn't know printf's rarer forms, such as `% d`, `%'d`, `%a`, `%n`, `%p`, `%S` or
+  `%I64d`, so their `%` is stray. A printf source with a stray `%`, such as `%s har %'d mynt`, is
+  never reused until the studio rewrites it.
 - A source isn't seen as formatted with printf if it has only unknown forms, as `%S vann` does, or
   only placeholders that stand where a percent sign would, as `Spelare1%s` does. So a translation
   that loses or adds one of those, or has a lone `%`, can be reused.
+- Nor is a source whose printf placeholders are all inside braces. So `{%d} hit by {%s}` can be
+  reused for `{%s} slår {%d}`.
 - `10 %ige`, `10 %-chans` and `%10dan` are read as having the placeholders `%i`, `%-c` and `%10d`,
   and a source with one of them as formatted with printf. So a sound translation can go to review,
   which is the smaller harm.
 - Doubled braces escape nothing, so `{{name}}` has the placeholder `{name}`.
 - A `%` inside a placeholder in braces, as in `{n:.0%}`, is never stray.
+- Braces aren't a placeholder if they're unpaired, or hold whitespace or other braces. So a
+  translation can be reused that loses `{n: >5}` or the `n` of `{n:>{width}}`, or adds a lone `{`.
 
 ## What's proved, and what's tested
 
@@ -138,9 +143,12 @@ The proofs stop here:
 - **They go by definitions,** which are written apart from the code: src/grammar.stet for words,
   placeholders and percent signs, and src/likeness.stet for the score. They have the limits given
   above, and nothing checks them against the game's own formatter.
-- **Spelling out the words that a score compares is only tested.** The numbers of words and
-  placeholders are proved, but not their order, each word's letters, or that case and the encoding
-  of accents are ignored. Stet's Unicode tables are taken as right.
+- **Spelling out the words that a score compares is only tested,** and the score's definition takes
+  them from the code. The numbers of words and placeholders are proved, but not their order, each
+  word's letters, or that case and the encoding of accents are ignored. Stet's Unicode tables are
+  taken as right.
+- **That printf takes the same values when there's a `%` inside braces is only tested.** It's proved
+  that braces such as `{color=%s}` keep their place among a printf line's unnamed placeholders.
 - **They're about calls that end normally.** Indexes and sums are checked at run time where they
   aren't proved, and a failed check throws `workquote::Error`.
 - **The C++ header and caller are only tested** (by test/hosts.sh), as are the check for UTF-8, the
@@ -150,5 +158,6 @@ Two slow models in tests/ check whole quotes without those definitions. One draw
 sentences that are a few edits apart, and the other draws texts with percent signs.
 
 In the tests, 50,000 lines with 600,000 earlier translations are quoted for 13 languages in about
-5 seconds and 350 MB. The slowest kind of input has every line near every earlier one. 3,000 such
-lines take about a second, and that time grows with the square of their number.
+a second and 350 MB. The slowest kind of input has every line near every earlier one, and its time
+grows with the square of their number and of their length. 3,000 such lines take under a second at
+5 words each, and up to half a minute at 40.

@@ -60,6 +60,12 @@ test "a change of case, spacing or punctuation is never reused" {
   expect quote([astrid(text)], [door], [formal], [german])[0].work[0].band == :near_95
 }
 
+test "a mark inside a word is part of its spelling" {
+  (source, text) = each(("Sa'n", "Sa’n"), ("e-post", "e\u{2011}post"), ("Liv: 100", "Liv:100"))
+  before = Translation { ..door, source }
+  expect quote([astrid(text)], [before], [formal], [german])[0].work[0].band == :new_text
+}
+
 test "unnamed placeholders that change places are never reused" {
   (source, target) =
     each(("%s har %d", "%d for %s"), (`{} av {:.1f}`, `{:.1f} of {}`), (`{} har %d`, `%d for {}`))

@@ -59,9 +59,9 @@ test "two percent signs with something between them aren't a pair" {
   expect not agree(`%s {n}`, each(`%s %{n}%`, `%s {n}% %`, `%s {n}%5%`))
 }
 
-// These three are the limits that README.md gives.
+// These five are the limits that README.md gives.
 test "a source with only unknown forms isn't formatted with printf" {
-  expect agree(each("% d", "%'d", "%a", "%n", "%p", "%S") + " vann", "won 10% damage")
+  expect agree(each("% d", "%'d", "%a", "%n", "%p", "%S", "%I64d") + " vann", "won 10% damage")
 }
 
 test "braces escape nothing, and a percent sign in a placeholder's braces isn't stray" {
@@ -71,6 +71,16 @@ test "braces escape nothing, and a percent sign in a placeholder's braces isn't 
 
 test "a percent sign that doesn't follow its number can be read as a placeholder" {
   expect not agree("10% chans", each("10 %ige", "10 %-chans", "%10dan"))
+}
+
+test "a source whose printf placeholders are all in braces isn't formatted with printf" {
+  expect agree(`{%s} slår {%d}`, `{%d} hit by {%s}`)
+}
+
+test "braces that aren't a placeholder aren't compared" {
+  expect agree(`Poäng {n: >5}`, "Score")
+  expect agree(`Poäng {n:>{width}}`, `Score {width}`)
+  expect agree(`Hej {name}`, `Hallo {name} {titel`)
 }
 
 const fragments: List<Text> = [`{`, `}`, "%", "s", "1", "$", " ", "å"]
