@@ -49,6 +49,8 @@ fn levenshtein(a: [TokenId], b: [TokenId]) -> Int {
     var diagonal = replace(edit row[0], i + 1)
     for j, other in b {
       invariant diagonal == likeness.distance(a[..i], b[..j])
+
+      // The row is new up to j, and the rest is still the last one.
       invariant every k in 0..j + 1 { row[k] == likeness.distance(a[..i + 1], b[..k]) }
       invariant every k in j + 1..row.size { row[k] == likeness.distance(a[..i], b[..k]) }
 
