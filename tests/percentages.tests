@@ -90,6 +90,18 @@ test "braces may stay, and may move if printf takes no value in turn for them" {
   expect unchanged(`{start:%F} till {end:%F}`, `to {end:%F} from {start:%F}`) == (:reuse(0), 1, 0)
 }
 
+test "a printf placeholder in braces marks its source as formatted with printf" {
+  source = `{%s} slår {%d}`
+  expect unchanged(source, `{%d} hit by {%s}`) == (broken, 1, 0.4)
+  expect unchanged(source, `{%s} hits {%d} 10% harder`) == (broken, 1, 0.4)
+  expect unchanged(source, `{%s} hits {%d}`) == (:reuse(0), 1, 0)
+}
+
+test "a date's format after a colon in braces doesn't mark its source as printf's" {
+  expect unchanged(`{start:%F} till {end:%F}`, `bis {end:%F} ab {start:%F}`) == (:reuse(0), 1, 0)
+  expect unchanged(`{start:%F} ger 10%-chans`, `10%ige Chance am {start:%F}`) == (:reuse(0), 3, 0)
+}
+
 // Returns the conversions that printf takes a value for, in order. It knows nothing of braces.
 fn values_taken(format: Str) -> List<u8> {
   format.replace("%%", "").split('%').list()[1..].map(rest => rest[0])
