@@ -78,7 +78,18 @@ pub spec fn placeholders_among(parts: [Part]) -> [[u8]] {
 
 // A source is formatted with printf if it has %%, or a placeholder that can't be a percent sign.
 pub spec fn uses_printf(source: [u8]) -> Bool {
-  source.contains("%%") or any found in placeholders_in(source, false) { found.starts_with("%") }
+  source.contains("%%") or any found in placeholders_in(source, false) {
+    found.starts_with("%") or holds_one_for_printf(found)
+  }
+}
+
+// There's a printf placeholder in it with no colon before it, as in {color=%s} but not {start:%F}.
+pub spec fn holds_one_for_printf(braces: [u8]) -> Bool {
+  any start in 0..braces.size {
+    braces[start] == '%'
+      and not braces[..start].has(':')
+      and placeholder_end(braces, start) is not none
+  }
 }
 
 // Reading on from `at`, there's a % that's neither half of a %% nor part of a placeholder.

@@ -118,7 +118,10 @@ test "a reused printf line takes the same values as its source" (picks: Picks, f
 
   // That part is lost, moved or doubled.
   for _ in 0..each(0..3) { changed.insert(to % parts.size, part) }
-  (source, target) = ("%% " + parts.join(""), "%% " + changed.join(""))
+
+  // Each of these marks the line as formatted with printf.
+  mark = each("%% ", "%s ", `{%s} `, `{color=%d} `, `{%1$s:>3} `, `{slot1%d} `)
+  (source, target) = (mark + parts.join(""), mark + changed.join(""))
   task = unchanged(source, target).0
   if values_taken(source) != values_taken(target) { expect task == broken }
   if source == target { expect task == :reuse(0) }
@@ -136,6 +139,8 @@ table Part      | head: Str | tail: Str {
   unknown_form  | ""        | "%'d"
   two_percents  | ""        | "%%"
   named         | `{n}`     | ""
+  colored       | `{c=%s}`  | ""
+  date          | `{t:%F}`  | ""
   decimal       | "%d"      | ""
   numbered      | "%1$s"    | ""
   german        | "%i"      | "ge"
@@ -147,13 +152,13 @@ type Parts = List<Part> where it.size <= 6
 fn spell(parts: [Part]) -> Text { parts.map(part => "{part.head}{part.tail}").join("") }
 
 fn is_placeholder(parts: [Part], at: Size, is_printf: Bool) -> Bool {
-  if not parts[at].head.starts_with("%") { return parts[at] == :named }
-  is_printf or parts[..at].last() is not some(:number | :named)
+  if not parts[at].head.starts_with("%") { return parts[at] is :named | :colored | :date }
+  is_printf or parts[..at].last() is not some(:number | :named | :colored | :date)
 }
 
 fn uses_printf(source: [Part]) -> Bool {
   for at, part in source {
-    if part == :two_percents or (part != :named and is_placeholder(source, at, false)) {
+    if part == :two_percents or (part is not :named | :date and is_placeholder(source, at, false)) {
       return true
     }
   }
@@ -177,10 +182,13 @@ fn is_sound(source: [Part], target: [Part]) -> Bool {
 
   wanted = placeholders_of(source, uses_printf(source))
   given = placeholders_of(target, uses_printf(source))
-  Set.of(wanted) == Set.of(given) and in_order(wanted) == in_order(given)
+  Set.of(wanted) == Set.of(given)
+    and in_order(wanted, uses_printf(source)) == in_order(given, uses_printf(source))
 }
 
-fn in_order(found: [Part]) -> List<Part> { found.filter(part => part is not :named | :numbered) }
+fn in_order(found: [Part], is_printf: Bool) -> List<Part> {
+  found.filter(part => part is not :named | :numbered and (is_printf or part != :date))
+}
 
 // Returns a source's words, with `{}` for each placeholder.
 fn tokens_of(source: [Part]) -> List<Text> {
@@ -218,7 +226,7 @@ test "any text is read as the model does" (shared: Parts, source_end: Parts, tar
 }
 
 test "every two parts are read as the model does, in every kind of line" {
-  start: List<Part> = [each(Part.word, :named, :decimal, :two_percents), :space]
+  start: List<Part> = [each(Part.word, :named, :colored, :date, :decimal, :two_percents), :space]
   pair = start + [each(Part.all), each(Part.all)]
   expect_agreement(pair, start)
   expect_agreement(start, pair)
