@@ -1,19 +1,12 @@
 # Notes
 
 ## Open questions for the owner
-- **Does the game fill in braces before it calls printf?** A `%` inside a placeholder in braces is
-  part of that placeholder, so it isn't stray, and `{n:.0%} from %s` is reused for `%s ger {n:.0%}`.
-  If printf gets to see that `%`, it should count as stray too. And `{%s} slår {%d}` should then
-  count as formatted with printf. Today `{%d} hit by {%s}` is reused for it, which would crash
-  printf. But the same rule would take a date such as `{start:%F}` for printf's.
 - **Does the game fill in braces as `std::format` does?** A translation is reused though it loses
   `{n: >5}` or the `n` of `{n:>{width}}`, or adds a lone `{`. If so, the first two should be
   placeholders, and a lone brace should send a line to review as a stray `%` does.
 - **Should a mark inside a word count toward the score?** It does, so changing `sa'n` to `sa’n`, or
   adding a soft hyphen, changes a word, and a short line is then charged as new. Otherwise it would
   score 99%, as other punctuation does.
-- **May a translation number its source's unnamed placeholders?** `%2$d for %1$s` goes to review for
-  `%s har %d` at every update. It could be reused if the game's printf knows that form.
 
 ## Rules that must always hold
 1. Every source word is counted in exactly one price band per language.
@@ -29,6 +22,8 @@
 8. A translation that loses or adds a real placeholder is never reused without review. README.md
    gives the limits, such as the sources `Spelare1%s` and `%S vann`.
 9. A line that's formatted with printf is never reused when it or its translation has a stray `%`.
+10. A reused translation of a printf line keeps the order and number of its unnamed printf
+    placeholders, inside braces or outside.
 
 ## Other rules
 - Braces (`{name}`) and printf (`%d`) are the two styles of placeholder. Markup such as `<b>` and
@@ -43,8 +38,9 @@
 - Placeholders and punctuation aren't words, but the ending in `{name}s` is. A line without words
   is still on the work list, and costs nothing.
 - Braces with whitespace inside aren't a placeholder, and nor are `%%` and `50% skada`.
-- A `%%` anywhere in a source marks it as formatted with printf, even inside braces. A `%d` inside
-  a placeholder in braces doesn't, since it's part of that placeholder.
+- A `%%` anywhere in a source marks it as formatted with printf, even inside braces.
+- Inside a placeholder in braces, a `%` after a digit isn't a percent sign. So `{slot1%d}` marks its
+  source as formatted with printf, as `{slot%d}` does.
 - When a line is graded against an earlier source, each decides for itself what its `%` is.
 - Texts, speakers, notes and languages are compared byte for byte, so `de` isn't `DE`.
 - A speaker without a note has an empty one. The same note may be given twice.

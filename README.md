@@ -90,6 +90,10 @@ exception is a source text that has `%%`, or a printf placeholder in any other p
 formats that line with printf, so there `1%d` has a placeholder, both in the source and in its
 translations. The source decides this, and never the translation.
 
+A source is also formatted with printf if one of its placeholders in braces holds a printf
+placeholder with no colon before it in those braces. So `{%s}` and `{color=%s}` mark a source as
+printf's, and `{start:%F}` and `{n:.0%}` don't.
+
 In a line that's formatted with printf, a `%` is *stray* if, reading from left to right, it's neither
 half of a `%%` nor part of a placeholder, as in `%s deals 10% damage`. If the translation or its
 source has a stray `%`, the placeholders aren't intact, so an earlier translation of that same text
@@ -105,13 +109,16 @@ These rules have limits:
 - A source isn't seen as formatted with printf if it has only unknown forms, as `%S vann` does, or
   only placeholders that stand where a percent sign would, as `Spelare1%s` does. So a translation
   that loses or adds one of those, or has a lone `%`, can be reused.
-- Nor is a source whose printf placeholders are all inside braces. So `{%d} hit by {%s}` can be
-  reused for `{%s} slår {%d}`.
+- Nor is a source whose printf placeholders all follow a colon in braces, since they can't be told
+  from a date's format. So `{size:%d} {color:%s}` can be reused for `{color:%s} {size:%d}`, which
+  would crash printf.
 - `10 %ige`, `10 %-chans` and `%10dan` are read as having the placeholders `%i`, `%-c` and `%10d`,
   and a source with one of them as formatted with printf. So a sound translation can go to review,
   which is the smaller harm.
 - Doubled braces escape nothing, so `{{name}}` has the placeholder `{name}`.
 - A `%` inside a placeholder in braces, as in `{n:.0%}`, is never stray.
+- `%2$d for %1$s` goes to review for `%s har %d`, since not every printf knows that form. If the
+  game's does, the studio can number the source's placeholders, as in `%1$s har %2$d`.
 - Braces aren't a placeholder if they're unpaired, or hold whitespace or other braces. So a
   translation can be reused that loses `{n: >5}` or the `n` of `{n:>{width}}`, or adds a lone `{`.
 

@@ -52,7 +52,9 @@ pub spec fn parts_from(text: [u8], is_printf: Bool, start: Int, at: Int) -> [Par
   require 0 <= start <= at <= text.size
   decreases text.size - at
   claim every part in result {
-    if part is :placeholder(found) { found.size > 0 and text.has(found[0]) }
+    if part is :placeholder(found) {
+      found.size > 0 and every byte in found { text.has(byte) }
+    }
   }
 
   prose: [Part] = if start < at { [:prose(text[start..at])] } else { [] }

@@ -26,8 +26,20 @@ pub fn formatting_of(source: Str) -> Formatting {
   claim (result == :printf) == grammar.uses_printf(source)
 
   if not source.has('%') { return :plain }
-  is_printf = source.contains("%%") or list(source, :plain).any(found => found.starts_with("%"))
+  is_printf = source.contains("%%") or list(source, :plain).any(found => marks_printf(found))
   if is_printf { :printf } else { :plain }
+}
+
+// Returns true for %s and {color=%s}. After a colon, a % is the braces' own, as in {start:%F}.
+fn marks_printf(placeholder: Str) -> Bool {
+  claim result == (placeholder.starts_with("%") or grammar.holds_one_for_printf(placeholder))
+
+  if placeholder.starts_with("%") { return true }
+  for at in 0..placeholder.find_or_end(':') {
+    if placeholder[at] == '%' and placeholder_end(placeholder, at) is not none { return true }
+  }
+
+  false
 }
 
 // Splits a text into its placeholders and the prose between them.

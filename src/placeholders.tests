@@ -16,7 +16,16 @@ test formatting_of {
   "50 % skada"     => :plain
   `{n}%-os, 5%ige` => :plain
   "Spelare1%s"     => :plain
-  `{%d}`           => :plain
+  `{t:%F}`         => :plain
+  `{n:.0%}`        => :plain
+  `{a:b:%s}`       => :plain
+  `{n%}s`          => :plain
+  `{%S}`           => :plain
+  `{%d}`           => :printf
+  `{color=%s}`     => :printf
+  `{%1$d:>3}`      => :printf
+  `{slot1%d}`      => :printf
+  `a: {t:%F} {%s}` => :printf
   "%d"             => :printf
   "10%% chans"     => :printf
   `{a%%}`          => :printf
@@ -73,8 +82,8 @@ test "a percent sign that doesn't follow its number can be read as a placeholder
   expect not agree("10% chans", each("10 %ige", "10 %-chans", "%10dan"))
 }
 
-test "a source whose printf placeholders are all in braces isn't formatted with printf" {
-  expect agree(`{%s} slår {%d}`, `{%d} hit by {%s}`)
+test "a source whose printf placeholders all follow a colon in braces isn't formatted with printf" {
+  expect agree(`{color:%s} slår {size:%d}`, `{size:%d} hit by {color:%s}`)
 }
 
 test "braces that aren't a placeholder aren't compared" {
