@@ -131,6 +131,8 @@ These are proved of every quote that the library returns (workquote.stet and src
   such translation words it differently. It neither lacks nor adds a placeholder, and has the
   unnamed ones in the same order. If the line is formatted with printf, neither it nor the
   translation has a stray `%`. Whenever there is such a translation, it's reused.
+- The reused translation of a printf line has its source's unnamed printf placeholders, in the same
+  order and number, inside braces or outside.
 - In the reused translation of a printf line, each `%` that printf would try to fill in begins one
   of the source's placeholders. That leaves out a source with a `%` inside a placeholder in braces.
 - Of identical lines with the same context, exactly one is charged as new if no translation in that
@@ -154,8 +156,6 @@ The proofs stop here:
   them from the code. The numbers of words and placeholders are proved, but not their order, each
   word's letters, or that case and the encoding of accents are ignored. Stet's Unicode tables are
   taken as right.
-- **That printf takes the same values when there's a `%` inside braces is only tested.** It's proved
-  that braces such as `{color=%s}` keep their place among a printf line's unnamed placeholders.
 - **They're about calls that end normally.** Indexes and sums are checked at run time where they
   aren't proved, and a failed check throws `workquote::Error`.
 - **The C++ header and caller are only tested** (by test/hosts.sh), as are the check for UTF-8, the

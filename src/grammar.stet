@@ -117,6 +117,18 @@ pub spec fn printf_fills_only(known: [[u8]], text: [u8], at: Int) -> Bool {
     and printf_fills_only(known, text, end)
 }
 
+// The unnamed placeholders that printf finds from `at` on, in order, inside braces or outside.
+pub spec fn filled_in_turn(text: [u8], at: Int) -> [[u8]] {
+  decreases text.size - at
+
+  if not 0 <= at < text.size { return [] }
+  if text[at] != '%' { return filled_in_turn(text, at + 1) }
+  if text.get(at + 1) == '%' { return filled_in_turn(text, at + 2) }
+  end = placeholder_end(text, at) else return filled_in_turn(text, at + 1)
+  if text[at..end].has('$') { return filled_in_turn(text, end) }
+  [text[at..end]] + filled_in_turn(text, end)
+}
+
 // It has no name or number, as in %d, {} and {:>3}, or printf finds such a one in it, as in {%d}.
 pub spec fn is_unnamed(placeholder: [u8], is_printf: Bool) -> Bool {
   (placeholder.starts_with("%") and not placeholder.has('$'))

@@ -1,5 +1,7 @@
 // Finds the placeholders that the game replaces with names and numbers, such as {name} and %d.
 
+part proofs/placeholders
+
 import ./grammar
 
 // A stretch of a line, which is either text for a translator or one whole placeholder.
@@ -186,47 +188,23 @@ pub spec fn are_intact(source: [u8], target: [u8]) -> Bool {
     })
 }
 
-// printf finds nothing to fill in but the source's placeholders, unless one has a % in its braces.
+// printf finds the same unnamed placeholders in both texts, in the same order. It also finds
+// nothing to fill in but the source's placeholders, unless one has a % in its braces.
 pub spec fn is_safe_for_printf(source: [u8], target: [u8]) -> Bool {
   wanted = grammar.placeholders_in(source, true)
-  (any found in wanted { found.starts_with(`{`) and found.has('%') })
-    or grammar.printf_fills_only(wanted, target, 0)
+  grammar.filled_in_turn(source, 0) == grammar.filled_in_turn(target, 0)
+    and ((any found in wanted { found.starts_with(`{`) and found.has('%') })
+      or grammar.printf_fills_only(wanted, target, 0))
 }
 
 pub proof fn intact_is_safe(source: [u8], target: [u8]) {
   require grammar.uses_printf(source) and are_intact(source, target)
   claim is_safe_for_printf(source, target)
 
+  only_unnamed_are_filled_in_turn(source)
+  only_unnamed_are_filled_in_turn(target)
   wanted = grammar.placeholders_in(source, true)
   if not any found in wanted { found.starts_with(`{`) and found.has('%') } {
     printf_reads_alike(wanted, target, 0, 0)
   }
-}
-
-// The two readings keep in step, since printf passes over braces that have no % in them.
-proof fn printf_reads_alike(known: [[u8]], text: [u8], start: Int, at: Int) {
-  require 0 <= start <= at <= text.size and not grammar.has_stray_percent(text, at)
-  require every part in grammar.parts_from(text, true, start, at) {
-    if part is :placeholder(found) {
-      known.has(found) and not (found.starts_with(`{`) and found.has('%'))
-    }
-  }
-
-  decreases text.size - at
-  claim grammar.printf_fills_only(known, text, at)
-
-  if grammar.placeholder_end(text, at) is some(end) {
-    printf_reads_alike(known, text, end, end)
-    if text[at] == '{' { printf_skips(known, text, at, end) }
-  } else if at < text.size {
-    printf_reads_alike(known, text, start, if text[at] == '%' { at + 2 } else { at + 1 })
-  }
-}
-
-proof fn printf_skips(known: [[u8]], text: [u8], at: Int, end: Int) {
-  require 0 <= at <= end <= text.size and every i in at..end { text[i] != '%' }
-  decreases end - at
-  claim grammar.printf_fills_only(known, text, at) == grammar.printf_fills_only(known, text, end)
-
-  if at < end { printf_skips(known, text, at + 1, end) }
 }
