@@ -1,39 +1,6 @@
 // Tests that whole quotes tell a percent sign from the start of a printf placeholder.
 
-import ../workquote { RateCard }
-import ../src/memory { Translation }
-import ../src/pricing { Money, Rates }
-import ../src/script { Line }
-import ../src/work { NearMatch, Review, Task }
-
-const rates = Rates {
-  reused: 0,
-  repeated: 0.1,
-  review: 0.4,
-  near_95: 0.5,
-  near_85: 0.9,
-  near_75: 1.1,
-  new_text: 1.45,
-}
-
-const broken: Task = :review(Review { translation: 0, doubt: :broken_placeholders })
-const nearly_same: Task = :revise(NearMatch { translation: 0, score: 99 })
-
-// Quotes one line against one earlier translation, and returns its task, its words and its price.
-fn against(line: Str, source: Str, target: Str) -> (Task, Size, Money) {
-  quotes = workquote.quote(
-    [Line { text: line, speaker: "item" }],
-    [Translation { language: "de", source, target, speaker: "item", note: "" }],
-    [],
-    [RateCard { language: "de", currency: "SEK", per_word: rates }],
-  )
-
-  item = quotes[0].work[0]
-  expect quotes[0].charges.all(charge => charge.lines == Int(charge.band == item.band))
-  (item.task, item.words, quotes[0].total)
-}
-
-fn unchanged(line: Str, target: Str) -> (Task, Size, Money) { against(line, line, target) }
+import ./one_line { against, broken, nearly_same, unchanged }
 
 test "a sound translation of a percentage is reused" {
   expect unchanged("10% chans att träffa", "10%ige Chance zu treffen") == (:reuse(0), 4, 0)
