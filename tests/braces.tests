@@ -1,0 +1,21 @@
+// Tests that whole quotes notice a brace that's lost or added outside a placeholder.
+
+import ./one_line { broken, unchanged }
+
+test "a translation with extra braces is reviewed" {
+  target = each(`Hallo {name}}!`, `Hallo {{name}}!`, `Hallo {name}, { name }!`)
+  expect unchanged(`Hej {name}!`, target) == (broken, 1, 0.4)
+}
+
+test "a translation that loses loose braces is reviewed" {
+  expect unchanged(`Poäng: {n: >5}`, "Punkte:") == (broken, 3, 1.2)
+  expect unchanged(`Poäng: {n:>{width}}`, `Punkte: {width}`) == (broken, 2, 0.8)
+  expect unchanged(`Hej {{name}}!`, `Hallo {name}!`) == (broken, 1, 0.4)
+}
+
+test "a translation that keeps its source's loose braces is reused, wherever it has them" {
+  expect unchanged(`Poäng: {n: >5}`, `Punkte: {n: >5}`) == (:reuse(0), 3, 0)
+  expect unchanged(`Tryck {{ nu`, `Drück jetzt {{`) == (:reuse(0), 2, 0)
+  expect unchanged(`Hej {{name}}!`, `Hallo {{name}}!`) == (:reuse(0), 1, 0)
+  expect unchanged(`Tryck { och }`, `Drück } und {`) == (:reuse(0), 2, 0)
+}
