@@ -78,6 +78,15 @@ pub spec fn placeholders_among(parts: [Part]) -> [[u8]] {
   parts.filter_map(part => if part is :placeholder(found) { some(found) } else { none })
 }
 
+// How many times a text has this brace where it isn't part of a placeholder.
+pub spec fn loose_count(brace: u8, text: [u8], is_printf: Bool) -> Int {
+  parts_of(text, is_printf).sum(part => part.loose_count(brace))
+}
+
+pub spec fn Part.loose_count(self, brace: u8) -> Int {
+  if self is :prose(prose) { prose.count(byte => byte == brace) } else { 0 }
+}
+
 // A source is formatted with printf if it has %%, or a placeholder that can't be a percent sign.
 pub spec fn uses_printf(source: [u8]) -> Bool {
   source.contains("%%") or any found in placeholders_in(source, false) {

@@ -173,8 +173,8 @@ pub fn agree(source: Str, target: Str) -> Bool {
     and positional_among(wanted, formatting) == positional_among(given, formatting)
 }
 
-// No placeholder is lost or made up, and the unnamed ones come in the same order. If the line is
-// formatted with printf, neither text has a stray %.
+// No placeholder or loose brace is lost or made up, and the unnamed placeholders come in the same
+// order. If the line is formatted with printf, neither text has a stray %.
 pub spec fn are_intact(source: [u8], target: [u8]) -> Bool {
   is_printf = grammar.uses_printf(source)
   wanted = grammar.placeholders_in(source, is_printf)
@@ -183,6 +183,8 @@ pub spec fn are_intact(source: [u8], target: [u8]) -> Bool {
     and (every found in given { wanted.has(found) })
     and wanted.filter(found => grammar.is_unnamed(found, is_printf))
       == given.filter(found => grammar.is_unnamed(found, is_printf))
+    and grammar.loose_count('{', source, is_printf) == grammar.loose_count('{', target, is_printf)
+    and grammar.loose_count('}', source, is_printf) == grammar.loose_count('}', target, is_printf)
     and (if is_printf {
       not grammar.has_stray_percent(source, 0) and not grammar.has_stray_percent(target, 0)
     })

@@ -19,3 +19,14 @@ test "a translation that keeps its source's loose braces is reused, wherever it 
   expect unchanged(`Hej {{name}}!`, `Hallo {{name}}!`) == (:reuse(0), 1, 0)
   expect unchanged(`Tryck { och }`, `Drück } und {`) == (:reuse(0), 2, 0)
 }
+
+const fragments: List<Text> = [`{`, `}`, `{n}`, `{}`, `{%s}`, "%d", "%%", "n", ":", " "]
+
+test "no text is reused with one brace more or less" (before: List<u8>, after: List<u8>) {
+  // The full stop keeps the target from being blank.
+  head = "." + before.map(pick => fragments[pick % fragments.size]).join("")
+  tail = after.map(pick => fragments[pick % fragments.size]).join("")
+  (fewer, more) = (head + tail, head + each(`{`, `}`) + tail)
+  expect unchanged(fewer, more).0 == broken
+  expect unchanged(more, fewer).0 == broken
+}

@@ -102,6 +102,8 @@ table Part      | head: Str | tail: Str {
   number        | ""        | "10"
   space         | ""        | " "
   spaced_braces | ""        | `{a b}`
+  loose_open    | ""        | `{ `
+  loose_close   | ""        | ` }`
   lone_percent  | ""        | "% "
   unknown_form  | ""        | "%'d"
   two_percents  | ""        | "%%"
@@ -147,10 +149,16 @@ fn is_sound(source: [Part], target: [Part]) -> Bool {
     return false
   }
 
+  if loose_braces(source) != loose_braces(target) { return false }
+
   wanted = placeholders_of(source, uses_printf(source))
   given = placeholders_of(target, uses_printf(source))
   Set.of(wanted) == Set.of(given)
     and in_order(wanted, uses_printf(source)) == in_order(given, uses_printf(source))
+}
+
+fn loose_braces(parts: [Part]) -> (Int, Int) {
+  (parts.count(part => part.tail.has('{')), parts.count(part => part.tail.has('}')))
 }
 
 fn in_order(found: [Part], is_printf: Bool) -> List<Part> {
