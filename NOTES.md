@@ -1,9 +1,6 @@
 # Notes
 
 ## Open questions for the owner
-- **Does the game fill in braces as `std::format` does?** A translation is reused though it loses
-  `{n: >5}` or the `n` of `{n:>{width}}`, or adds a lone `{`. If so, the first two should be
-  placeholders, and a lone brace should send a line to review as a stray `%` does.
 - **Should a mark inside a word count toward the score?** It does, so changing `sa'n` to `sa’n`, or
   adding a soft hyphen, changes a word, and a short line is then charged as new. Otherwise it would
   score 99%, as other punctuation does.
@@ -24,6 +21,8 @@
 9. A line that's formatted with printf is never reused when it or its translation has a stray `%`.
 10. A reused translation of a printf line keeps the order and number of its unnamed printf
     placeholders, inside braces or outside.
+11. A translation that has more or fewer loose braces of either kind than its source is never reused
+    without review.
 
 ## Other rules
 - Braces (`{name}`) and printf (`%d`) are the two styles of placeholder. Markup such as `<b>` and

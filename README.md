@@ -84,6 +84,10 @@ Placeholders look like `{name}`, `{0:>3}`, `{}`, `%d` or `%1$s`. They're never c
 match a word. A translation keeps them intact if it has the same ones as its source, with the
 unnamed ones in the same order. A named one may be said more or fewer times.
 
+A brace is *loose* if it isn't part of a placeholder. In every line, the placeholders are intact only
+if the translation has as many loose `{` as its source, and as many loose `}`, in any order. That
+changes no word count, score or choice of closest match.
+
 A `%` directly after a digit 0–9, or directly after a placeholder in braces, is a percent sign, as
 in `10%ige` and `{n}%-os`. It begins no placeholder, and what follows it is ordinary text. The
 exception is a source text that has `%%`, or a printf placeholder in any other position. The game
@@ -115,12 +119,16 @@ These rules have limits:
 - `10 %ige`, `10 %-chans` and `%10dan` are read as having the placeholders `%i`, `%-c` and `%10d`,
   and a source with one of them as formatted with printf. So a sound translation can go to review,
   which is the smaller harm.
-- Doubled braces escape nothing, so `{{name}}` has the placeholder `{name}`.
+- Doubled braces escape nothing, so `{{name}}` has the placeholder `{name}` and two loose braces.
 - A `%` inside a placeholder in braces, as in `{n:.0%}`, is never stray.
 - `%2$d for %1$s` goes to review for `%s har %d`, since not every printf knows that form. If the
   game's does, the studio can number the source's placeholders, as in `%1$s har %2$d`.
-- Braces aren't a placeholder if they're unpaired, or hold whitespace or other braces. So a
-  translation can be reused that loses `{n: >5}` or the `n` of `{n:>{width}}`, or adds a lone `{`.
+- Braces aren't a placeholder if they're unpaired, or hold whitespace or other braces. What stands
+  between loose braces is ordinary text. So the `n` and the `5` of `{n: >5}` are charged as words,
+  and a translation that changes them can be reused.
+- A plural in ICU's style that gains or loses a branch goes to review, even if the language needs
+  that. A branch without spaces, such as `{#}`, is read as a named placeholder, so it may be said
+  more or fewer times.
 
 ## What's proved, and what's tested
 
@@ -129,8 +137,9 @@ These are proved of every quote that the library returns (workquote.stet and src
   the charges count each line and each word exactly once. A band without lines costs nothing.
 - A reused translation has the line's text, speaker and note and the quote's language, and no other
   such translation words it differently. It neither lacks nor adds a placeholder, and has the
-  unnamed ones in the same order. If the line is formatted with printf, neither it nor the
-  translation has a stray `%`. Whenever there is such a translation, it's reused.
+  unnamed ones in the same order, and as many loose braces of each kind. If the line is formatted
+  with printf, neither it nor the translation has a stray `%`. Whenever there is such a translation,
+  it's reused.
 - The reused translation of a printf line has its source's unnamed printf placeholders, in the same
   order and number, inside braces or outside.
 - In the reused translation of a printf line, each `%` that printf would try to fill in begins one
@@ -150,8 +159,8 @@ rates.
 
 The proofs stop here:
 - **They go by definitions,** which are written apart from the code: src/grammar.stet for words,
-  placeholders and percent signs, and src/likeness.stet for the score. They have the limits given
-  above, and nothing checks them against the game's own formatter.
+  placeholders, loose braces and percent signs, and src/likeness.stet for the score. They have the
+  limits given above, and nothing checks them against the game's own formatter.
 - **Spelling out the words that a score compares is only tested,** and the score's definition takes
   them from the code. The numbers of words and placeholders are proved, but not their order, each
   word's letters, or that case and the encoding of accents are ignored. Stet's Unicode tables are
@@ -162,7 +171,7 @@ The proofs stop here:
   wording of errors, calls from several threads, and speed.
 
 Two slow models in tests/ check whole quotes without those definitions. One draws updates of
-sentences that are a few edits apart, and the other draws texts with percent signs.
+sentences that are a few edits apart, and the other draws texts with percent signs and braces.
 
 In the tests, 50,000 lines with 600,000 earlier translations are quoted for 13 languages in about
 a second and 350 MB. The slowest kind of input has every line near every earlier one, and its time

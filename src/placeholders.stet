@@ -156,6 +156,51 @@ fn positional_among(placeholders: [Str], formatting: Formatting) -> List<Str> {
   positional
 }
 
+// Counts the braces of one kind that aren't part of any of the text's placeholders.
+fn loose_count(brace: u8, text: [u8], placeholders: [Str]) -> Int {
+  spec bytes = placeholders.map(found => found.bytes)
+  claim every is_printf: Bool {
+    if bytes == grammar.placeholders_in(text, is_printf) {
+      result == grammar.loose_count(brace, text, is_printf)
+    }
+  } by {
+    is_loose_or_in_a_placeholder(brace, text, is_printf, 0, 0)
+  }
+
+  var loose = text.count(byte => byte == brace)
+  for at, placeholder in placeholders {
+    invariant loose + bytes[..at].sum(found => found.count(byte => byte == brace))
+      == text.count(byte => byte == brace)
+
+    loose -= placeholder.bytes.count(byte => byte == brace)
+  }
+
+  loose
+}
+
+proof fn is_loose_or_in_a_placeholder(brace: u8, text: [u8], is_printf: Bool, start: Int, at: Int) {
+  require 0 <= start <= at <= text.size
+  decreases text.size - at
+
+  spec parts = grammar.parts_from(text, is_printf, start, at)
+  claim text[start..].count(byte => byte == brace)
+    == parts.sum(part => part.loose_count(brace))
+      + grammar.placeholders_among(parts).sum(found => found.count(byte => byte == brace))
+
+  if at < text.size {
+    is_loose_or_in_a_placeholder(brace, text, is_printf, start, at + 1)
+  }
+
+  if at + 1 < text.size {
+    is_loose_or_in_a_placeholder(brace, text, is_printf, start, at + 2)
+  }
+
+  if grammar.placeholder_end(text, at) is some(end) {
+    is_loose_or_in_a_placeholder(brace, text, is_printf, end, end)
+    prove text[start..] == text[start..at] + text[at..end] + text[end..]
+  }
+}
+
 // Returns true if the game would fill in the same values in both texts. Grammar may call for a
 // named placeholder to move or to be said twice, but positional ones have to keep their order.
 pub fn agree(source: Str, target: Str) -> Bool {
@@ -168,9 +213,12 @@ pub fn agree(source: Str, target: Str) -> Bool {
 
   (wanted, given) = (list(source, formatting), list(target, formatting))
   prove wanted.map(found => found.bytes) == grammar.placeholders_in(source, formatting == :printf)
+  prove given.map(found => found.bytes) == grammar.placeholders_in(target, formatting == :printf)
   wanted.all(found => given.has(found))
     and given.all(found => wanted.has(found))
     and positional_among(wanted, formatting) == positional_among(given, formatting)
+    and loose_count('{', source, wanted) == loose_count('{', target, given)
+    and loose_count('}', source, wanted) == loose_count('}', target, given)
 }
 
 // No placeholder or loose brace is lost or made up, and the unnamed placeholders come in the same

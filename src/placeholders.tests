@@ -68,13 +68,13 @@ test "two percent signs with something between them aren't a pair" {
   expect not agree(`%s {n}`, each(`%s %{n}%`, `%s {n}% %`, `%s {n}%5%`))
 }
 
-// These five are the limits that README.md gives.
+// These six are the limits that README.md gives.
 test "a source with only unknown forms isn't formatted with printf" {
   expect agree(each("% d", "%'d", "%a", "%n", "%p", "%S", "%I64d") + " vann", "won 10% damage")
 }
 
 test "braces escape nothing, and a percent sign in a placeholder's braces isn't stray" {
-  expect agree(`Hej {name}`, `Hallo {{name}}`)
+  expect not agree(`Hej {{name}}`, `Hallo {{Name}}`)
   expect agree(`%s ger {n:.0%}`, `{n:.0%} from %s`)
 }
 
@@ -86,10 +86,20 @@ test "a source whose printf placeholders all follow a colon in braces isn't form
   expect agree(`{color:%s} slår {size:%d}`, `{size:%d} hit by {color:%s}`)
 }
 
-test "braces that aren't a placeholder aren't compared" {
-  expect agree(`Poäng {n: >5}`, "Score")
-  expect agree(`Poäng {n:>{width}}`, `Score {width}`)
-  expect agree(`Hej {name}`, `Hallo {name} {titel`)
+test "loose braces are counted, and what stands between them is ordinary text" {
+  expect not agree(`Poäng {n: >5}`, "Score")
+  expect not agree(`Poäng {n:>{width}}`, `Score {width}`)
+  expect not agree(`Hej {name}`, `Hallo {name} {titel`)
+  expect agree(`Poäng {n: >5}`, `Score {m: >5}`)
+  expect agree(`Poäng {n:>{width}}`, `Score {{width}}`)
+}
+
+test "a plural that gains or loses a branch isn't intact, unless that repeats a placeholder" {
+  two = `{n, plural, one {# mynt} other {# mynt}}`
+  three = `{n, plural, one {# moneta} few {# monety} other {# monet}}`
+  expect agree(two, `{n, plural, one {# Münze} other {# Münzen}}`)
+  expect not agree(two, three) and not agree(three, two)
+  expect agree(`{n, plural, other {#}}`, `{n, plural, one {#} other {#}}`)
 }
 
 const fragments: List<Text> = [`{`, `}`, "%", "s", "1", "$", " ", "å"]
