@@ -45,21 +45,22 @@ table Run    | written: Str | compared: Str {
   digits     | "35"         | "35"
 }
 
-table Gap      | written: Str | joins: Bool {
-  nothing      | ""           | true
-  hyphen       | "-"          | true
-  wide_hyphen  | "\u{2011}"   | true
-  apostrophe   | "’"          | true
-  colon        | ":"          | true
-  comma        | ","          | false
-  space        | " "          | false
-  dash         | "–"          | false
-  two_hyphens  | "--"         | false
-  stray_accent | " \u{30a}"   | false
-  braces       | `{n}`        | false
+table Gap      | written: Str | joins: Bool | compared: Str {
+  nothing      | ""           | true        | ""
+  hyphen       | "-"          | true        | "-"
+  soft_hyphen  | "\u{ad}"     | true        | ""
+  wide_hyphen  | "\u{2011}"   | true        | "-"
+  apostrophe   | "’"          | true        | "'"
+  colon        | ":"          | true        | ":"
+  comma        | ","          | false       | ","
+  space        | " "          | false       | ""
+  dash         | "–"          | false       | ""
+  two_hyphens  | "--"         | false       | ""
+  stray_accent | " \u{30a}"   | false       | ""
+  braces       | `{n}`        | false       | ""
 }
 
-test "each word is spelled as it's written, apart from its case" (
+test "each word is spelled as it's written, apart from its case and the form of its marks" (
   first: Run,
   rest: List<(Gap, Run)>,
 ) {
@@ -67,7 +68,7 @@ test "each word is spelled as it's written, apart from its case" (
   var expected = List<Token>()
   for (gap, run) in rest {
     if gap.joins or (gap == :comma and last == :digits and run == :digits) {
-      word.add(gap.written)
+      word.add(gap.compared)
     } else {
       expected.push(:word(replace(edit word, "")))
       if gap == :braces { expected.push(:placeholder) }

@@ -22,3 +22,44 @@ test "lines that differ only in those marks aren't repeats" {
   expect quotes[0].work.map(item => item.task) == [:translate, :translate]
   expect quotes[0].total == 8.7
 }
+
+table Mark           | written: Str | seen: Str {
+  nothing            | ""           | ""
+  soft_hyphen        | "\u{ad}"     | ""
+  hyphen_minus       | "-"          | "-"
+  hyphen             | "\u{2010}"   | "-"
+  nonbreaking_hyphen | "\u{2011}"   | "-"
+  apostrophe         | "'"          | "'"
+  curly_apostrophe   | "’"          | "'"
+  colon              | ":"          | ":"
+  full_stop          | "."          | "."
+  underscore         | "_"          | "_"
+  space              | " "          | " "
+}
+
+// The last two are Korean letters that compose into one when nothing stands between them.
+const letters: List<Text> = ["s", "Ö", "a\u{30a}", "3", "\u{1100}", "\u{1161}"]
+
+test "two marks between letters score 99% just if a reader sees the same" {
+  (one, other) = (each(Mark.all), each(Mark.all))
+  (left, right) = (each(letters), each(letters))
+  task = against(left + one.written + right, left + other.written + right, "ja").0
+  if one == other {
+    expect task == :reuse(0)
+  } else {
+    expect task == if one.seen == other.seen { nearly_same } else { :translate }
+  }
+}
+
+test "any number of marks that look the same score 99%" (steps: List<(Mark, u8, u8)>) {
+  var line = "a", source = "a"
+  for (mark, pick, letter) in steps {
+    alike = Mark.all.filter(other => other.seen == mark.seen)
+    line.add(mark.written + letters[letter % letters.size])
+    source.add(alike[pick % alike.size].written + letters[letter % letters.size])
+  }
+
+  (task, words, _) = against(line, source, "ja")
+  expect task == if line == source { :reuse(0) } else { nearly_same }
+  expect words == line.count(" ") + 1
+}
