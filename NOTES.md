@@ -1,10 +1,5 @@
 # Notes
 
-## Open questions for the owner
-- **Should a mark inside a word count toward the score?** It does, so changing `sa'n` to `sa’n`, or
-  adding a soft hyphen, changes a word, and a short line is then charged as new. Otherwise it would
-  score 99%, as other punctuation does.
-
 ## Rules that must always hold
 1. Every source word is counted in exactly one price band per language.
 2. A translation is reused without review only when its text, placeholders and speaker context all
@@ -23,6 +18,8 @@
     placeholders, inside braces or outside.
 11. A translation that has more or fewer loose braces of either kind than its source is never reused
     without review.
+12. Two lines score 99% if they differ only, between the letters of a word, in soft hyphens, in `’`
+    for `'`, or in U+2010 or U+2011 for `-`.
 
 ## Other rules
 - Braces (`{name}`) and printf (`%d`) are the two styles of placeholder. Markup such as `<b>` and

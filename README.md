@@ -78,7 +78,10 @@ A line goes in the first band that fits. Its *context* is its speaker and that s
 
 The score is 100% less the words and placeholders that have to be added, removed or replaced, as a
 share of the longer line. A change of just case, the punctuation between words or a placeholder's
-name scores 99%. A mark inside a word is part of its spelling, so `sa'n` and `sa’n` differ.
+name scores 99%. So does an edit inside a word that a reader can hardly see: soft hyphens (U+00AD)
+are ignored, `’` is taken as `'`, and U+2010 and U+2011 as `-`. Any other difference in a word's
+marks is spelling, so `e-post` isn't `epost`, and `3,5` isn't `3.5`. Two marks in a row end a word,
+even if they're soft hyphens. Reuse and repeats need the same text, byte for byte.
 
 Placeholders look like `{name}`, `{0:>3}`, `{}`, `%d` or `%1$s`. They're never charged, and never
 match a word. A translation keeps them intact if it has the same ones as its source, with the
@@ -163,8 +166,8 @@ The proofs stop here:
   limits given above, and nothing checks them against the game's own formatter.
 - **Spelling out the words that a score compares is only tested,** and the score's definition takes
   them from the code. The numbers of words and placeholders are proved, but not their order, each
-  word's letters, or that case and the encoding of accents are ignored. Stet's Unicode tables are
-  taken as right.
+  word's letters, or that case, the encoding of accents and the edits that a reader can hardly see
+  are ignored. Stet's Unicode tables are taken as right.
 - **They're about calls that end normally.** Indexes and sums are checked at run time where they
   aren't proved, and a failed check throws `workquote::Error`.
 - **The C++ header and caller are only tested** (by test/hosts.sh), as are the check for UTF-8, the

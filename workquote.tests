@@ -61,7 +61,7 @@ test "a change of case, spacing or punctuation is never reused" {
 }
 
 test "a mark inside a word is part of its spelling" {
-  (source, text) = each(("Sa'n", "Sa’n"), ("e-post", "e\u{2011}post"), ("Liv: 100", "Liv:100"))
+  (source, text) = each(("Sa'n", "San"), ("e-post", "e_post"), ("Liv: 100", "Liv:100"))
   before = Translation { ..door, source }
   expect quote([astrid(text)], [before], [formal], [german])[0].work[0].band == :new_text
 }

@@ -4,7 +4,8 @@ import unicode
 import ./grammar
 import ./placeholders
 
-// A word is kept without its case and with its accents composed, so that only its spelling counts.
+// A word is kept without its case, with its accents composed and with its marks made plain, so that
+// only its spelling counts.
 // A placeholder is opaque: the letters inside it are never counted, nor compared with a word.
 pub type Token = word(Text) | placeholder
 
@@ -32,13 +33,28 @@ pub fn tokens(text: Str) -> List<Token> {
           invariant found.count(token => token is :placeholder)
             == before.count(token => token is :placeholder)
 
-          found.push(:word(unicode.fold_simple(unicode.nfc(word))))
+          found.push(:word(unicode.fold_simple(unicode.nfc(with_plain_marks(word)))))
         }
       }
     }
   }
 
   found
+}
+
+// Drops soft hyphens, and writes the marks that a reader can hardly tell apart in one way.
+fn with_plain_marks(word: Str) -> Text {
+  var plain = ""
+  for c in word.chars {
+    match c {
+      '\u{ad}' => {}
+      '\u{2010}' | '\u{2011}' => plain.push('-')
+      '’' => plain.push('\'')
+      else => plain.push_char(c)
+    }
+  }
+
+  plain
 }
 
 // Returns how many words a translator is paid for.
