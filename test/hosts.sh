@@ -39,6 +39,9 @@ expect_refusal notes.tsv 's/Björn/Astrid/' "speaker note 2 contradicts an earli
 expect_refusal rates.tsv 's/0.0125/0.01255/' "not a rate with at most four decimals: 0.01255"
 expect_refusal lines.tsv 's/^menu.*/menu/' "dist/test/damaged/lines.tsv:8: expected 3 columns"
 
+# The ids are a, b and a.
+expect_refusal lines.tsv 's/^gate.1/a/; s/^gate.2/b/; s/^shop.1/a/' "dist/test/damaged/lines.tsv:4: an earlier row has the id a"
+
 tab=$(printf '\t')
 cr=$(printf '\r')
 byte_order_mark=$(printf '\357\273\277')
