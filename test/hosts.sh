@@ -39,10 +39,36 @@ expect_refusal notes.tsv 's/Björn/Astrid/' "speaker note 2 contradicts an earli
 expect_refusal rates.tsv 's/0.0125/0.01255/' "not a rate with at most four decimals: 0.01255"
 expect_refusal lines.tsv 's/^menu.*/menu/' "dist/test/damaged/lines.tsv:8: expected 3 columns"
 
-# The ids are a, b and a.
-expect_refusal lines.tsv 's/^gate.1/a/; s/^gate.2/b/; s/^shop.1/a/' "dist/test/damaged/lines.tsv:4: an earlier row has the id a"
-
 tab=$(printf '\t')
+
+# Gives the line in this row this id, as a sed command.
+set_id() { echo "$1s/^[^$tab]*/$2/"; }
+
+expect_repeated_id() {
+  expect_refusal lines.tsv "$1" "dist/test/damaged/lines.tsv:$2: an earlier row has the id $3"
+}
+
+# No two rows may share an id, even an empty one, or with the same speaker and text as in 6 and 7.
+for later in 3 4 5 6 7 8; do
+  for earlier in $(seq 2 $((later - 1))); do
+    for id in a ''; do
+      expect_repeated_id "$(set_id "$earlier" "$id"); $(set_id "$later" "$id")" "$later" "$id"
+    done
+  done
+done
+
+# It names the first row that repeats an id, and a blank row is counted too.
+expect_repeated_id "$(set_id 2 a); $(set_id 3 b); $(set_id 5 b); $(set_id 6,8 a)" 5 b
+expect_repeated_id "$(set_id 2,3 a); 2G" 4 a
+
+# Ids that differ in any byte are distinct, and so is one that's spelled like the heading.
+for id in A 'a ' aa id; do
+  damage lines.tsv "$(set_id 2 a); $(set_id 3 b); $(set_id 4 "$id")"
+  dist/test/quote_update dist/test/damaged > dist/test/quote.txt
+  sed "s/gate.1/a     /; s/gate.2/b     /; s/shop.1/$(printf %-6s "$id")/" hosts/cpp/sample/expected.txt |
+    diff - dist/test/quote.txt
+done
+
 cr=$(printf '\r')
 byte_order_mark=$(printf '\357\273\277')
 for file in lines.tsv translations.tsv notes.tsv rates.tsv; do
