@@ -31,7 +31,9 @@ Quote for de
 …
 ```
 
-Your own files need the same headings as the sample's, in the same order.
+Your own files need the same headings as the sample's, in the same order. Each line needs its own
+id, and ids are compared byte for byte. Otherwise the caller names the first row that repeats one,
+prints no quote and exits with 1.
 
 ## Call it
 

@@ -4,6 +4,7 @@
 #include <iomanip>
 #include <iostream>
 #include <regex>
+#include <set>
 
 #include "workquote.hpp"
 
@@ -32,19 +33,25 @@ void check_headings(const std::string& path, std::string line, const Row& headin
   throw std::runtime_error(path + ":1: expected the headings " + names);
 }
 
-std::vector<Row> read_table(const std::string& path, const Row& headings) {
+// If the first column holds ids, each has to name just one row.
+std::vector<Row> read_table(const std::string& path, const Row& headings, bool has_ids = false) {
   std::ifstream file(path);
   std::string line;
   if (!std::getline(file, line) && !file.eof()) throw std::runtime_error("can't read " + path);
   check_headings(path, line, headings);
 
   std::vector<Row> rows;
+  std::set<std::string> ids;
   for (int number = 2; std::getline(file, line); number++) {
     const Row row = split_row(line);
     if (row == Row{""}) continue;
     if (row.size() != headings.size()) {
       throw std::runtime_error(path + ":" + std::to_string(number) + ": expected " +
                                std::to_string(headings.size()) + " columns");
+    }
+    if (has_ids && !ids.insert(row[0]).second) {
+      throw std::runtime_error(path + ":" + std::to_string(number) +
+                               ": an earlier row has the id " + row[0]);
     }
     rows.push_back(row);
   }
@@ -75,7 +82,7 @@ const Row rate_headings = {"language", "currency", "reused", "repeated", "review
 
 Files read_files(const std::string& folder) {
   Files files;
-  for (const Row& row : read_table(folder + "/lines.tsv", line_headings)) {
+  for (const Row& row : read_table(folder + "/lines.tsv", line_headings, /*has_ids=*/true)) {
     files.line_ids.push_back(row[0]);
     files.update.lines.push_back({row[2], row[1]});
   }
