@@ -69,7 +69,6 @@ proof fn prose_fills_nothing(text: [u8], start: Int, at: Int) {
     rest = grammar.placeholders_among(grammar.parts_from(text, true, end, end))
     prove grammar.placeholders_among(grammar.parts_from(text, true, start, at))
       == [text[at..end]] + rest
-    flat_map_join([text[at..end]], rest, found => grammar.filled_in_turn(found, 0))
   } else if at < text.size {
     is_doubled = text[at] == '%' and text.get(at + 1) == '%'
     prose_fills_nothing(text, start, if is_doubled { at + 2 } else { at + 1 })
@@ -94,7 +93,6 @@ proof fn reads_alike_by_itself(text: [u8], start: Int, at: Int, end: Int) {
     prove stop <= end
     prove grammar.is_for_printf(alone, at - start, stop - start)
     prove grammar.placeholder_end(alone, at - start) == stop - start
-    prove alone[at - start..stop - start] == text[at..stop]
     if stop < end { reads_alike_by_itself(text, start, stop, end) }
   } else {
     if grammar.placeholder_end(alone, at - start) is some(stop) {
@@ -113,8 +111,6 @@ proof fn named_fills_nothing(found: [u8]) {
     inside = found[1..]
     reads_alike_by_itself(found, 1, 1, found.size)
     numbered_fill_nothing(inside, 0, 0)
-  } else {
-    prove grammar.placeholder_end(found, 0) == found.size
   }
 }
 
