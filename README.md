@@ -32,8 +32,8 @@ Quote for de
 ```
 
 Your own files need the same headings as the sample's, in the same order. Each line needs its own
-id, and ids are compared byte for byte. Otherwise the caller names the first row that repeats one,
-prints no quote and exits with 1.
+id, and ids are compared byte for byte. If one is repeated, the caller names it and the first row
+that repeats it, prints no quote and exits with 1.
 
 ## Call it
 
@@ -89,9 +89,9 @@ Placeholders look like `{name}`, `{0:>3}`, `{}`, `%d` or `%1$s`. They're never c
 match a word. A translation keeps them intact if it has the same ones as its source, with the
 unnamed ones in the same order. A named one may be said more or fewer times.
 
-A brace is *loose* if it isn't part of a placeholder. In every line, the placeholders are intact only
-if the translation has as many loose `{` as its source, and as many loose `}`, in any order. That
-changes no word count, score or choice of closest match.
+A brace is *loose* if it isn't part of a placeholder. In every line, the placeholders are intact
+only if the translation has as many loose `{` as its source, and as many loose `}`, in any order.
+That changes no word count, score or choice of closest match.
 
 A `%` directly after a digit 0–9, or directly after a placeholder in braces, is a percent sign, as
 in `10%ige` and `{n}%-os`. It begins no placeholder, and what follows it is ordinary text. The

@@ -178,29 +178,6 @@ fn loose_count(brace: u8, text: [u8], placeholders: [Str]) -> Int {
   loose
 }
 
-proof fn is_loose_or_in_a_placeholder(brace: u8, text: [u8], is_printf: Bool, start: Int, at: Int) {
-  require 0 <= start <= at <= text.size
-  decreases text.size - at
-
-  spec parts = grammar.parts_from(text, is_printf, start, at)
-  claim text[start..].count(byte => byte == brace)
-    == parts.sum(part => part.loose_count(brace))
-      + grammar.placeholders_among(parts).sum(found => found.count(byte => byte == brace))
-
-  if at < text.size {
-    is_loose_or_in_a_placeholder(brace, text, is_printf, start, at + 1)
-  }
-
-  if at + 1 < text.size {
-    is_loose_or_in_a_placeholder(brace, text, is_printf, start, at + 2)
-  }
-
-  if grammar.placeholder_end(text, at) is some(end) {
-    is_loose_or_in_a_placeholder(brace, text, is_printf, end, end)
-    prove text[start..] == text[start..at] + text[at..end] + text[end..]
-  }
-}
-
 // Returns true if the game would fill in the same values in both texts. Grammar may call for a
 // named placeholder to move or to be said twice, but positional ones have to keep their order.
 pub fn agree(source: Str, target: Str) -> Bool {

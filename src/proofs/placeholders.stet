@@ -1,6 +1,30 @@
-// The stages of the proof that printf, which knows nothing of braces, can fill in an intact text.
+// The stages of two proofs: that loose braces are counted rightly, and that printf, which knows
+// nothing of braces, can fill in an intact text.
 
 part of placeholders
+
+proof fn is_loose_or_in_a_placeholder(brace: u8, text: [u8], is_printf: Bool, start: Int, at: Int) {
+  require 0 <= start <= at <= text.size
+  decreases text.size - at
+
+  spec parts = grammar.parts_from(text, is_printf, start, at)
+  claim text[start..].count(byte => byte == brace)
+    == parts.sum(part => part.loose_count(brace))
+      + grammar.placeholders_among(parts).sum(found => found.count(byte => byte == brace))
+
+  if at < text.size {
+    is_loose_or_in_a_placeholder(brace, text, is_printf, start, at + 1)
+  }
+
+  if at + 1 < text.size {
+    is_loose_or_in_a_placeholder(brace, text, is_printf, start, at + 2)
+  }
+
+  if grammar.placeholder_end(text, at) is some(end) {
+    is_loose_or_in_a_placeholder(brace, text, is_printf, end, end)
+    prove text[start..] == text[start..at] + text[at..end] + text[end..]
+  }
+}
 
 // The two readings keep in step, since printf passes over braces that have no % in them.
 proof fn printf_reads_alike(known: [[u8]], text: [u8], start: Int, at: Int) {
@@ -34,6 +58,7 @@ spec fn filled_in_each(placeholders: [[u8]]) -> [[u8]] {
   placeholders.flat_map(found => grammar.filled_in_turn(found, 0))
 }
 
+// printf takes its values for the unnamed placeholders, one after another, and for nothing else.
 proof fn only_unnamed_are_filled_in_turn(text: [u8]) {
   claim grammar.filled_in_turn(text, 0) == filled_in_each(
     grammar.placeholders_in(text, true).filter(found => grammar.is_unnamed(found, true))
