@@ -20,10 +20,19 @@
     without review.
 12. Two lines score 99% if they differ only, between the letters of a word, in soft hyphens, in `’`
     for `'`, or in U+2010 or U+2011 for `-`.
+13. A translation whose markup isn't intact is never reused without review. README.md says what a
+    tag is, and when markup is intact.
+14. Nothing inside a tag is charged as a word, and every word outside the tags is counted in exactly
+    one band.
+15. With no tags listed, markup is ordinary text, and looking for it takes next to no time.
 
 ## Other rules
-- Braces (`{name}`) and printf (`%d`) are the two styles of placeholder. Markup such as `<b>` and
+- Braces (`{name}`) and printf (`%d`) are the two styles of placeholder. Tags that aren't listed and
   ICU's plurals aren't recognized, so their keywords count as words.
+- The space that may follow a tag's name is U+0020. With a tab or a no-break space there, it's
+  ordinary text.
+- A slash never changes a tag's kind. So `</br>` is a break, `</sprite>` is an icon, and `<b/>`
+  opens a style.
 - The context is the speaker together with the note. So any edit to a note sends all of that
   speaker's translated lines to review.
 - The near bands begin at 95, 85 and 75%, and anything less is new. So a line of three words with
@@ -42,7 +51,8 @@
 - A speaker without a note has an empty one. The same note may be given twice.
 - Among equally close matches, one with the same context wins, and then the latest in the list.
 - An earlier translation is ignored if its language has no rate card, or if its target is blank and
-  its source isn't. Only whitespace is blank, so a zero-width space counts as a translation.
+  its source isn't. Only whitespace is blank, so a zero-width space counts as a translation, and so
+  does `<b></b>`.
 - Lines are only graded against earlier translations, so two new lines that are nearly the same are
   both new.
 - Each band's amount is rounded once, half up, to a hundredth of whatever the currency is.
