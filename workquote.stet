@@ -2,6 +2,7 @@
 // for each language.
 
 import ./src/grammar
+import ./src/markup { Tag, TagList }
 import ./src/memory { Match, Memory, Translation }
 import ./src/pricing { Charge, Money, Rates }
 import ./src/problem { Problem }
@@ -30,6 +31,7 @@ export fn quote(
   earlier: [Translation],
   notes: [SpeakerNote],
   cards: [RateCard],
+  tags: [Tag] = [],
 ) -> List<Quote> fails Problem {
   claim if succeeds {
     result.size == cards.size
@@ -38,18 +40,23 @@ export fn quote(
 
   // An update is refused if it has a fault, and only for one that it has.
   claim if succeeds {
-    are_valid(cards) and every at in 0..notes.size { not script.is_contradiction(at, notes) }
+    are_valid(cards)
+      and markup.are_valid(tags)
+      and every at in 0..notes.size { not script.is_contradiction(at, notes) }
   }
 
   claim if fails :conflicting_note(at) { script.is_contradiction(at, notes) }
   claim if fails :repeated_language(at) { repeats_a_language(at, cards) }
   claim if fails :negative_rate(at) { has_a_negative_rate(at, cards) }
+  claim if fails :bad_tag_name(at) { markup.has_a_bad_name(at, tags) }
+  claim if fails :repeated_tag(at) { markup.repeats_a_name(at, tags) }
   claim if fails :price_too_large(at) {
     at < cards.size
       and pricing.is_too_dear(lines.sum(line => grammar.word_count(line.text)), cards[at].per_word)
   }
 
   check_cards(cards)
+  _ = TagList(tags)
   utterances = script.in_context(lines, notes)
   firsts = script.first_occurrences(utterances)
   word_counts: List<Size> = lines.map(line => words.count(line.text))
@@ -98,7 +105,7 @@ spec fn adds_up(made: Quote, card: RateCard) -> Bool {
     and made.total == made.charges.sum(charge => charge.amount)
 }
 
-// Returns a sentence that says what's wrong, counting notes and rate cards from 1.
+// Returns a sentence that says what's wrong, counting notes, rate cards and tags from 1.
 export fn describe(refusal: Problem) -> Text { "{refusal}" }
 
 // Text that isn't UTF-8 stops a call of `quote` without saying where it is, so test it with this.

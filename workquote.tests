@@ -88,11 +88,19 @@ test "bad rate cards are refused" {
   expect quote([astrid("ja ".repeat(101))], [], [], [german, dear]) fails :price_too_large(1)
 }
 
+test "a bad list of tags is refused, even if there's nothing to quote" {
+  bold = Tag { name: "b", kind: :style }
+  expect quote([], [], [], [], [bold, bold]) fails :repeated_tag(1)
+  expect quote([], [], [], [], [Tag { ..bold, name: "<b>" }]) fails :bad_tag_name(0)
+}
+
 test describe {
   :conflicting_note(0)  => "speaker note 1 contradicts an earlier one for its speaker"
   :repeated_language(2) => "rate card 3 is for a language that already has one"
   :negative_rate(1)     => "rate card 2 has a negative rate"
   :price_too_large(3)   => "rate card 4 leads to a price that's too large to hold"
+  :bad_tag_name(0)      => "tag 1 needs a name of ASCII letters, digits, hyphens or underscores"
+  :repeated_tag(2)      => "tag 3 has the name of an earlier one"
 }
 
 test "Latin-1 isn't taken for UTF-8" { expect is_utf8("Öl") and not is_utf8([0xd6, 0x6c]) }

@@ -1,6 +1,8 @@
-// Says what placeholders and words are, for the claims. It calls none of the code that finds them.
+// Says what placeholders, tags and words are, for the claims. It calls none of the code that finds
+// them.
 
 import unicode
+import ./markup { Tag, TagKind }
 
 pub spec type Part = prose(List<u8>) | placeholder(List<u8>)
 
@@ -146,6 +148,14 @@ pub spec fn is_unnamed(placeholder: [u8], is_printf: Bool) -> Bool {
     or (is_printf
       and placeholder.strip_prefix(`{`) is some(inside)
       and any found in placeholders_in(inside, true) { not found.has('$') })
+}
+
+pub spec fn is_tag_name(name: [u8]) -> Bool {
+  name.size > 0 and every byte in name { byte is 'a'..='z' | 'A'..='Z' | '0'..='9' | '-' | '_' }
+}
+
+pub spec fn kind_named(name: [u8], tags: [Tag]) -> TagKind? {
+  tags[try tags.find_where(tag => tag.name.bytes == name)].kind
 }
 
 // Only a source's prose has words.

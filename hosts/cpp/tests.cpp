@@ -73,6 +73,12 @@ void bad_input_throws_and_the_next_call_works() {
   latin1.lines[2].text = "\xd6ppna";
   assert(refusal(latin1) == "line 3 isn't UTF-8");
 
+  Update tagged = small_update();
+  tagged.tags = {{"b", workquote_TagKind_style}, {"b", workquote_TagKind_icon}};
+  assert(refusal(tagged) == "tag 2 has the name of an earlier one");
+  tagged.tags = {{"b", TagKind(3)}};
+  assert(!refusal(tagged).empty());
+
   assert(refusal(small_update()).empty());
 }
 
@@ -86,12 +92,14 @@ void every_text_is_checked_for_utf8() {
     }
   };
 
+  update.tags = {{"b", workquote_TagKind_style}};
   Translation& done = update.earlier[1];
   expect_checked("line 1", {&update.lines[0].text, &update.lines[0].speaker});
   expect_checked("earlier translation 2",
                  {&done.language, &done.source, &done.target, &done.speaker, &done.note});
   expect_checked("speaker note 1", {&update.notes[0].speaker, &update.notes[0].note});
   expect_checked("rate card 2", {&update.cards[1].language, &update.cards[1].currency});
+  expect_checked("tag 1", {&update.tags[0].name});
 }
 
 void threads_can_quote_at_once() {

@@ -18,6 +18,7 @@ namespace workquote {
 using Rate = workquote_Decimal4;   // 1'5000 is 1.50 for each word.
 using Money = workquote_Decimal2;  // 1'50 is 1.50.
 using Rates = workquote_Rates;
+using TagKind = workquote_TagKind;
 using WorkItem = workquote_WorkItem;
 using Charge = workquote_Charge;
 
@@ -39,11 +40,18 @@ struct RateCard {
   Rates per_word;
 };
 
+// One of the game's markup tags. The name "b" stands for both <b> and </b>.
+struct Tag {
+  std::string name;
+  TagKind kind;
+};
+
 struct Update {
   std::vector<Line> lines;
   std::vector<Translation> earlier;
   std::vector<SpeakerNote> notes;
   std::vector<RateCard> cards;
+  std::vector<Tag> tags = {};  // With none, markup is ordinary text.
 };
 
 struct Quote {
@@ -90,6 +98,8 @@ inline workquote_RateCard lend(const RateCard& card) {
   return {lend(card.language), lend(card.currency), card.per_word};
 }
 
+inline workquote_Tag lend(const Tag& tag) { return {lend(tag.name), tag.kind}; }
+
 template <class T>
 auto lend_all(const std::vector<T>& items, const std::string& noun) {
   std::vector<decltype(lend(items[0]))> lent;
@@ -119,11 +129,13 @@ inline std::vector<Quote> quote(const Update& update) {
   const auto earlier = lend_all(update.earlier, "earlier translation");
   const auto notes = lend_all(update.notes, "speaker note");
   const auto cards = lend_all(update.cards, "rate card");
+  const auto tags = lend_all(update.tags, "tag");
 
   Heap heap;
   workquote_QuoteListOrProblem result;
   check(workquote_try_quote(&heap, {lines.data(), lines.size()}, {earlier.data(), earlier.size()},
-                            {notes.data(), notes.size()}, {cards.data(), cards.size()}, &result));
+                            {notes.data(), notes.size()}, {cards.data(), cards.size()},
+                            {tags.data(), tags.size()}, &result));
   if (result.kind == workquote_QuoteListOrProblem_failed) {
     workquote_Text message;
     check(workquote_try_describe(&heap, &result.failed, &message));
