@@ -158,6 +158,58 @@ pub spec fn kind_named(name: [u8], tags: [Tag]) -> TagKind? {
   tags[try tags.find_where(tag => tag.name.bytes == name)].kind
 }
 
+// It's a < or a > that doesn't belong to a placeholder. Only one in braces can hold those.
+pub spec fn is_bracket(text: [u8], at: Int) -> Bool {
+  0 <= at < text.size and text[at] is '<' | '>' and not is_within_braces(text, at)
+}
+
+pub spec fn is_within_braces(text: [u8], at: Int) -> Bool {
+  any start in 0..at {
+    any end in at + 1..text.size + 1 { is_in_braces(text, start, end) }
+  }
+}
+
+// text[start..end] goes from a < to a >, with no other bracket between them.
+pub spec fn is_in_brackets(text: [u8], start: Int, end: Int) -> Bool {
+  start < end
+    and is_bracket(text, start)
+    and text[start] == '<'
+    and is_bracket(text, end - 1)
+    and text[end - 1] == '>'
+    and every at in start + 1..end - 1 { not is_bracket(text, at) }
+}
+
+// What follows the < or </, up to a >, a space, a = or a /.
+pub spec fn name_in(tag: [u8]) -> [u8] {
+  rest = tag.strip_prefix("</") else tag.strip_prefix("<") else tag
+  rest[..rest.find_where(byte => byte is '>' | ' ' | '=' | '/') else rest.size]
+}
+
+// A tag is a pair of brackets with a listed name.
+pub spec fn tag_end(text: [u8], start: Int, tags: [Tag]) -> Int? {
+  claim if result is some(end) { start < end <= text.size }
+
+  end = try range_list(0, text.size + 1).find_where(end => is_in_brackets(text, start, end))
+  if kind_named(name_in(text[start..end]), tags) is none { none } else { end }
+}
+
+// One whole tag, or if it has no kind, the ordinary text between tags.
+pub spec data Stretch { text: List<u8>, kind: TagKind? }
+
+pub spec fn stretches_of(text: [u8], tags: [Tag]) -> [Stretch] { stretches_from(text, tags, 0, 0) }
+
+// The stretches that follow a tag which ended at `start`, if no other begins before `at`.
+pub spec fn stretches_from(text: [u8], tags: [Tag], start: Int, at: Int) -> [Stretch] {
+  require 0 <= start <= at <= text.size
+  decreases text.size - at
+
+  ordinary = Stretch { text: text[start..at], kind: none }
+  if at == text.size { return [ordinary] }
+  end = tag_end(text, at, tags) else return stretches_from(text, tags, start, at + 1)
+  tag = Stretch { text: text[at..end], kind: kind_named(name_in(text[at..end]), tags) }
+  [ordinary, tag] + stretches_from(text, tags, end, end)
+}
+
 // Only a source's prose has words.
 pub spec fn word_count(source: [u8]) -> Int {
   parts_of(source, uses_printf(source)).sum(part => part.words())

@@ -85,7 +85,8 @@ fn placeholder_end(text: [u8], start: Size) -> Size? {
   }
 }
 
-fn braces_end(text: [u8], start: Size) -> Size? {
+// Returns where the placeholder ends, if the { at `start` begins one.
+pub fn braces_end(text: [u8], start: Size) -> Size? {
   inside = text[start + 1..]
   stop = try inside.find_where(byte => byte is '{' | '}' or byte.is_space())
   if inside[stop] == '}' { start + stop + 2 } else { none }
