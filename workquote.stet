@@ -34,8 +34,9 @@ export fn quote(
   tags: [Tag] = [],
 ) -> List<Quote> fails Problem {
   claim if succeeds {
-    result.size == cards.size
-      and every at, card in cards { keeps_rules(result[at], card, lines, earlier, notes) }
+    result.size == cards.size and every at, card in cards {
+      keeps_rules(result[at], card, lines, earlier, notes, TagList(tags))
+    }
   }
 
   // An update is refused if it has a fault, and only for one that it has.
@@ -52,31 +53,40 @@ export fn quote(
   claim if fails :repeated_tag(at) { markup.repeats_a_name(at, tags) }
   claim if fails :price_too_large(at) {
     at < cards.size
-      and pricing.is_too_dear(lines.sum(line => grammar.word_count(line.text)), cards[at].per_word)
+      and pricing.is_too_dear(
+        lines.sum(line => grammar.word_count(line.text, tags)),
+        cards[at].per_word,
+      )
   }
 
   check_cards(cards)
-  _ = TagList(tags)
+  tag_list = TagList(tags)
   utterances = script.in_context(lines, notes)
   firsts = script.first_occurrences(utterances)
-  word_counts: List<Size> = lines.map(line => words.count(line.text))
+  word_counts: List<Size> = lines.map(line => words.count(line.text, tag_list))
   languages = cards.map(card => card.language)
-  closest = look_up(Memory(earlier, languages), utterances, firsts)
+  closest = look_up(Memory(earlier, languages, tag_list), utterances, firsts)
 
   var quotes = List<Quote>()
   for at, card in cards {
     invariant quotes.size == at
-    invariant every i, done in quotes { keeps_rules(done, cards[i], lines, earlier, notes) }
-
-    tasks = work.plan(utterances, firsts, closest.map(by_language => by_language[at]), earlier)
-    items = work.list(tasks, word_counts)
-    prove every i, item in items {
-      if firsts[i] == i { item.task.suits(utterances[i], card.language, earlier) }
+    invariant every i, done in quotes {
+      keeps_rules(done, cards[i], lines, earlier, notes, tag_list)
     }
 
-    proof rules.follow_from_plan(items, card.language, lines, earlier, notes, firsts)
-    prove items.map(item => Int(item.words)) == lines.map(line => grammar.word_count(line.text))
-    prove items.sum(item => item.words) == lines.sum(line => grammar.word_count(line.text))
+    tasks =
+      work.plan(utterances, firsts, closest.map(by_language => by_language[at]), earlier, tag_list)
+    items = work.list(tasks, word_counts)
+    prove every i, item in items {
+      if firsts[i] == i {
+        item.task.suits(utterances[i], card.language, earlier, tag_list)
+      }
+    }
+
+    proof rules.follow_from_plan(items, card.language, lines, earlier, notes, firsts, tag_list)
+    prove items.map(item => Int(item.words))
+      == lines.map(line => grammar.word_count(line.text, tags))
+    prove items.sum(item => item.words) == lines.sum(line => grammar.word_count(line.text, tags))
     quotes.push(priced(items, card) else fail :price_too_large(at))
   }
 
@@ -89,8 +99,9 @@ spec fn keeps_rules(
   lines: [Line],
   earlier: [Translation],
   notes: [SpeakerNote],
+  tags: TagList,
 ) -> Bool {
-  rules.are_kept(made.work, card.language, lines, earlier, notes) and adds_up(made, card)
+  rules.are_kept(made.work, card.language, lines, earlier, notes, tags) and adds_up(made, card)
 }
 
 spec fn adds_up(made: Quote, card: RateCard) -> Bool {

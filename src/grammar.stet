@@ -210,13 +210,33 @@ pub spec fn stretches_from(text: [u8], tags: [Tag], start: Int, at: Int) -> [Str
   [ordinary, tag] + stretches_from(text, tags, end, end)
 }
 
-// Only a source's prose has words.
-pub spec fn word_count(source: [u8]) -> Int {
-  parts_of(source, uses_printf(source)).sum(part => part.words())
+// How a source is read for its words and its score.
+pub spec fn parts_read(source: [u8], tags: [Tag]) -> [Part] {
+  stretches_of(source, tags).flat_map(stretch => stretch.parts(uses_printf(source)))
 }
 
-pub spec fn Part.words(self) -> Int {
-  if self is :prose(prose) { words_in(prose) } else { 0 }
+pub spec fn Stretch.parts(self, is_printf: Bool) -> [Part] {
+  match @kind {
+    none => parts_of(@text, is_printf)
+    some(:style) => []
+    some(:icon) => [:placeholder(@text)]
+    some(:break) => [:prose([' '])]
+  }
+}
+
+pub spec fn word_count(source: [u8], tags: [Tag]) -> Int {
+  words_from([], parts_read(source, tags))
+}
+
+// The words in some prose and the parts after it. Prose runs on up to the next placeholder.
+pub spec fn words_from(prose: [u8], parts: [Part]) -> Int {
+  decreases parts.size
+
+  first = parts.first() else return words_in(prose)
+  match first {
+    :prose(more) => words_from(prose + more, parts[1..])
+    :placeholder(_) => words_in(prose) + words_from([], parts[1..])
+  }
 }
 
 pub spec fn words_in(prose: [u8]) -> Int {

@@ -1,6 +1,7 @@
 // Finds the texts that are near a given one, without comparing it with them all.
 
 import ./likeness
+import ./markup { TagList }
 import ./similarity { Score, TokenId }
 import ./words { Token }
 
@@ -10,6 +11,7 @@ pub type TextId = Size
 pub data Hit { text: TextId, score: Score }
 
 pub type Index {
+  pub readonly tags: TagList,
   // Each id's text, for the claims.
   pub readonly texts: ProofOnly<List<Text>> = proof_only([]),
   text_ids: Map<Text, TextId> = Map(),
@@ -22,7 +24,8 @@ pub type Index {
   claim every text, id in @text_ids { id < @texts.size and @texts[id] == text }
   claim are_numbered(@token_ids)
   claim every id, text in @texts {
-    id < @tokens_of_text.size and stand_for(@tokens_of_text[id], words.tokens(text), @token_ids)
+    id < @tokens_of_text.size
+      and stand_for(@tokens_of_text[id], words.tokens(text, @tags), @token_ids)
   }
   claim every id, tokens in @tokens_of_text { is_listed(id, tokens, @texts_with_token) }
 
@@ -46,22 +49,23 @@ spec fn is_listed(text: Int, tokens: [TokenId], texts_with_token: [List<TextId>]
   }
 }
 
-pub fn Index.new() -> Index {
-  claim result.texts.is_empty()
+pub fn Index.new(take tags: TagList) -> Index {
+  claim result.texts.is_empty() and identical(result.tags, old tags)
 
-  Index {}
+  Index { tags }
 }
 
 // Adds a text, unless it's there already, and returns its id.
 pub fn Index.add(edit self, text: Str) -> TextId {
   claim @texts == if (old @texts).has(text) { old @texts } else { old @texts + [text] }
   claim result < @texts.size and @texts[result] == text
+  claim identical(@tags, old @tags)
 
   if @find(text) is some(known) { return known }
 
   id = @tokens_of_text.size
   var tokens = List<TokenId>()
-  spelled = words.tokens(text)
+  spelled = words.tokens(text, @tags)
   for at, token in spelled {
     invariant @texts_with_token.size == @token_ids.size and are_numbered(@token_ids)
     invariant every known, known_id in old @token_ids { @token_ids.get(known) == known_id }
@@ -96,12 +100,13 @@ pub fn Index.near(self, text: Str) -> List<Hit> {
   claim every id in 0..@texts.size { @is_covered(id, text, result) }
 
   // Words that no text has can share an id, since they're only compared with words that one has.
-  spelled = words.tokens(text)
+  spelled = words.tokens(text, @tags)
   tokens: List<TokenId> = spelled.map(token => @token_ids.get(token) else @token_ids.size)
   prove every id, other in @texts {
-    other == text or likeness.score(text, other) == likeness.percent(tokens, @tokens_of_text[id])
+    other == text
+      or likeness.score(text, other, @tags) == likeness.percent(tokens, @tokens_of_text[id])
   } by {
-    likeness.only_equality_matters(spelled, words.tokens(other), tokens, @tokens_of_text[id])
+    likeness.only_equality_matters(spelled, words.tokens(other, @tags), tokens, @tokens_of_text[id])
   }
 
   var hits = List<Hit>(), is_seen = List.filled(@tokens_of_text.size, false)
@@ -160,14 +165,14 @@ fn shares_too_few(text: [TokenId], is_in_text: [Bool], other: [TokenId]) -> Bool
 }
 
 pub spec fn Index.is_graded(self, hit: Hit, text: Str) -> Bool {
-  hit.text < @texts.size and hit.score == likeness.score(text, @texts[hit.text])
+  hit.text < @texts.size and hit.score == likeness.score(text, @texts[hit.text], @tags)
 }
 
 // The text with this id is among the hits, if it's near.
 pub spec fn Index.is_covered(self, id: Int, text: Str, hits: [Hit]) -> Bool {
   require 0 <= id < @texts.size
 
-  not 75 <= likeness.score(text, @texts[id]) <= 99 or any hit in hits { hit.text == id }
+  not 75 <= likeness.score(text, @texts[id], @tags) <= 99 or any hit in hits { hit.text == id }
 }
 
 spec fn Index.has_graded(self, is_seen: [Bool], text: Str, hits: [Hit]) -> Bool {

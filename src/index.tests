@@ -1,5 +1,5 @@
 fn index_of(texts: [Text]) -> Index {
-  var index = Index()
+  var index = Index(TagList([]))
   for text in texts { _ = index.add(text) }
   index
 }

@@ -1,9 +1,14 @@
 // Says how alike two lines are, for the claims, with the facts that the search relies on.
 
+import ./markup { TagList }
 import ./words
 
-pub spec fn score(line: Str, source: Str) -> Int {
-  if line == source { 100 } else { percent(words.tokens(line), words.tokens(source)) }
+pub spec fn score(line: Str, source: Str, tags: TagList) -> Int {
+  if line == source {
+    100
+  } else {
+    percent(words.tokens(line, tags), words.tokens(source, tags))
+  }
 }
 
 // The fewest tokens that have to be added, removed or replaced to turn `a` into `b`.

@@ -5,6 +5,7 @@ part proofs/memory
 import unicode
 import ./index { Index, TextId }
 import ./likeness
+import ./markup { TagList }
 import ./script { Utterance }
 import ./similarity
 
@@ -40,28 +41,40 @@ pub spec fn Translation.is_of(self, line: Utterance) -> Bool {
 }
 
 // Translations are ranked by their score, then by having the line's context, and then by position.
-pub spec fn outranks(a: Int, b: Int, line: Utterance, earlier: [Translation]) -> Bool {
+pub spec fn outranks(
+  a: Int,
+  b: Int,
+  line: Utterance,
+  earlier: [Translation],
+  tags: TagList,
+) -> Bool {
   require 0 <= a < earlier.size and 0 <= b < earlier.size
 
-  a_score = likeness.score(line.text, earlier[a].source)
-  b_score = likeness.score(line.text, earlier[b].source)
+  a_score = likeness.score(line.text, earlier[a].source, tags)
+  b_score = likeness.score(line.text, earlier[b].source, tags)
   a_fits = earlier[a].speaker == line.speaker and earlier[a].note == line.note
   b_fits = earlier[b].speaker == line.speaker and earlier[b].note == line.note
   a_score > b_score
     or (a_score == b_score and ((a_fits and not b_fits) or (a_fits == b_fits and a > b)))
 }
 
-pub spec fn is_closest(at: Int, line: Utterance, language: Str, earlier: [Translation]) -> Bool {
+pub spec fn is_closest(
+  at: Int,
+  line: Utterance,
+  language: Str,
+  earlier: [Translation],
+  tags: TagList,
+) -> Bool {
   0 <= at < earlier.size
     and earlier[at].counts_for(language)
     and every other, translation in earlier {
-      if translation.counts_for(language) { not outranks(other, at, line, earlier) }
+      if translation.counts_for(language) { not outranks(other, at, line, earlier, tags) }
     }
 }
 
-pub spec fn is_new(text: Str, language: Str, earlier: [Translation]) -> Bool {
+pub spec fn is_new(text: Str, language: Str, earlier: [Translation], tags: TagList) -> Bool {
   every translation in earlier {
-    if translation.counts_for(language) { likeness.score(text, translation.source) < 75 }
+    if translation.counts_for(language) { likeness.score(text, translation.source, tags) < 75 }
   }
 }
 
@@ -82,10 +95,11 @@ pub spec fn is_best_match(
   line: Utterance,
   language: Str,
   earlier: [Translation],
+  tags: TagList,
 ) -> Bool {
-  best = found else return is_new(line.text, language, earlier)
-  is_closest(best.translation, line, language, earlier)
-    and best.score == likeness.score(line.text, earlier[best.translation].source)
+  best = found else return is_new(line.text, language, earlier, tags)
+  is_closest(best.translation, line, language, earlier, tags)
+    and best.score == likeness.score(line.text, earlier[best.translation].source, tags)
     and best.is_disputed
       == has_other_wording(earlier[best.translation].target, line, language, earlier)
 }
@@ -140,16 +154,20 @@ spec fn is_filed(translation: Int, language: Int, entries_of_source: [List<Entry
   }
 }
 
+pub spec fn Memory.tags(self) -> TagList { @sources.tags }
+
 pub spec fn Memory.are_best_matches(self, matches: [Match?], line: Utterance) -> Bool {
-  matches.size == @languages.size
-    and every at, found in matches { is_best_match(found, line, @languages[at], @earlier) }
+  matches.size == @languages.size and every at, found in matches {
+    is_best_match(found, line, @languages[at], @earlier, @tags())
+  }
 }
 
-pub fn Memory.new(earlier: [Translation], languages: [Text]) -> Memory {
+pub fn Memory.new(earlier: [Translation], languages: [Text], tags: TagList) -> Memory {
   proved require every at, language in languages { not languages[..at].has(language) }
   claim result.earlier == earlier and result.languages == languages
+  claim identical(result.tags(), tags)
 
-  var sources = Index(), entries_of_source = List<List<Entry>>()
+  var sources = Index(tags), entries_of_source = List<List<Entry>>()
   for at, translation in earlier {
     invariant are_filed_rightly(entries_of_source, sources.texts, earlier, languages)
     invariant are_all_filed(entries_of_source, earlier[..at], languages)
@@ -203,11 +221,15 @@ pub fn Memory.closest(self, utterance: Utterance) -> List<Match?> {
     }
 
     prove every source, text in @sources.texts {
-      if 75 <= likeness.score(utterance.text, text) <= 99 { @was_offered(source, best, utterance) }
+      if 75 <= likeness.score(utterance.text, text, @tags()) <= 99 {
+        @was_offered(source, best, utterance)
+      }
     }
   }
 
-  prove every at, found in best { is_best_match(found, utterance, @languages[at], @earlier) } by {
+  prove every at, found in best {
+    is_best_match(found, utterance, @languages[at], @earlier, @tags())
+  } by {
     if exact[at] is none { near_match_is_best(self, best, at, utterance) }
   }
 
@@ -217,7 +239,7 @@ pub fn Memory.closest(self, utterance: Utterance) -> List<Match?> {
 // Lets each translation of a source text replace its language's best match, if it's better.
 fn Memory.offer(self, edit best: [Match?], source: TextId, score: Int, utterance: Utterance) {
   proved require @are_graded(best, utterance) and source < @sources.texts.size
-  proved require score == likeness.score(utterance.text, @sources.texts[source])
+  proved require score == likeness.score(utterance.text, @sources.texts[source], @tags())
   claim @are_improved(best, old best, score, utterance)
   claim @was_offered(source, best, utterance)
   claim every other in 0..@sources.texts.size {

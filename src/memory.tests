@@ -6,7 +6,8 @@ fn german(source: Str, speaker: Str = "Astrid", target: Str = "Tür") -> Transla
 }
 
 fn closest_to_door(earlier: [Translation]) -> List<Match?> {
-  Memory(earlier, languages).closest(Utterance { text: door, speaker: "Astrid", note: "" })
+  Memory(earlier, languages, TagList([]))
+    .closest(Utterance { text: door, speaker: "Astrid", note: "" })
 }
 
 test "each language has its own closest match" {

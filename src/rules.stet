@@ -1,15 +1,16 @@
 // The rules that every quote keeps, in terms of just what the caller passes in and gets back.
 
 import ./grammar
+import ./markup { TagList }
 import ./memory { Translation }
 import ./placeholders
 import ./script { Line, SpeakerNote }
 import ./work { WorkItem }
 
 // Each line has one item, with all of the line's words, in the band that its task belongs to.
-pub spec fn lists_every_line(items: [WorkItem], lines: [Line]) -> Bool {
+pub spec fn lists_every_line(items: [WorkItem], lines: [Line], tags: TagList) -> Bool {
   items.size == lines.size and every at, item in items {
-    item.words == grammar.word_count(lines[at].text) and item.band.covers(item.task)
+    item.words == grammar.word_count(lines[at].text, tags.entries) and item.band.covers(item.task)
   }
 }
 
@@ -94,10 +95,11 @@ pub spec fn prices_by_closest_match(
   lines: [Line],
   earlier: [Translation],
   notes: [SpeakerNote],
+  tags: TagList,
 ) -> Bool {
   every at, item in items {
     if not lines[..at].has(lines[at]) {
-      item.task.suits(lines[at].with_note(notes), language, earlier)
+      item.task.suits(lines[at].with_note(notes), language, earlier, tags)
     }
   }
 }
@@ -129,9 +131,11 @@ pub spec fn charges_just_new_text_as_new(
   language: Str,
   lines: [Line],
   earlier: [Translation],
+  tags: TagList,
 ) -> Bool {
   every line in lines {
-    times_charged_as_new(line, items, lines) == Int(memory.is_new(line.text, language, earlier))
+    times_charged_as_new(line, items, lines)
+      == Int(memory.is_new(line.text, language, earlier, tags))
   }
 }
 
@@ -146,16 +150,17 @@ pub spec fn are_kept(
   lines: [Line],
   earlier: [Translation],
   notes: [SpeakerNote],
+  tags: TagList,
 ) -> Bool {
-  lists_every_line(items, lines)
+  lists_every_line(items, lines, tags)
     and reuses_only_full_matches(items, language, lines, earlier, notes)
     and reuses_only_what_printf_can_fill(items, lines, earlier)
     and reuses_every_full_match(items, language, lines, earlier, notes)
     and charges_new_text_once(items, lines)
-    and charges_just_new_text_as_new(items, language, lines, earlier)
+    and charges_just_new_text_as_new(items, language, lines, earlier, tags)
     and repeats_only_paid_work(items, lines)
     and discounts_only_with_a_match(items, language, earlier)
-    and prices_by_closest_match(items, language, lines, earlier, notes)
+    and prices_by_closest_match(items, language, lines, earlier, notes, tags)
 }
 
 // They're kept if each first occurrence has the task that suits it, and the others follow that.
@@ -166,24 +171,25 @@ pub proof fn follow_from_plan(
   earlier: [Translation],
   notes: [SpeakerNote],
   firsts: [Size],
+  tags: TagList,
 ) {
-  require lists_every_line(items, lines)
+  require lists_every_line(items, lines, tags)
   require script.are_first_occurrences(firsts, lines.map(line => line.with_note(notes)))
   require every at, item in items {
     work.follows_first(item.task, at, firsts[at], items[firsts[at]].task)
       and (if firsts[at] == at {
-        item.task.suits(lines[at].with_note(notes), language, earlier)
+        item.task.suits(lines[at].with_note(notes), language, earlier, tags)
       })
   }
 
-  claim are_kept(items, language, lines, earlier, notes)
+  claim are_kept(items, language, lines, earlier, notes, tags)
 
   prove every at, first in firsts {
     first <= at and firsts[first] == first and lines[first] == lines[at]
   }
 
   prove every at, first in firsts {
-    items[first].task.suits(lines[at].with_note(notes), language, earlier)
+    items[first].task.suits(lines[at].with_note(notes), language, earlier, tags)
   }
 
   prove every i in 0..lines.size {
@@ -207,9 +213,9 @@ pub proof fn follow_from_plan(
   prove charges_new_text_once(items, lines)
   prove repeats_only_paid_work(items, lines)
   prove discounts_only_with_a_match(items, language, earlier)
-  prove prices_by_closest_match(items, language, lines, earlier, notes)
+  prove prices_by_closest_match(items, language, lines, earlier, notes, tags)
   prove every at, first in firsts {
-    (items[first].band == :new_text) == memory.is_new(lines[at].text, language, earlier)
+    (items[first].band == :new_text) == memory.is_new(lines[at].text, language, earlier, tags)
   }
 
   prove every at, first in firsts {
@@ -218,7 +224,7 @@ pub proof fn follow_from_plan(
     only_the_first_counts(items, lines, first)
   }
 
-  prove charges_just_new_text_as_new(items, language, lines, earlier)
+  prove charges_just_new_text_as_new(items, language, lines, earlier, tags)
 }
 
 proof fn only_the_first_counts(items: [WorkItem], lines: [Line], first: Int) {

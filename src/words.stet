@@ -2,7 +2,8 @@
 
 import unicode
 import ./grammar
-import ./placeholders
+import ./markup { TagList }
+import ./placeholders { Piece }
 
 // A word is kept without its case, with its accents composed and with its marks made plain, so that
 // only its spelling counts.
@@ -10,36 +11,66 @@ import ./placeholders
 pub type Token = word(Text) | placeholder
 
 // Returns a source text's words and placeholders in order, without its spaces and punctuation.
-pub fn tokens(text: Str) -> List<Token> {
-  claim result.count(token => token is :word(_)) == grammar.word_count(text)
-  claim result.count(token => token is :placeholder)
-    == grammar.placeholders_in(text, grammar.uses_printf(text)).size
+pub fn tokens(text: Str, tags: TagList) -> List<Token> {
+  spec parts = grammar.parts_read(text, tags.entries)
+  claim result.count(token => token is :word(_)) == grammar.word_count(text, tags.entries)
+  claim result.count(token => token is :placeholder) == grammar.placeholders_among(parts).size
 
-  var found = List<Token>()
-  pieces = placeholders.split(text, placeholders.formatting_of(text))
-  spec parts = pieces.map(piece => piece.part())
-  for at, piece in pieces {
-    invariant found.count(token => token is :word(_)) == parts[..at].sum(part => part.words())
+  // A word can go on past a style tag, so prose is gathered up to the next placeholder.
+  var found = List<Token>(), prose = ""
+  for at, piece in pieces_read(text, tags) {
+    invariant found.count(token => token is :word(_)) + grammar.words_from(prose, parts[at..])
+      == grammar.word_count(text, tags.entries)
     invariant found.count(token => token is :placeholder)
       == grammar.placeholders_among(parts[..at]).size
 
-    spec before = found
     match piece {
-      :placeholder(_) => found.push(:placeholder)
-      :prose(prose) => {
-        for done, word in words_in(prose) {
-          invariant found.count(token => token is :word(_))
-            == before.count(token => token is :word(_)) + done
-          invariant found.count(token => token is :placeholder)
-            == before.count(token => token is :placeholder)
-
-          found.push(:word(unicode.fold_simple(unicode.nfc(with_plain_marks(word)))))
-        }
+      :prose(more) => prose.add(more)
+      :placeholder(_) => {
+        add_words(edit found, prose)
+        prose.clear()
+        found.push(:placeholder)
       }
     }
   }
 
+  add_words(edit found, prose)
   found
+}
+
+// The game fills in placeholders first. So the whole text decides what a % is, and what stands on
+// the two sides of a tag never joins into a placeholder.
+fn pieces_read(text: Str, tags: TagList) -> List<Piece> {
+  claim result.map(piece => piece.part()) == grammar.parts_read(text, tags.entries)
+
+  formatting = placeholders.formatting_of(text)
+  var pieces = List<Piece>()
+  for span in markup.split(text, tags) {
+    match span.kind {
+      none => pieces.append(placeholders.split(span.text, formatting))
+      some(:style) => {}
+      some(:icon) => pieces.push(:placeholder(span.text))
+      some(:break) => pieces.push(:prose(" "))
+    }
+  }
+
+  pieces
+}
+
+fn add_words(edit found: List<Token>, prose: Str) {
+  claim found.count(token => token is :word(_))
+    == (old found).count(token => token is :word(_)) + grammar.words_in(prose)
+  claim found.count(token => token is :placeholder)
+    == (old found).count(token => token is :placeholder)
+
+  for done, word in words_in(prose) {
+    invariant found.count(token => token is :word(_))
+      == (old found).count(token => token is :word(_)) + done
+    invariant found.count(token => token is :placeholder)
+      == (old found).count(token => token is :placeholder)
+
+    found.push(:word(unicode.fold_simple(unicode.nfc(with_plain_marks(word)))))
+  }
 }
 
 // Drops soft hyphens, and writes the marks that a reader can hardly tell apart in one way.
@@ -58,10 +89,10 @@ fn with_plain_marks(word: Str) -> Text {
 }
 
 // Returns how many words a translator is paid for.
-pub fn count(text: Str) -> Size {
-  claim result == grammar.word_count(text)
+pub fn count(text: Str, tags: TagList) -> Size {
+  claim result == grammar.word_count(text, tags.entries)
 
-  tokens(text).count(token => token is :word(_))
+  tokens(text, tags).count(token => token is :word(_))
 }
 
 // A word is a run of letters and digits, or several that are joined by single marks.

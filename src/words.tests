@@ -1,4 +1,8 @@
-test count {
+const no_tags = TagList([])
+
+fn untagged_count(text: Str) -> Size { count(text, no_tags) }
+
+test untagged_count {
   "t.ex. 3:e, sa’n"               => 3
   "ja,nej 1, 2"                   => 4
   "\u{2764}\u{fe0f} hej"          => 1
@@ -19,20 +23,25 @@ test count {
 }
 
 test "case, punctuation and how an accent is encoded make no difference" {
-  expect tokens("Ga\u{30a} HEM!") == [:word("gå"), :word("hem")]
-  expect tokens("får") != tokens("far")
+  expect tokens("Ga\u{30a} HEM!", no_tags) == [:word("gå"), :word("hem")]
+  expect tokens("får", no_tags) != tokens("far", no_tags)
 }
 
 test "a placeholder is never taken for a word" {
-  expect tokens(`guld {guld} %s`) == [:word("guld"), :placeholder, :placeholder]
+  expect tokens(`guld {guld} %s`, no_tags) == [:word("guld"), :placeholder, :placeholder]
 }
 
 test "a placeholder adds no words to any text" (text: Text) {
-  expect count(`{player_name} ` + text) == count(text)
+  expect untagged_count(`{player_name} ` + text) == untagged_count(text)
 
   // A % that touches the placeholder is read as it would be after a number, which is one word.
-  expected = if text.starts_with("%") { count("1" + text) - 1 } else { count(text) }
-  expect count(`{player_name}` + text) == expected
+  expected = if text.starts_with("%") {
+    untagged_count("1" + text) - 1
+  } else {
+    untagged_count(text)
+  }
+
+  expect untagged_count(`{player_name}` + text) == expected
 }
 
 // The count is proved, but not how each word is spelled. So this builds texts whose words it knows.
@@ -80,5 +89,5 @@ test "each word is spelled as it's written, apart from its case and the form of 
   }
 
   expected.push(:word(word))
-  expect tokens(text) == expected
+  expect tokens(text, no_tags) == expected
 }

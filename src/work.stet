@@ -1,6 +1,7 @@
 // Decides what has to be done with each line in one language, and which price band that is in.
 
 import ./likeness
+import ./markup { TagList }
 import ./memory { Match, Translation }
 import ./placeholders
 import ./script { Utterance }
@@ -68,12 +69,13 @@ pub fn plan(
   firsts: [Size],
   matches: [Match?],
   earlier: [Translation],
+  tags: TagList,
 ) -> List<Task> {
   proved require script.are_first_occurrences(firsts, lines) and matches.size == lines.size
 
   claim result.size == lines.size
   claim every at, task in result {
-    if firsts[at] == at { fits_match(task, lines[at], matches[at], earlier) }
+    if firsts[at] == at { fits_match(task, lines[at], matches[at], earlier, tags) }
   }
 
   claim every at, task in result { follows_first(task, at, firsts[at], result[firsts[at]]) }
@@ -82,7 +84,7 @@ pub fn plan(
   for at, line in lines {
     first = firsts[at]
     task: Task = if first == at {
-      task_for(line, matches[at], earlier)
+      task_for(line, matches[at], earlier, tags)
     } else if tasks[first] is :reuse(translation) {
       :reuse(translation)
     } else {
@@ -96,17 +98,23 @@ pub fn plan(
 }
 
 // What a line calls for by itself, going by the README's table of bands.
-pub spec fn Task.suits(self, line: Utterance, language: Str, earlier: [Translation]) -> Bool {
+pub spec fn Task.suits(
+  self,
+  line: Utterance,
+  language: Str,
+  earlier: [Translation],
+  tags: TagList,
+) -> Bool {
   match self {
-    :reuse(at) => memory.is_closest(at, line, language, earlier)
+    :reuse(at) => memory.is_closest(at, line, language, earlier, tags)
       and earlier[at].source == line.text
       and first_doubt(earlier[at], line, earlier) is none
-    :review(review) => memory.is_closest(review.translation, line, language, earlier)
+    :review(review) => memory.is_closest(review.translation, line, language, earlier, tags)
       and earlier[review.translation].source == line.text
       and first_doubt(earlier[review.translation], line, earlier) == review.doubt
-    :revise(near) => memory.is_closest(near.translation, line, language, earlier)
-      and near.score == likeness.score(line.text, earlier[near.translation].source)
-    :translate => memory.is_new(line.text, language, earlier)
+    :revise(near) => memory.is_closest(near.translation, line, language, earlier, tags)
+      and near.score == likeness.score(line.text, earlier[near.translation].source, tags)
+    :translate => memory.is_new(line.text, language, earlier, tags)
     :repeat(_) => false
   }
 }
@@ -119,9 +127,17 @@ pub spec fn first_doubt(found: Translation, line: Utterance, earlier: [Translati
 }
 
 // The task suits the line, in whichever language this is its best match.
-pub spec fn fits_match(task: Task, line: Utterance, found: Match?, earlier: [Translation]) -> Bool {
+pub spec fn fits_match(
+  task: Task,
+  line: Utterance,
+  found: Match?,
+  earlier: [Translation],
+  tags: TagList,
+) -> Bool {
   every language: Text {
-    if memory.is_best_match(found, line, language, earlier) { task.suits(line, language, earlier) }
+    if memory.is_best_match(found, line, language, earlier, tags) {
+      task.suits(line, language, earlier, tags)
+    }
   }
 }
 
@@ -131,8 +147,8 @@ pub spec fn follows_first(task: Task, at: Int, first: Size, first_task: Task) ->
   if first_task is :reuse(_) { task == first_task } else { task == :repeat(first) }
 }
 
-fn task_for(line: Utterance, found: Match?, earlier: [Translation]) -> Task {
-  claim fits_match(result, line, found, earlier) and result is not :repeat(_)
+fn task_for(line: Utterance, found: Match?, earlier: [Translation], tags: TagList) -> Task {
+  claim fits_match(result, line, found, earlier, tags) and result is not :repeat(_)
 
   closest = found else return :translate
   translation = closest.translation

@@ -8,31 +8,33 @@ const hallo = Translation {
   note: "formal",
 }
 
+const no_tags = TagList([])
 const exact = Match { translation: 0, score: 100 }
 
 fn review_for(doubt: Doubt) -> Task { :review(Review { translation: 0, doubt }) }
 
 test "a full match is reused on every line that has it" {
-  expect plan([hello, hello], [0, 0], [exact, exact], [hallo]) == [:reuse(0), :reuse(0)]
+  expect plan([hello, hello], [0, 0], [exact, exact], [hallo], no_tags) == [:reuse(0), :reuse(0)]
 }
 
 test "the same text is reviewed if anything else is in doubt" {
-  expect task_for(hello, exact, [Translation { ..hallo, speaker: "Björn" }])
+  expect task_for(hello, exact, [Translation { ..hallo, speaker: "Björn" }], no_tags)
     == review_for(:other_context)
-  expect task_for(hello, exact, [Translation { ..hallo, note: "rude" }])
+  expect task_for(hello, exact, [Translation { ..hallo, note: "rude" }], no_tags)
     == review_for(:other_context)
-  expect task_for(hello, exact, [Translation { ..hallo, target: "Hallo" }])
+  expect task_for(hello, exact, [Translation { ..hallo, target: "Hallo" }], no_tags)
     == review_for(:broken_placeholders)
-  expect task_for(hello, Match { ..exact, is_disputed: true }, [hallo]) == review_for(:disputed)
+  expect task_for(hello, Match { ..exact, is_disputed: true }, [hallo], no_tags)
+    == review_for(:disputed)
 }
 
 test "only the first of identical lines is worked on" {
-  expect plan([hello, hello, hello], [0, 0, 0], [none, none, none], [])
+  expect plan([hello, hello, hello], [0, 0, 0], [none, none, none], [], no_tags)
     == [:translate, :repeat(0), :repeat(0)]
 
   near = Match { translation: 0, score: 99 }
   shout = Translation { ..hallo, source: `Hej {name}!` }
-  expect plan([hello, hello], [0, 0], [near, near], [shout])
+  expect plan([hello, hello], [0, 0], [near, near], [shout], no_tags)
     == [:revise(NearMatch { translation: 0, score: 99 }), :repeat(0)]
 }
 

@@ -1,6 +1,7 @@
 // Helpers for tests that quote one line against one earlier translation.
 
 import ../workquote { RateCard }
+import ../src/markup { Tag }
 import ../src/memory { Translation }
 import ../src/pricing { Money, Rates }
 import ../src/script { Line }
@@ -22,12 +23,13 @@ pub const nearly_same: Task = :revise(NearMatch { translation: 0, score: 99 })
 pub const german = RateCard { language: "de", currency: "SEK", per_word: rates }
 
 // Quotes one line against one earlier translation, and returns its task, its words and its price.
-pub fn against(line: Str, source: Str, target: Str) -> (Task, Size, Money) {
+pub fn against(line: Str, source: Str, target: Str, tags: [Tag] = []) -> (Task, Size, Money) {
   quotes = workquote.quote(
     [Line { text: line, speaker: "item" }],
     [Translation { language: "de", source, target, speaker: "item", note: "" }],
     [],
     [german],
+    tags,
   )
 
   item = quotes[0].work[0]
@@ -35,4 +37,6 @@ pub fn against(line: Str, source: Str, target: Str) -> (Task, Size, Money) {
   (item.task, item.words, quotes[0].total)
 }
 
-pub fn unchanged(line: Str, target: Str) -> (Task, Size, Money) { against(line, line, target) }
+pub fn unchanged(line: Str, target: Str, tags: [Tag] = []) -> (Task, Size, Money) {
+  against(line, line, target, tags)
+}

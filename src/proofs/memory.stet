@@ -8,7 +8,7 @@ spec fn Memory.are_graded(self, matches: [Match?], line: Utterance) -> Bool {
     if found is some(best) {
       best.translation < @earlier.size
         and @earlier[best.translation].counts_for(@languages[at])
-        and best.score == likeness.score(line.text, @earlier[best.translation].source)
+        and best.score == likeness.score(line.text, @earlier[best.translation].source, @tags())
     }
   }
 }
@@ -19,7 +19,7 @@ spec fn Memory.is_matched(self, entry: Entry, matches: [Match?], line: Utterance
     and entry.translation < @earlier.size
     and matches[entry.language] is some(best)
     and best.translation < @earlier.size
-    and not outranks(entry.translation, best.translation, line, @earlier)
+    and not outranks(entry.translation, best.translation, line, @earlier, @tags())
 }
 
 // Each match is as it was, or has given way to a better one with this score.
@@ -36,7 +36,7 @@ spec fn Memory.are_improved(
         and best.score == score
         and not best.is_disputed
         and (if before[at] is some(leader) {
-          outranks(best.translation, leader.translation, line, @earlier)
+          outranks(best.translation, leader.translation, line, @earlier, @tags())
         }))
   }
 }
@@ -86,7 +86,7 @@ spec fn Memory.lacks_text(self, language: Str, line: Utterance) -> Bool {
 spec fn Memory.are_exact_matches(self, matches: [Match?], line: Utterance) -> Bool {
   @are_graded(matches, line) and every at, found in matches {
     if found is some(best) {
-      best.score == 100 and is_best_match(found, line, @languages[at], @earlier)
+      best.score == 100 and is_best_match(found, line, @languages[at], @earlier, @tags())
     } else {
       @lacks_text(@languages[at], line)
     }
@@ -131,15 +131,24 @@ proof fn near_match_is_best(known: Memory, matches: [Match?], language: Int, lin
   require known.lacks_text(known.languages[language], line)
     and matches[language]?.is_disputed != true
   require every source, text in known.sources.texts {
-    if 75 <= likeness.score(line.text, text) <= 99 { known.was_offered(source, matches, line) }
+    if 75 <= likeness.score(line.text, text, known.tags()) <= 99 {
+      known.was_offered(source, matches, line)
+    }
   }
 
-  claim is_best_match(matches[language], line, known.languages[language], known.earlier)
+  claim is_best_match(
+    matches[language],
+    line,
+    known.languages[language],
+    known.earlier,
+    known.tags(),
+  )
 
   prove every at, translation in known.earlier {
     if translation.counts_for(known.languages[language])
-        and likeness.score(line.text, translation.source) >= 75 {
-      matches[language] is some(best) and not outranks(at, best.translation, line, known.earlier)
+        and likeness.score(line.text, translation.source, known.tags()) >= 75 {
+      matches[language] is some(best)
+        and not outranks(at, best.translation, line, known.earlier, known.tags())
     }
   }
 }
