@@ -210,6 +210,23 @@ pub spec fn stretches_from(text: [u8], tags: [Tag], start: Int, at: Int) -> [Str
   [ordinary, tag] + stretches_from(text, tags, end, end)
 }
 
+pub spec fn tags_in(text: [u8], kind: TagKind, tags: [Tag]) -> [[u8]] {
+  tags_among(stretches_of(text, tags), kind)
+}
+
+pub spec fn tags_among(stretches: [Stretch], kind: TagKind) -> [[u8]] {
+  stretches.filter_map(stretch => if stretch.kind == kind { some(stretch.text) } else { none })
+}
+
+// With these names open, each closing tag has the name of the latest, and none is left open.
+pub spec fn nest_within(open: [[u8]], styles: [[u8]]) -> Bool {
+  decreases styles.size
+
+  first = styles.first() else return open.is_empty()
+  if not first.starts_with("</") { return nest_within(open + [name_in(first)], styles[1..]) }
+  open.last() == name_in(first) and nest_within(open[..open.size - 1], styles[1..])
+}
+
 // How a source is read for its words and its score.
 pub spec fn parts_read(source: [u8], tags: [Tag]) -> [Part] {
   stretches_of(source, tags).flat_map(stretch => stretch.parts(uses_printf(source)))

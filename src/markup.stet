@@ -1,4 +1,4 @@
-// Knows the game's markup tags, such as <b> and <sprite=1>.
+// Finds the game's markup tags, such as <b> and <sprite=1>, and checks that translations keep them.
 
 import ./grammar
 import ./placeholders
@@ -106,4 +106,71 @@ fn name_of(tag: Str) -> Str {
 
   rest = tag.strip_prefix("</") else tag.trim_prefix("<")
   rest[..rest.find_in(name_ends) else rest.size]
+}
+
+// Returns true if a translation keeps its source's markup. Grammar may call for a tag to move, or
+// for a bold phrase to be split in two, and breaks are free.
+pub fn agree(source: Str, target: Str, tags: TagList) -> Bool {
+  claim result == is_intact(source, target, tags.entries)
+
+  if tags.kinds.is_empty() { return true }
+
+  (wanted, given) = (split(source, tags), split(target, tags))
+  icons_agree(tags_among(wanted, :icon), tags_among(given, :icon))
+    and styles_agree(tags_among(wanted, :style), tags_among(given, :style))
+}
+
+fn tags_among(spans: [Span], kind: TagKind) -> List<Str> {
+  spans.filter_map(span => if span.kind == kind { some(span.text) } else { none })
+}
+
+fn icons_agree(wanted: [Str], given: [Str]) -> Bool { tally(wanted) == tally(given) }
+
+fn styles_agree(wanted: [Str], given: [Str]) -> Bool {
+  // Tags that don't nest have to stay just as they are.
+  if wanted == given { return true }
+  if not nest(wanted) or not nest(given) { return false }
+
+  (times_wanted, times_given) = (tally(wanted), tally(given))
+  wanted.all(tag => (times_given.get(tag) else 0) >= times_wanted[tag])
+    and given.all(tag => times_wanted.has(tag))
+}
+
+fn tally(tags: [Str]) -> Map<Text, Int> {
+  var times = Map<Text, Int>()
+  for tag in tags { times.increment(tag) }
+  times
+}
+
+fn nest(styles: [Str]) -> Bool {
+  var open = List<Str>()
+  for tag in styles {
+    if not tag.starts_with("</") {
+      open.push(name_of(tag))
+    } else if open.pop() != name_of(tag) {
+      return false
+    }
+  }
+
+  open.is_empty()
+}
+
+pub spec fn is_intact(source: [u8], target: [u8], tags: [Tag]) -> Bool {
+  keeps_icons(grammar.tags_in(source, :icon, tags), grammar.tags_in(target, :icon, tags))
+    and keeps_styles(grammar.tags_in(source, :style, tags), grammar.tags_in(target, :style, tags))
+}
+
+spec fn keeps_icons(wanted: [[u8]], given: [[u8]]) -> Bool {
+  (every icon in wanted { given.count_of(icon) == wanted.count_of(icon) })
+    and (every icon in given { wanted.has(icon) })
+}
+
+spec fn keeps_styles(wanted: [[u8]], given: [[u8]]) -> Bool {
+  (every style in wanted { given.count_of(style) >= wanted.count_of(style) })
+    and (every style in given { wanted.has(style) })
+    and (if grammar.nest_within([], wanted) {
+      grammar.nest_within([], given)
+    } else {
+      given == wanted
+    })
 }

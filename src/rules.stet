@@ -20,6 +20,7 @@ pub spec fn reuses_only_full_matches(
   lines: [Line],
   earlier: [Translation],
   notes: [SpeakerNote],
+  tags: TagList,
 ) -> Bool {
   every at, item in items {
     if item.task is :reuse(used) {
@@ -29,6 +30,7 @@ pub spec fn reuses_only_full_matches(
         and earlier[used].speaker == lines[at].speaker
         and earlier[used].note == script.note_of(lines[at].speaker, notes)
         and placeholders.are_intact(lines[at].text, earlier[used].target)
+        and markup.is_intact(lines[at].text, earlier[used].target, tags.entries)
         and earlier[used].counts_for(language)
         and not memory.has_other_wording(
           earlier[used].target,
@@ -111,6 +113,7 @@ pub spec fn reuses_every_full_match(
   lines: [Line],
   earlier: [Translation],
   notes: [SpeakerNote],
+  tags: TagList,
 ) -> Bool {
   every at, item in items {
     line = lines[at].with_note(notes)
@@ -118,6 +121,7 @@ pub spec fn reuses_every_full_match(
       if done.counts_for(language)
           and done.is_of(line)
           and placeholders.are_intact(line.text, done.target)
+          and markup.is_intact(line.text, done.target, tags.entries)
           and not memory.has_other_wording(done.target, line, language, earlier) {
         item.task is :reuse(used) and used < earlier.size and earlier[used].target == done.target
       }
@@ -153,9 +157,9 @@ pub spec fn are_kept(
   tags: TagList,
 ) -> Bool {
   lists_every_line(items, lines, tags)
-    and reuses_only_full_matches(items, language, lines, earlier, notes)
+    and reuses_only_full_matches(items, language, lines, earlier, notes, tags)
     and reuses_only_what_printf_can_fill(items, lines, earlier)
-    and reuses_every_full_match(items, language, lines, earlier, notes)
+    and reuses_every_full_match(items, language, lines, earlier, notes, tags)
     and charges_new_text_once(items, lines)
     and charges_just_new_text_as_new(items, language, lines, earlier, tags)
     and repeats_only_paid_work(items, lines)
@@ -198,7 +202,7 @@ pub proof fn follow_from_plan(
     }
   }
 
-  prove reuses_only_full_matches(items, language, lines, earlier, notes)
+  prove reuses_only_full_matches(items, language, lines, earlier, notes, tags)
   prove every at, item in items {
     if item.task is :reuse(used) and grammar.uses_printf(lines[at].text) {
       placeholders.is_safe_for_printf(lines[at].text, earlier[used].target)
@@ -209,7 +213,7 @@ pub proof fn follow_from_plan(
     }
   }
 
-  prove reuses_every_full_match(items, language, lines, earlier, notes)
+  prove reuses_every_full_match(items, language, lines, earlier, notes, tags)
   prove charges_new_text_once(items, lines)
   prove repeats_only_paid_work(items, lines)
   prove discounts_only_with_a_match(items, language, earlier)

@@ -10,8 +10,9 @@ import ./similarity { Score }
 // The price bands. A near band is named after its lowest score.
 pub type Band = reused | repeated | review | near_95 | near_85 | near_75 | new_text
 
-// Why a translation of the very same text still needs a review.
-pub type Doubt = other_context | broken_placeholders | disputed
+// Why a translation of the very same text still needs a review. C++ knows these by their
+// positions, so a new one goes last. `doubt_about` says which is given when several apply.
+pub type Doubt = other_context | broken_placeholders | disputed | broken_markup
 
 // An earlier translation of the same text, by its position, and the reason to check it.
 pub data Review { translation: Size, doubt: Doubt }
@@ -108,10 +109,10 @@ pub spec fn Task.suits(
   match self {
     :reuse(at) => memory.is_closest(at, line, language, earlier, tags)
       and earlier[at].source == line.text
-      and first_doubt(earlier[at], line, earlier) is none
+      and first_doubt(earlier[at], line, earlier, tags) is none
     :review(review) => memory.is_closest(review.translation, line, language, earlier, tags)
       and earlier[review.translation].source == line.text
-      and first_doubt(earlier[review.translation], line, earlier) == review.doubt
+      and first_doubt(earlier[review.translation], line, earlier, tags) == review.doubt
     :revise(near) => memory.is_closest(near.translation, line, language, earlier, tags)
       and near.score == likeness.score(line.text, earlier[near.translation].source, tags)
     :translate => memory.is_new(line.text, language, earlier, tags)
@@ -119,8 +120,14 @@ pub spec fn Task.suits(
   }
 }
 
-pub spec fn first_doubt(found: Translation, line: Utterance, earlier: [Translation]) -> Doubt? {
+pub spec fn first_doubt(
+  found: Translation,
+  line: Utterance,
+  earlier: [Translation],
+  tags: TagList,
+) -> Doubt? {
   if not placeholders.are_intact(line.text, found.target) { return :broken_placeholders }
+  if not markup.is_intact(line.text, found.target, tags.entries) { return :broken_markup }
   if not found.is_of(line) { return :other_context }
   if memory.has_other_wording(found.target, line, found.language, earlier) { return :disputed }
   none
@@ -156,14 +163,20 @@ fn task_for(line: Utterance, found: Match?, earlier: [Translation], tags: TagLis
     return :revise(NearMatch { translation, score: closest.score })
   }
 
-  match doubt_about(earlier[translation], line, closest.is_disputed) {
+  match doubt_about(earlier[translation], line, closest.is_disputed, tags) {
     some(doubt) => :review(Review { translation, doubt })
     none => :reuse(translation)
   }
 }
 
-fn doubt_about(translation: Translation, line: Utterance, is_disputed: Bool) -> Doubt? {
+fn doubt_about(
+  translation: Translation,
+  line: Utterance,
+  is_disputed: Bool,
+  tags: TagList,
+) -> Doubt? {
   if not placeholders.agree(line.text, translation.target) { return :broken_placeholders }
+  if not markup.agree(line.text, translation.target, tags) { return :broken_markup }
   if not translation.has_context_of(line) { return :other_context }
   if is_disputed { :disputed } else { none }
 }

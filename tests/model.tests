@@ -2,6 +2,7 @@
 
 import random
 import ../workquote { RateCard }
+import ../src/markup { Tag }
 import ../src/memory { Translation }
 import ../src/pricing { Charge, Money, Rate, Rates }
 import ../src/script { Line, SpeakerNote }
@@ -29,8 +30,25 @@ type Wording = usual | other | with_percentage | without_placeholders | blank
 data Said { letters: Text, speaker: Speaker }
 data Done { said: Said, language: Language, wording: Wording, has_old_note: Bool }
 
-fn spell(letters: Str) -> Text {
-  letters.char_list().map(c => if c is 'N' | 'M' { "\{{c}}" } else { "{c}" }).join(" ")
+// Sentences that are drawn for these tags also have S and E for a style, I for an icon and B for a
+// break.
+const game_tags: List<Tag> = [
+  Tag { name: "b", kind: :style },
+  Tag { name: "sprite", kind: :icon },
+  Tag { name: "br", kind: :break },
+]
+
+fn spell(letters: Str) -> Text { letters.char_list().map(spell_letter).join(" ") }
+
+fn spell_letter(c: Char) -> Text {
+  match c {
+    'N' | 'M' => "\{{c}}"
+    'S' => "<b>"
+    'E' => "</b>"
+    'I' => "<sprite=a>"
+    'B' => "<br/>"
+    else => "{c}"
+  }
 }
 
 fn target_of(done: Done) -> Text {
@@ -77,8 +95,10 @@ fn distance(a: [u8], b: [u8]) -> Int {
   cost[a.size][b.size]
 }
 
-// Grading ignores punctuation, and what a placeholder is called.
-fn compared(letters: Str) -> Text { letters.replace("!", "").replace("M", "N") }
+// Grading ignores punctuation, styles and breaks, and takes every placeholder and icon as the same.
+fn compared(letters: Str) -> Text {
+  letters.split_in(ascii_set("!SEB")).list().join("").replace("M", "N").replace("I", "N")
+}
 
 fn score_of(one: Str, other: Str) -> Int {
   if one == other { return 100 }
@@ -103,11 +123,17 @@ fn task_alone(said: Said, history: [Done], language: Language) -> Task {
   if score < 75 { return :translate }
   if score < 100 { return :revise(NearMatch { translation, score }) }
 
-  is_broken =
-    history[translation].wording == :without_placeholders and compared(said.letters).has('N')
-  if not is_broken and fits and wordings.size == 1 { return :reuse(translation) }
-  doubt: Doubt = if is_broken {
+  lost = if history[translation].wording == :without_placeholders { said.letters[..] } else { "" }
+  lacks_placeholder = lost.bytes.any(letter => letter is 'N' | 'M')
+  lacks_markup = lost.bytes.any(letter => letter is 'S' | 'E' | 'I')
+  if not lacks_placeholder and not lacks_markup and fits and wordings.size == 1 {
+    return :reuse(translation)
+  }
+
+  doubt: Doubt = if lacks_placeholder {
     :broken_placeholders
+  } else if lacks_markup {
+    :broken_markup
   } else if fits {
     :disputed
   } else {
@@ -162,7 +188,7 @@ fn charges_for(items: [WorkItem]) -> List<Charge> {
   charges
 }
 
-fn expect_agreement(update: [Said], history: [Done]) {
+fn expect_agreement(update: [Said], history: [Done], tags: [Tag] = []) {
   quotes = workquote.quote(
     update.map(said => Line { text: spell(said.letters), speaker: said.speaker.name }),
     history.map(translation_of),
@@ -172,6 +198,7 @@ fn expect_agreement(update: [Said], history: [Done]) {
       currency: "SEK",
       per_word: rates,
     }),
+    tags,
   )
 
   for position, language in Language.all {
@@ -222,9 +249,10 @@ fn draw<T: Copy>(edit rng: random.Rng, choices: [T]) -> T { choices[rng.below(ch
 
 // Each sentence but the first is a few edits away from one before it. So a line has several near
 // matches to choose from, with ties and with scores on both sides of each band's limit.
-fn draw_sentences(edit rng: random.Rng) -> List<Text> {
+fn draw_sentences(edit rng: random.Rng, has_tags: Bool) -> List<Text> {
   // With few words, every word is common. With many, the search has rare ones to go by.
-  alphabet = "abN!cdMefghijklmnopqrstuvwxyz"[..2 + rng.below(28)].char_list()
+  var alphabet = "abN!cdMefghijklmnopqrstuvwxyz"[..2 + rng.below(28)].char_list()
+  if has_tags { alphabet.append("SEIB".char_list()) }
   var first = ""
   for _ in 0..rng.below(28) { first.push_char(draw(edit rng, alphabet)) }
 
@@ -249,9 +277,9 @@ fn draw_said(edit rng: random.Rng, sentences: [Text]) -> Said {
 }
 
 // Returns an update and its history.
-fn draw_game(seed: u32) -> (List<Said>, List<Done>) {
+fn draw_game(seed: u32, has_tags: Bool = false) -> (List<Said>, List<Done>) {
   var rng = random.new(seed), update = List<Said>(), history = List<Done>()
-  sentences = draw_sentences(edit rng)
+  sentences = draw_sentences(edit rng, has_tags)
   for _ in 0..20 { update.push(draw_said(edit rng, sentences)) }
   for _ in 0..rng.below(50) {
     history.push(Done {
@@ -270,10 +298,16 @@ test "any update of drawn sentences is quoted as the model does" (seed: u32) {
   expect_agreement(update, history)
 }
 
+test "any update of drawn sentences with tags is quoted as the model does" (seed: u32) {
+  (update, history) = draw_game(seed, has_tags: true)
+  expect_agreement(update, history, game_tags)
+}
+
 test "the drawn updates reach every doubt, and both ends of every near band" {
+  has_tags = each(false, true)
   var doubts = Set<Doubt>(), scores = Set<Int>()
   for seed in 0..40 {
-    (update, history) = draw_game(u32(seed))
+    (update, history) = draw_game(u32(seed), has_tags)
     for said in update {
       task = task_alone(said, history, :de)
       if task is :review(review) { _ = doubts.add(review.doubt) }
@@ -281,6 +315,6 @@ test "the drawn updates reach every doubt, and both ends of every near band" {
     }
   }
 
-  expect doubts == Set.of(Doubt.all)
+  expect doubts == Set.of(Doubt.all.filter(doubt => has_tags or doubt != :broken_markup))
   expect [75, 84, 85, 94, 95, 99].all(score => scores.has(score))
 }

@@ -2,9 +2,11 @@
 
 import ../workquote { Quote }
 import ../src/markup { Tag }
+import ../src/memory { Translation }
+import ../src/pricing { Money }
 import ../src/script { Line }
-import ../src/work { NearMatch }
-import ./one_line { against, german, nearly_same }
+import ../src/work { Doubt, NearMatch, Review, Task }
+import ./one_line { against, broken, german, nearly_same, unchanged }
 
 const tags: List<Tag> = [
   Tag { name: "b", kind: :style },
@@ -68,4 +70,90 @@ test "an icon is scored as one placeholder" {
   expect against(line, `Tryck {knapp} för att hoppa`, "Spring", tags) == (nearly_same, 4, 2)
   expect against(line, "Tryck för att hoppa", "Spring", tags)
     == (:revise(NearMatch { translation: 0, score: 80 }), 4, 4.4)
+}
+
+fn review_of(translation: Size, doubt: Doubt) -> Task { :review(Review { translation, doubt }) }
+
+const broken_markup = review_of(0, :broken_markup)
+
+test "styles that nest may move or be split, and a break may be added" {
+  target = each("<i>Jetzt</i> <b>anheben</b>", "<b>Heb</b> es<br><i>jetzt</i> <b>auf</b>")
+  expect unchanged("<b>Lyft</b> den <i>nu</i>", target, tags) == (:reuse(0), 3, 0)
+}
+
+test "a translation that tangles, loses or adds a style is reviewed" {
+  target = each(
+    "<b>Heb es <i>jetzt</i>",
+    "</b>Heb<b> es <i>jetzt</i>",
+    "<b>Heb <i>es</b> jetzt</i>",
+    "<b>Heb</b> es jetzt",
+    "<b>Heb</b> <size=9>es</size> <i>jetzt</i>",
+  )
+  expect unchanged("<b>Lyft</b> den <i>nu</i>", target, tags) == (broken_markup, 3, 1.2)
+}
+
+test "a style has to be there at least as often, and written just the same" {
+  expect unchanged("<b>Ja</b> eller <b>nej</b>", "<b>Ja</b> oder nein", tags)
+    == (broken_markup, 3, 1.2)
+  expect unchanged("<color=red>Ja</color>", "<color=rot>Ja</color>", tags).0 == broken_markup
+}
+
+const two_icons = "<sprite=1> eller<br><sprite=2>"
+
+test "icons may move, and a break may be dropped" {
+  expect unchanged(two_icons, "<sprite=2> oder <sprite=1>", tags) == (:reuse(0), 1, 0)
+}
+
+test "a translation that loses, changes or doubles an icon is reviewed" {
+  target =
+    each("<sprite=1> oder", "<sprite=1> oder <sprite=3>", "<sprite=1><sprite=1> oder <sprite=2>")
+  expect unchanged(two_icons, target, tags) == (broken_markup, 1, 0.4)
+}
+
+test "styles that don't nest have to stay just as they are" {
+  line = "<color=red>Fara <b>nu"
+  expect unchanged(line, "<color=red>Gefahr <b>jetzt", tags) == (:reuse(0), 2, 0)
+  expect unchanged(line, "<b>Jetzt <color=red>Gefahr", tags) == (broken_markup, 2, 0.8)
+  expect unchanged(line, "<color=red>Gefahr <b>jetzt</b></color>", tags) == (broken_markup, 2, 0.8)
+}
+
+test "a placeholder inside a tag is checked, and that comes before the markup" {
+  line = "<color=%s>Fara</color> om %d steg"
+  expect unchanged(line, "<color=%s>Gefahr</color> in %d Schritten", tags) == (:reuse(0), 3, 0)
+  expect unchanged(line, "In %d Schritten <color=%s>Gefahr</color>", tags) == (broken, 3, 1.2)
+  expect unchanged(line, "Gefahr in %d Schritten", tags) == (broken, 3, 1.2)
+}
+
+test "braces and percent signs inside a tag are read as they are elsewhere" {
+  expect unchanged(`<size={n:>3}>Hej</size>`, `<size={n:>3}>Hallo</size>`, tags)
+    == (:reuse(0), 1, 0)
+  expect unchanged("<size=120%>Hej</size>", "<size=120%>Hallo</size>", tags) == (:reuse(0), 1, 0)
+  expect unchanged("<size=120%>Hej</size> %s", "<size=120%>Hallo</size> %s", tags).0 == broken
+  expect unchanged("Hej", each(`Hallo<br {>`, `Hallo<br {n}>`), tags).0 == broken
+}
+
+fn hallo(target: Str, speaker: Str = "item") -> Translation {
+  Translation { language: "de", source: "<b>Hej</b>", target, speaker, note: "" }
+}
+
+fn bold_hej(earlier: [Translation]) -> (Task, Money) {
+  quotes =
+    workquote.quote([Line { text: "<b>Hej</b>", speaker: "item" }], earlier, [], [german], tags)
+  (quotes[0].work[0].task, quotes[0].total)
+}
+
+test "broken markup comes before another context and a dispute" {
+  expect bold_hej([hallo("<b>Hallo", "Björn")]) == (broken_markup, 0.4)
+  expect bold_hej([hallo("<b>Hallo</b>", "Björn")]) == (review_of(0, :other_context), 0.4)
+  expect bold_hej([hallo("<b>Hallo</b>"), hallo("<b>Hallo")]).0 == review_of(1, :broken_markup)
+  expect bold_hej([hallo("<b>Hallo"), hallo("<b>Hallo</b>")]).0 == review_of(1, :disputed)
+}
+
+test "broken markup doesn't change which match is closest" {
+  expect bold_hej([hallo("<b>Hallo"), hallo("<b>Hallo</b>", "Björn")]).0 == broken_markup
+  expect against("<b>Hej</b>!", "<b>Hej</b>", "<b>Hallo", tags).0 == nearly_same
+}
+
+test "with no tags listed, markup isn't checked" {
+  expect unchanged("<b>Hej</b>", "<b>Hallo") == (:reuse(0), 3, 0)
 }

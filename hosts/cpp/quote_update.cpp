@@ -103,7 +103,7 @@ Files read_files(const std::string& folder) {
 // These are in the order of workquote_Band and workquote_Doubt.
 const char* const band_names[] = {"reused", "repeated", "review", "95-99%",
                                   "85-94%", "75-84%",   "new"};
-const char* const doubts[] = {"other context", "broken placeholders", "disputed"};
+const char* const doubts[] = {"other context", "broken placeholders", "disputed", "broken markup"};
 
 std::string instruction(const workquote_Task& task, const Files& files) {
   const auto& earlier = files.update.earlier;
