@@ -16,23 +16,30 @@ build quote_update
 dist/test/quote_update hosts/cpp/sample > dist/test/quote.txt
 diff hosts/cpp/sample/expected.txt dist/test/quote.txt
 
-# This update has every band and doubt. Its only repeat has no words, and is still on the quote.
+# This update has every band, and every doubt but broken markup. Its only repeat has no words, and
+# is still on the quote.
 dist/test/quote_update hosts/cpp/every_band > dist/test/quote.txt
 diff hosts/cpp/every_band/expected.txt dist/test/quote.txt
 
 # Copies the sample, and changes one of its files with a sed command.
+sample=hosts/cpp/sample
 damage() {
+  rm -rf dist/test/damaged
   mkdir -p dist/test/damaged
-  cp hosts/cpp/sample/*.tsv dist/test/damaged
-  sed "$2" "hosts/cpp/sample/$1" > "dist/test/damaged/$1"
+  cp "$sample"/*.tsv dist/test/damaged
+  sed "$2" "$sample/$1" > "dist/test/damaged/$1"
 }
 
-# Damages a file in that way, and expects this message and no quote.
-expect_refusal() {
-  damage "$1" "$2"
+# Expects the damaged copy to get this message and no quote.
+expect_message() {
   status=0
   output=$(dist/test/quote_update dist/test/damaged 2>&1) || status=$?
-  test "$status $output" = "1 quote_update: $3" || { echo "got $status $output"; exit 1; }
+  test "$status $output" = "1 quote_update: $1" || { echo "got $status $output"; exit 1; }
+}
+
+expect_refusal() {
+  damage "$1" "$2"
+  expect_message "$3"
 }
 
 expect_refusal notes.tsv 's/Björn/Astrid/' "speaker note 2 contradicts an earlier one for its speaker"
@@ -86,3 +93,38 @@ for file in lines.tsv translations.tsv notes.tsv rates.tsv; do
   dist/test/quote_update dist/test/damaged > dist/test/quote.txt
   diff hosts/cpp/sample/expected.txt dist/test/quote.txt
 done
+
+# The rest is about an update that lists its tags.
+sample=hosts/cpp/markup
+tags=dist/test/damaged/tags.tsv
+
+expect_quote() {
+  dist/test/quote_update dist/test/damaged > dist/test/quote.txt
+  diff "$sample/$1" dist/test/quote.txt
+}
+
+for change in '' "1s/^/$byte_order_mark/; s/\$/$cr/"; do
+  damage tags.tsv "$change"
+  expect_quote expected.txt
+done
+
+# The caller counts rows, with the headings and any blank ones. The library counts entries.
+expect_refusal tags.tsv '2s/style/bold/' "$tags:2: expected the kind style, icon or break, not bold"
+expect_refusal tags.tsv '2G; s/icon/Icon/' "$tags:5: expected the kind style, icon or break, not Icon"
+expect_refusal tags.tsv '2G; s/^sprite/b/' "tag 3 has the name of an earlier one"
+for name in '<b>' färg ''; do
+  expect_refusal tags.tsv "2s/^b/$name/" \
+    "tag 1 needs a name of ASCII letters, digits, hyphens or underscores"
+done
+expect_refusal tags.tsv 1d "$tags:1: expected the headings name, kind"
+expect_refusal tags.tsv d "$tags:1: expected the headings name, kind"
+
+# With just the headings, or without the table, markup is ordinary text.
+damage tags.tsv '2,$d'
+expect_quote expected_without_tags.txt
+rm "$tags"
+expect_quote expected_without_tags.txt
+
+ln -s moved.tsv "$tags"
+expect_message "can't read $tags"
+rm "$tags"

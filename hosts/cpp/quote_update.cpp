@@ -1,8 +1,11 @@
 // A small build tool, which reads an update from a folder of tab-separated files, and prints each
-// language's work list and quote. sample/ shows the files, and the headings that they must have.
+// language's work list and quote. markup/ shows the files, and the headings that they must have.
+#include <filesystem>
 #include <fstream>
+#include <functional>
 #include <iomanip>
 #include <iostream>
+#include <map>
 #include <regex>
 #include <set>
 
@@ -33,15 +36,16 @@ void check_headings(const std::string& path, std::string line, const Row& headin
   throw std::runtime_error(path + ":1: expected the headings " + names);
 }
 
-// If the first column holds ids, each has to name just one row.
-std::vector<Row> read_table(const std::string& path, const Row& headings, bool has_ids = false) {
+// Returns what's wrong with a row, which is empty if nothing is.
+using RowCheck = std::function<std::string(const Row&)>;
+
+std::vector<Row> read_table(const std::string& path, const Row& headings, RowCheck check = {}) {
   std::ifstream file(path);
   std::string line;
   if (!std::getline(file, line) && !file.eof()) throw std::runtime_error("can't read " + path);
   check_headings(path, line, headings);
 
   std::vector<Row> rows;
-  std::set<std::string> ids;
   for (int number = 2; std::getline(file, line); number++) {
     const Row row = split_row(line);
     if (row == Row{""}) continue;
@@ -49,9 +53,8 @@ std::vector<Row> read_table(const std::string& path, const Row& headings, bool h
       throw std::runtime_error(path + ":" + std::to_string(number) + ": expected " +
                                std::to_string(headings.size()) + " columns");
     }
-    if (has_ids && !ids.insert(row[0]).second) {
-      throw std::runtime_error(path + ":" + std::to_string(number) +
-                               ": an earlier row has the id " + row[0]);
+    if (const std::string fault = check ? check(row) : ""; !fault.empty()) {
+      throw std::runtime_error(path + ":" + std::to_string(number) + ": " + fault);
     }
     rows.push_back(row);
   }
@@ -79,10 +82,35 @@ const Row translation_headings = {"language", "speaker", "note", "source", "targ
 const Row note_headings = {"speaker", "note"};
 const Row rate_headings = {"language", "currency", "reused", "repeated", "review",
                            "95-99%",   "85-94%",   "75-84%", "new"};
+const Row tag_headings = {"name", "kind"};
+
+const std::map<std::string, workquote::TagKind> tag_kinds = {{"style", workquote_TagKind_style},
+                                                             {"icon", workquote_TagKind_icon},
+                                                             {"break", workquote_TagKind_break}};
+
+// The table is optional. But one that can't be read, even a broken link, isn't taken as absent,
+// since tags would then be charged as words and go unchecked.
+std::vector<workquote::Tag> read_tags(const std::string& path) {
+  if (!std::filesystem::exists(std::filesystem::symlink_status(path))) return {};
+
+  const auto check_kind = [](const Row& row) {
+    return tag_kinds.count(row[1]) ? "" : "expected the kind style, icon or break, not " + row[1];
+  };
+  std::vector<workquote::Tag> tags;
+  for (const Row& row : read_table(path, tag_headings, check_kind)) {
+    tags.push_back({row[0], tag_kinds.at(row[1])});
+  }
+  return tags;
+}
 
 Files read_files(const std::string& folder) {
+  std::set<std::string> ids;
+  const auto check_id = [&](const Row& row) {
+    return ids.insert(row[0]).second ? "" : "an earlier row has the id " + row[0];
+  };
+
   Files files;
-  for (const Row& row : read_table(folder + "/lines.tsv", line_headings, /*has_ids=*/true)) {
+  for (const Row& row : read_table(folder + "/lines.tsv", line_headings, check_id)) {
     files.line_ids.push_back(row[0]);
     files.update.lines.push_back({row[2], row[1]});
   }
@@ -97,6 +125,7 @@ Files read_files(const std::string& folder) {
     files.update.cards.push_back(
         {row[0], row[1], {rate(2), rate(3), rate(4), rate(5), rate(6), rate(7), rate(8)}});
   }
+  files.update.tags = read_tags(folder + "/tags.tsv");
   return files;
 }
 

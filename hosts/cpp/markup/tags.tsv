@@ -1,0 +1,5 @@
+name	kind
+b	style
+color	style
+sprite	icon
+br	break
