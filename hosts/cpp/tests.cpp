@@ -197,6 +197,51 @@ void a_very_long_line_is_quoted() {
   assert(timed_quote("very long", update)[0].charges[workquote_Band_near_95].words == 10'002);
 }
 
+void a_large_game_with_tags_is_quoted() {
+  Update update = varied_game(50'000, 12);
+  update.tags = {{"color", workquote_TagKind_style}};
+  for (int i = 0; i < 10'000; i++) {
+    update.tags.push_back({"icon" + std::to_string(i), workquote_TagKind_icon});
+  }
+
+  const auto mark_up = [](std::string& text) { text = "<color=red>" + text + "</color><icon9999>"; };
+  for (Line& line : update.lines) mark_up(line.text);
+  for (Translation& done : update.earlier) {
+    mark_up(done.source);
+    if (done.language != "l1") mark_up(done.target);
+  }
+
+  const auto quotes = timed_quote("tagged", update);
+  assert(quotes[0].charges[workquote_Band_reused].words == 600'000);
+  assert(quotes[1].charges[workquote_Band_review].words == 600'000);
+  assert(quotes[1].work[0].task.review.doubt == workquote_Doubt_broken_markup);
+}
+
+// Returns the processor time for 50,000 styles, nested this deep and reversed by the translator.
+double seconds_for_styles_nested(int depth) {
+  Update update;
+  update.cards = {{"de", "SEK", rates}};
+  update.tags = {{"size", workquote_TagKind_style}};
+  for (int at = 0; at < 50'000 / depth; at++) {
+    std::string source = "rad" + std::to_string(at), target, ends;
+    for (int i = 0; i < depth; i++) {
+      source += "<size=" + std::to_string(i) + "><size {";
+      target += "<size=" + std::to_string(depth - 1 - i) + ">{ ";
+      ends += "</size>";
+    }
+    update.lines.push_back({source + ends, ""});
+    update.earlier.push_back({"de", source + ends, target + ends, "", ""});
+  }
+
+  const std::clock_t start = std::clock();
+  assert(quote(update)[0].charges[workquote_Band_reused].lines == 50'000 / depth);
+  return double(std::clock() - start) / CLOCKS_PER_SEC;
+}
+
+void tags_in_one_line_take_little_longer_than_in_many() {
+  assert(seconds_for_styles_nested(50'000) < 10 * seconds_for_styles_nested(5));
+}
+
 }  // namespace
 
 int main() {
@@ -209,4 +254,6 @@ int main() {
   paragraphs_take_little_longer_than_sentences();
   lines_from_one_template_are_quoted();
   a_very_long_line_is_quoted();
+  a_large_game_with_tags_is_quoted();
+  tags_in_one_line_take_little_longer_than_in_many();
 }
