@@ -1,5 +1,7 @@
 // Finds the game's markup tags, such as <b> and <sprite=1>, and checks that translations keep them.
 
+part proofs/markup
+
 import ./grammar
 import ./placeholders
 import ./problem { Problem }
@@ -16,6 +18,7 @@ pub type TagList {
   pub readonly entries: ProofOnly<List<Tag>>,
   kinds: Map<Text, TagKind>,
 }
+  claim @kinds.size == @entries.size
   claim every name: Text { @kinds.get(name) == grammar.kind_named(name, @entries) }
 
 const name_bytes = ascii_set_where(c => c.is_letter() or c.is_digit() or c is '-' | '_')
@@ -67,20 +70,34 @@ pub spec fn Span.stretch(self) -> grammar.Stretch {
 pub fn split(text: Str, tags: TagList) -> List<Span> {
   claim result.map(span => span.stretch()) == grammar.stretches_of(text, tags.entries)
 
-  if tags.kinds.is_empty() { return [Span { text, kind: none }] }
+  if tags.kinds.is_empty() {
+    proof unlisted_is_ordinary(text, tags.entries, 0)
+    return [Span { text, kind: none }]
+  }
 
   var spans = List<Span>(), ordinary_start = 0, at = next_bracket(text, 0)
+  proof only_a_bracket_begins_a_tag(text, tags.entries, 0, 0, at)
   while at < text.size {
+    invariant at == text.size or grammar.is_bracket(text, at)
+    invariant 0 <= ordinary_start <= at
+    invariant spans.map(span => span.stretch())
+        + grammar.stretches_from(text, tags.entries, ordinary_start, at)
+      == grammar.stretches_of(text, tags.entries)
+
     next = next_bracket(text, at + 1)
+    proof only_the_next_bracket_ends_a_tag(text, tags.entries, at, next)
     if text[at] == '<'
         and text.get(next) == '>'
         and tags.kinds.get(name_of(text[at..next + 1])) is some(kind) {
       spans.push(Span { text: text[ordinary_start..at], kind: none })
       spans.push(Span { text: text[at..next + 1], kind })
       ordinary_start = next + 1
+      at = next_bracket(text, ordinary_start)
+      proof only_a_bracket_begins_a_tag(text, tags.entries, ordinary_start, ordinary_start, at)
+    } else {
+      proof only_a_bracket_begins_a_tag(text, tags.entries, ordinary_start, at + 1, next)
+      at = next
     }
-
-    at = next
   }
 
   spans.push(Span { text: text[ordinary_start..], kind: none })
@@ -89,8 +106,14 @@ pub fn split(text: Str, tags: TagList) -> List<Span> {
 
 // Returns where the next < or > outside a placeholder is, or else the text's size.
 fn next_bracket(text: [u8], from: Size) -> Size {
+  proved require from <= text.size and (from == 0 or grammar.is_bracket(text, from - 1))
+  claim is_next_bracket(text, from, result)
+
   var at = from
   while at < text.size and text[at] is not '<' | '>' {
+    invariant from <= at <= text.size and not grammar.is_within_braces(text, at)
+    invariant every i in from..at { not grammar.is_bracket(text, i) }
+
     at = if text[at] == '{' and placeholders.braces_end(text, at) is some(end) {
       end
     } else {
@@ -113,7 +136,11 @@ fn name_of(tag: Str) -> Str {
 pub fn agree(source: Str, target: Str, tags: TagList) -> Bool {
   claim result == is_intact(source, target, tags.entries)
 
-  if tags.kinds.is_empty() { return true }
+  if tags.kinds.is_empty() {
+    proof unlisted_is_ordinary(source, tags.entries, 0)
+    proof unlisted_is_ordinary(target, tags.entries, 0)
+    return true
+  }
 
   (wanted, given) = (split(source, tags), split(target, tags))
   icons_agree(tags_among(wanted, :icon), tags_among(given, :icon))
@@ -121,12 +148,20 @@ pub fn agree(source: Str, target: Str, tags: TagList) -> Bool {
 }
 
 fn tags_among(spans: [Span], kind: TagKind) -> List<Str> {
+  claim bytes_of(result) == grammar.tags_among(spans.map(span => span.stretch()), kind)
+
   spans.filter_map(span => if span.kind == kind { some(span.text) } else { none })
 }
 
-fn icons_agree(wanted: [Str], given: [Str]) -> Bool { tally(wanted) == tally(given) }
+fn icons_agree(wanted: [Str], given: [Str]) -> Bool {
+  claim result == keeps_icons(bytes_of(wanted), bytes_of(given))
+
+  tally(wanted) == tally(given)
+}
 
 fn styles_agree(wanted: [Str], given: [Str]) -> Bool {
+  claim result == keeps_styles(bytes_of(wanted), bytes_of(given))
+
   // Tags that don't nest have to stay just as they are.
   if wanted == given { return true }
   if not nest(wanted) or not nest(given) { return false }
@@ -137,14 +172,25 @@ fn styles_agree(wanted: [Str], given: [Str]) -> Bool {
 }
 
 fn tally(tags: [Str]) -> Map<Text, Int> {
+  claim every tag: Text {
+    (result.get(tag) else 0) == bytes_of(tags).count_of(tag.bytes)
+  }
+
+  claim every _, times in result { times > 0 }
+
   var times = Map<Text, Int>()
   for tag in tags { times.increment(tag) }
   times
 }
 
 fn nest(styles: [Str]) -> Bool {
+  claim result == grammar.nest_within([], bytes_of(styles))
+
   var open = List<Str>()
-  for tag in styles {
+  for at, tag in styles {
+    invariant grammar.nest_within(bytes_of(open), bytes_of(styles)[at..])
+      == grammar.nest_within([], bytes_of(styles))
+
     if not tag.starts_with("</") {
       open.push(name_of(tag))
     } else if open.pop() != name_of(tag) {
