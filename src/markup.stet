@@ -220,3 +220,40 @@ spec fn keeps_styles(wanted: [[u8]], given: [[u8]]) -> Bool {
       given == wanted
     })
 }
+
+// The player sees no icon more or less, and if the source closes each style that it opens, no style
+// of the translation's runs on into the text that's drawn next.
+pub spec fn is_safe_to_draw(source: [u8], target: [u8], tags: [Tag]) -> Bool {
+  styles = grammar.tags_in(target, :style, tags)
+  is_permutation(grammar.tags_in(source, :icon, tags), grammar.tags_in(target, :icon, tags))
+    and (if grammar.nest_within([], grammar.tags_in(source, :style, tags)) {
+      every tag in tags { left_open(tag.name, styles) == 0 }
+    })
+}
+
+// How many more times these tags open a style than close it.
+spec fn left_open(name: [u8], styles: [[u8]]) -> Int {
+  styles.count(style => grammar.name_in(style) == name and not style.starts_with("</"))
+    - styles.count(style => grammar.name_in(style) == name and style.starts_with("</"))
+}
+
+pub proof fn intact_is_safe(source: [u8], target: [u8], tags: [Tag]) {
+  require is_intact(source, target, tags)
+  claim is_safe_to_draw(source, target, tags)
+
+  styles = grammar.tags_in(target, :style, tags)
+  if grammar.nest_within([], styles) {
+    prove every tag in tags { left_open(tag.name, styles) == 0 } by {
+      nested_are_closed(tag.name, [], styles)
+    }
+  }
+}
+
+// With no tags listed, a text is just its placeholders and its prose, and no markup is broken.
+pub proof fn no_tags_change_nothing(source: [u8], target: [u8]) {
+  claim grammar.parts_read(source, []) == grammar.parts_of(source, grammar.uses_printf(source))
+  claim is_intact(source, target, [])
+
+  unlisted_is_ordinary(source, [], 0)
+  unlisted_is_ordinary(target, [], 0)
+}

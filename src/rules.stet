@@ -55,6 +55,21 @@ pub spec fn reuses_only_what_printf_can_fill(
   }
 }
 
+// Nor does it lose a button's icon, or leave a style open that its source closes.
+pub spec fn reuses_only_what_is_safe_to_draw(
+  items: [WorkItem],
+  lines: [Line],
+  earlier: [Translation],
+  tags: TagList,
+) -> Bool {
+  every at, item in items {
+    if item.task is :reuse(used) {
+      used < earlier.size
+        and markup.is_safe_to_draw(lines[at].text, earlier[used].target, tags.entries)
+    }
+  }
+}
+
 // Of identical lines, only the first can be new, and then all the others are its repeats.
 pub spec fn charges_new_text_once(items: [WorkItem], lines: [Line]) -> Bool {
   every later, item in items {
@@ -159,6 +174,7 @@ pub spec fn are_kept(
   lists_every_line(items, lines, tags)
     and reuses_only_full_matches(items, language, lines, earlier, notes, tags)
     and reuses_only_what_printf_can_fill(items, lines, earlier)
+    and reuses_only_what_is_safe_to_draw(items, lines, earlier, tags)
     and reuses_every_full_match(items, language, lines, earlier, notes, tags)
     and charges_new_text_once(items, lines)
     and charges_just_new_text_as_new(items, language, lines, earlier, tags)
@@ -210,6 +226,16 @@ pub proof fn follow_from_plan(
   } by {
     if item.task is :reuse(used) {
       placeholders.intact_is_safe(lines[at].text, earlier[used].target)
+    }
+  }
+
+  prove every at, item in items {
+    if item.task is :reuse(used) {
+      markup.is_safe_to_draw(lines[at].text, earlier[used].target, tags.entries)
+    }
+  } by {
+    if item.task is :reuse(used) {
+      markup.intact_is_safe(lines[at].text, earlier[used].target, tags.entries)
     }
   }
 

@@ -45,3 +45,17 @@ spec fn is_next_bracket(text: [u8], from: Int, next: Int) -> Bool {
 }
 
 spec fn bytes_of(tags: [Str]) -> [[u8]] { tags.map(tag => tag.bytes) }
+
+proof fn nested_are_closed(name: [u8], open: [[u8]], styles: [[u8]]) {
+  require grammar.nest_within(open, styles)
+  decreases styles.size
+  claim open.count(other => other == name) + left_open(name, styles) == 0
+
+  first = styles.first() else return
+  prove styles == [first] + styles[1..]
+  if first.starts_with("</") {
+    nested_are_closed(name, open[..open.size - 1], styles[1..])
+  } else {
+    nested_are_closed(name, open + [grammar.name_in(first)], styles[1..])
+  }
+}
