@@ -257,3 +257,12 @@ pub proof fn no_tags_change_nothing(source: [u8], target: [u8]) {
   unlisted_is_ordinary(source, [], 0)
   unlisted_is_ordinary(target, [], 0)
 }
+
+// Reading each tag and each stretch of ordinary text by itself finds the whole text's placeholders.
+pub proof fn tags_change_no_placeholder(text: [u8], is_printf: Bool, tags: [Tag]) {
+  claim grammar.stretches_of(text, tags)
+      .flat_map(stretch => grammar.placeholders_in(stretch.text, is_printf))
+    == grammar.placeholders_in(text, is_printf)
+
+  later_stretches_read_alike(text, is_printf, tags, 0, 0)
+}

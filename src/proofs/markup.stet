@@ -59,3 +59,90 @@ proof fn nested_are_closed(name: [u8], open: [[u8]], styles: [[u8]]) {
     nested_are_closed(name, open + [grammar.name_in(first)], styles[1..])
   }
 }
+
+spec fn placeholders_from(text: [u8], is_printf: Bool, start: Int, at: Int) -> [[u8]] {
+  require 0 <= start <= at <= text.size
+
+  grammar.placeholders_among(grammar.parts_from(text, is_printf, start, at))
+}
+
+// A stretch could begin or end here.
+spec fn is_edge(text: [u8], at: Int) -> Bool {
+  at == 0 or at == text.size or grammar.is_bracket(text, at) or grammar.is_bracket(text, at - 1)
+}
+
+proof fn later_stretches_read_alike(text: [u8], is_printf: Bool, tags: [Tag], start: Int, at: Int) {
+  require 0 <= start <= at <= text.size and is_edge(text, start)
+  decreases text.size - at
+  claim grammar.stretches_from(text, tags, start, at)
+      .flat_map(stretch => grammar.placeholders_in(stretch.text, is_printf))
+    == placeholders_from(text, is_printf, start, start)
+
+  if at == text.size {
+    stretch_reads_alike(text, is_printf, start, start, start, at)
+  } else if grammar.tag_end(text, at, tags) is some(end) {
+    prove grammar.is_in_brackets(text, at, end)
+    stretch_reads_alike(text, is_printf, start, start, start, at)
+    stretch_reads_alike(text, is_printf, at, at, at, end)
+    later_stretches_read_alike(text, is_printf, tags, end, end)
+  } else {
+    later_stretches_read_alike(text, is_printf, tags, start, at + 1)
+  }
+}
+
+// The stretch is text[from..to], and `start` and `at` are as in `grammar.parts_from`.
+proof fn stretch_reads_alike(text: [u8], is_printf: Bool, from: Int, start: Int, at: Int, to: Int) {
+  require 0 <= from <= start <= at <= to <= text.size and is_edge(text, from) and is_edge(text, to)
+  decreases to - at
+  claim placeholders_from(text, is_printf, start, at)
+    == placeholders_from(text[from..to], is_printf, start - from, at - from)
+      + placeholders_from(text, is_printf, to, to)
+
+  if at == to {
+    earlier_prose_is_ignored(text, is_printf, start, to, to)
+    return
+  }
+
+  no_placeholder_crosses_an_edge(text, from, at, to)
+  if grammar.placeholder_end(text, at) is some(end) {
+    stretch_reads_alike(text, is_printf, from, end, end, to)
+  }
+
+  stretch_reads_alike(text, is_printf, from, start, at + 1, to)
+  if at + 1 < to {
+    stretch_reads_alike(text, is_printf, from, start, at + 2, to)
+  }
+}
+
+proof fn no_placeholder_crosses_an_edge(text: [u8], from: Int, at: Int, to: Int) {
+  require 0 <= from <= at < to <= text.size and is_edge(text, to)
+  claim match grammar.placeholder_end(text, at) {
+    some(end) => end <= to and grammar.placeholder_end(text[from..to], at - from) == end - from
+    none => grammar.placeholder_end(text[from..to], at - from) is none
+  }
+
+  if grammar.placeholder_end(text, at) is some(end) {
+    prove end <= to
+    prove grammar.is_placeholder(text[from..to], at - from, end - from)
+  }
+
+  if grammar.placeholder_end(text[from..to], at - from) is some(end) {
+    prove grammar.is_placeholder(text, at, from + end)
+  }
+}
+
+// Where the prose began only matters to a % that directly follows a closing brace.
+proof fn earlier_prose_is_ignored(text: [u8], is_printf: Bool, start: Int, other: Int, at: Int) {
+  require 0 <= start <= other <= at <= text.size and (other < at or is_edge(text, at))
+  decreases text.size - at
+  claim placeholders_from(text, is_printf, start, at)
+    == placeholders_from(text, is_printf, other, at)
+
+  if at < text.size {
+    earlier_prose_is_ignored(text, is_printf, start, other, at + 1)
+  }
+
+  if at + 1 < text.size {
+    earlier_prose_is_ignored(text, is_printf, start, other, at + 2)
+  }
+}
