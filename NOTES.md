@@ -1,5 +1,10 @@
 # Notes
 
+## Open questions
+- Should a translation with nothing but tags count as blank? Only whitespace does today, so
+  `<b></b>` is reused for `<b>Hej</b>`. That matters if a tool leaves just the tags in a line that
+  nobody has translated.
+
 ## Rules that must always hold
 1. Every source word is counted in exactly one price band per language.
 2. A translation is reused without review only when its text, placeholders and speaker context all
@@ -10,7 +15,8 @@
 6. A quote adds up: each charge is its words times its rate, and the total is the sum of the charges.
 7. A percentage in a line that isn't formatted with printf never sends a sound translation to
    review. README.md says which `%` is a percent sign, and which lines are formatted with printf. It
-   also gives the limit: `10 %ige`, `10 %-chans` and `%10dan` are read as having placeholders.
+   also gives the limit: `10 %ige`, `10 %-chans`, `%10dan` and `<b>10</b>%ige` are read as having
+   placeholders.
 8. A translation that loses or adds a real placeholder is never reused without review. README.md
    gives the limits, such as the sources `Spelare1%s` and `%S vann`.
 9. A line that's formatted with printf is never reused when it or its translation has a stray `%`.

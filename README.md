@@ -1,8 +1,8 @@
 # workquote
 
 A library for a game's C++ build tool. Give it the current lines, the earlier translations, the
-speaker notes and the translators' rates, and it returns a work list and an itemized quote for each
-language. It reads no files and keeps no state.
+speaker notes, the translators' rates and any markup tags, and it returns a work list and an
+itemized quote for each language. It reads no files and keeps no state.
 
 ## Build it, and try the caller
 
@@ -64,7 +64,8 @@ translations by their positions. When a translation comes back, save it with its
 in place of any that it corrects, so that the next update can reuse it.
 
 `quote` throws `workquote::Error` for text that isn't UTF-8, two different notes for one speaker,
-two rate cards for one language, a negative rate, or a price that doesn't fit in 64 bits.
+two rate cards for one language, a negative rate, a tag with a bad or repeated name, or a price that
+doesn't fit in 64 bits.
 
 ## The price bands
 
@@ -72,7 +73,7 @@ A line goes in the first band that fits. Its *context* is its speaker and that s
 
 | Band | The line |
 |-|-|
-| `reused` | has been translated with the same text and context, in only one way, and with its placeholders intact |
+| `reused` | has been translated with the same text and context, in only one way, and with its placeholders and markup intact |
 | `repeated` | has the same text and context as a line before it |
 | `review` | has been translated with the same text |
 | `near_95`, `near_85`, `near_75` | scores 95–99%, 85–94% or 75–84% against its closest translated text |
@@ -135,16 +136,98 @@ These rules have limits:
   that. A branch without spaces, such as `{#}`, is read as a named placeholder, so it may be said
   more or fewer times.
 
+## Markup tags
+
+Markup is ordinary text unless the update lists the game's tags. The list applies to the lines and
+the earlier translations alike.
+
+```cpp
+update.tags = {{"b", workquote_TagKind_style},
+               {"color", workquote_TagKind_style},
+               {"sprite", workquote_TagKind_icon},
+               {"br", workquote_TagKind_break}};
+```
+
+The caller reads the list from tags.tsv, if that's beside its other files. Its headings are `name`
+and `kind`, and a kind is `style`, `icon` or `break`. For any other kind, the caller names the row,
+prints no quote and exits with 1. hosts/cpp/markup has the four tags above, and these lines:
+
+```text
+lift     <b>Lyft</b> den nu
+danger   <color=#ff0000>Fara</color> framför dig
+jump     Tryck <sprite=1> för att hoppa
+saving   <b>Varning!</b><br>Spelet sparas
+save     <b>S</b>para
+```
+```sh
+dist/quote_update hosts/cpp/markup
+```
+```text
+Work for de
+  lift     reuse: <b>Heb</b> es jetzt<br><b>auf</b>
+  danger   review (broken markup): <color=#ff0000>Gefahr voraus
+  jump     review (broken markup): Zum Springen drücken
+  saving   revise (99%): Achtung! Das Spiel wird gespeichert
+  save     translate
+Quote for de
+  reused         3 words x 0.0000 =      0.00
+  review         7 words x 0.4000 =      2.80
+  95-99%         3 words x 0.5000 =      1.50
+  new            1 words x 1.4500 =      1.45
+  total                                  5.75 SEK
+```
+
+A name is one or more ASCII letters, digits, hyphens or underscores, and is compared byte for byte.
+An update with any other name, or with one that's listed twice, is refused. The error says which
+entry, counting from 1.
+
+A *tag* is `<`, an optional `/` and a listed name. Then comes either `>`, or a space, `=` or `/` and
+everything up to the next `>`, with no other `<` in it. Anything else is ordinary text, such as
+`<skrattar>` or `3 < 5`.
+
+The game fills in placeholders before it draws markup. So placeholders, loose braces and each `%`
+are read and checked in the whole text, inside tags too. A `<` or `>` within a placeholder neither
+begins nor ends a tag, so `<size={n:>3}>` is one tag.
+
+| Kind | For words and scores, the whole tag is | A translation's markup is *intact* if it has |
+|-|-|-|
+| `style` | nothing, so `<b>S</b>para` is one word | each of the source's at least as often, and no others |
+| `icon` | one placeholder | each of the source's exactly as often, in any order, and no others |
+| `break` | a space | any number, anywhere |
+
+Tags are compared whole, byte for byte. If the source's style tags nest, the translation's have to
+nest too, in any order. If they don't, it needs exactly the source's, in the same order. A style tag
+that begins with `</` closes, and any other opens. They *nest* if each closing tag has the name of
+the latest one that's still open, and none is left open.
+
+An earlier translation of the same text goes to review if its markup isn't intact. The reason that's
+given is the first that applies of broken placeholders, broken markup, other context and disputed.
+Whether markup is intact never affects which match is closest. Reuse and repeats need the same text,
+tags included.
+
+These rules have limits:
+- Text inside a tag is never charged and can't be translated. A translation that has `<link=Karte>`
+  for `<link=karta>` goes to review.
+- A `>` ends a tag even within quotes, so `<sprite name="a>b">` is followed by the word `b`.
+- A damaged tag is ordinary text. So the `b` of `<b Hej` is charged as a word, and a translation
+  that adds such a tag can be reused.
+- The rules for placeholders know nothing of tags. So `<size=120%>` has a stray `%` in a line that's
+  formatted with printf, `<b>10</b>%ige` has the placeholder `%i`, and a translation that splits a
+  phrase in `<color=%s>` has a placeholder too many.
+
 ## What's proved, and what's tested
 
 These are proved of every quote that the library returns (workquote.stet and src/rules.stet):
 - Each line is on the work list once, with all of its words in the band that the table gives, and
-  the charges count each line and each word exactly once. A band without lines costs nothing.
+  the charges count each line and each word exactly once. A band without lines costs nothing. A
+  line's words are those outside its tags, with each tag read as its kind says.
 - A reused translation has the line's text, speaker and note and the quote's language, and no other
   such translation words it differently. It neither lacks nor adds a placeholder, and has the
   unnamed ones in the same order, and as many loose braces of each kind. If the line is formatted
-  with printf, neither it nor the translation has a stray `%`. Whenever there is such a translation,
-  it's reused.
+  with printf, neither it nor the translation has a stray `%`. Its markup is intact. Whenever there
+  is such a translation, it's reused.
+- A reused translation has just its source's icons. If the source's styles nest, it closes each
+  style as often as it opens it.
 - The reused translation of a printf line has its source's unnamed printf placeholders, in the same
   order and number, inside braces or outside.
 - In the reused translation of a printf line, each `%` that printf would try to fill in begins one
@@ -157,15 +240,18 @@ These are proved of every quote that the library returns (workquote.stet and src
 - Each charge is its words times the card's rate for its band, rounded half up to a hundredth, and
   the total is the sum of the charges.
 
-It's also proved that an update is refused if it has clashing notes, a repeated language or a
-negative rate, and that the note or card that's named has that fault. The only other refusal is a
-price that's too large, and then the update's words would cost over 9 × 10¹⁶ at one of that card's
-rates.
+It's also proved that an update is refused if it has clashing notes, a repeated language, a negative
+rate or a tag with a bad or repeated name, and that the note, card or tag that's named has that
+fault. The only other refusal is a price that's too large, and then the update's words would cost
+over 9 × 10¹⁶ at one of that card's rates.
+
+src/markup.stet proves that splitting a text at its tags changes none of its placeholders, and that
+with no tags listed, nothing is a tag and no markup is broken.
 
 The proofs stop here:
 - **They go by definitions,** which are written apart from the code: src/grammar.stet for words,
-  placeholders, loose braces and percent signs, and src/likeness.stet for the score. They have the
-  limits given above, and nothing checks them against the game's own formatter.
+  placeholders, loose braces, percent signs and tags, and src/likeness.stet for the score. They have
+  the limits given above, and nothing checks them against how the game formats and draws its text.
 - **Spelling out the words that a score compares is only tested,** and the score's definition takes
   them from the code. The numbers of words and placeholders are proved, but not their order, each
   word's letters, or that case, the encoding of accents and the edits that a reader can hardly see
@@ -175,8 +261,9 @@ The proofs stop here:
 - **The C++ header and caller are only tested** (by test/hosts.sh), as are the check for UTF-8, the
   wording of errors, calls from several threads, and speed.
 
-Two slow models in tests/ check whole quotes without those definitions. One draws updates of
-sentences that are a few edits apart, and the other draws texts with percent signs and braces.
+Three slow models in tests/ check whole quotes without those definitions. One draws updates of
+sentences that are a few edits apart, one draws texts with percent signs and braces, and one draws
+texts with tags.
 
 In the tests, 50,000 lines with 600,000 earlier translations are quoted for 13 languages in about
 a second and 350 MB. The slowest kind of input has every line near every earlier one, and its time

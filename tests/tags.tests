@@ -132,6 +132,15 @@ test "braces and percent signs inside a tag are read as they are elsewhere" {
   expect unchanged("Hej", each(`Hallo<br {>`, `Hallo<br {n}>`), tags).0 == broken
 }
 
+test "the limits are as README.md gives them" {
+  expect words_in(`<sprite name="a>b">`) == 1 and words_in("<b Hej") == 2
+  expect unchanged("Hej", "<b Hallo", tags).0 == :reuse(0)
+  expect unchanged("<b>10</b>% chans", "<b>10</b>%ige Chance", tags).0 == broken
+
+  phrase = "<color=%s>ja</color>"
+  expect unchanged(phrase, "{phrase} {phrase}", tags).0 == broken
+}
+
 fn hallo(target: Str, speaker: Str = "item") -> Translation {
   Translation { language: "de", source: "<b>Hej</b>", target, speaker, note: "" }
 }
