@@ -112,7 +112,6 @@ fn next_bracket(text: [u8], from: Size) -> Size {
   var at = from
   while at < text.size and text[at] is not '<' | '>' {
     invariant from <= at <= text.size and not grammar.is_within_braces(text, at)
-    invariant every i in from..at { not grammar.is_bracket(text, i) }
 
     at = if text[at] == '{' and placeholders.braces_end(text, at) is some(end) {
       end
@@ -138,7 +137,7 @@ pub fn agree(source: Str, target: Str, tags: TagList) -> Bool {
 
   if tags.kinds.is_empty() {
     proof unlisted_is_ordinary(source, tags.entries, 0)
-    proof unlisted_is_ordinary(target, tags.entries, 0)
+    proof unlisted_is_ordinary(target, tags.entries, 0)  // So neither text has a tag.
     return true
   }
 
@@ -255,7 +254,7 @@ pub proof fn no_tags_change_nothing(source: [u8], target: [u8]) {
   claim is_intact(source, target, [])
 
   unlisted_is_ordinary(source, [], 0)
-  unlisted_is_ordinary(target, [], 0)
+  unlisted_is_ordinary(target, [], 0)  // So neither text has a tag.
 }
 
 // Reading each tag and each stretch of ordinary text by itself finds the whole text's placeholders.

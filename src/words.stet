@@ -66,8 +66,6 @@ fn add_words(edit found: List<Token>, prose: Str) {
   for done, word in words_in(prose) {
     invariant found.count(token => token is :word(_))
       == (old found).count(token => token is :word(_)) + done
-    invariant found.count(token => token is :placeholder)
-      == (old found).count(token => token is :placeholder)
 
     found.push(:word(unicode.fold_simple(unicode.nfc(with_plain_marks(word)))))
   }

@@ -32,10 +32,6 @@ proof fn only_the_next_bracket_ends_a_tag(text: [u8], tags: [Tag], at: Int, next
         }
 
   prove next == text.size or range_list(0, text.size + 1)[next + 1] == next + 1
-  prove every end in 0..text.size + 1 {
-    grammar.is_in_brackets(text, at, end)
-      == (end == next + 1 and text[at] == '<' and text.get(next) == '>')
-  }
 }
 
 spec fn is_next_bracket(text: [u8], from: Int, next: Int) -> Bool {
@@ -52,7 +48,6 @@ proof fn nested_are_closed(name: [u8], open: [[u8]], styles: [[u8]]) {
   claim open.count(other => other == name) + left_open(name, styles) == 0
 
   first = styles.first() else return
-  prove styles == [first] + styles[1..]
   if first.starts_with("</") {
     nested_are_closed(name, open[..open.size - 1], styles[1..])
   } else {
@@ -81,7 +76,6 @@ proof fn later_stretches_read_alike(text: [u8], is_printf: Bool, tags: [Tag], st
   if at == text.size {
     stretch_reads_alike(text, is_printf, start, start, start, at)
   } else if grammar.tag_end(text, at, tags) is some(end) {
-    prove grammar.is_in_brackets(text, at, end)
     stretch_reads_alike(text, is_printf, start, start, start, at)
     stretch_reads_alike(text, is_printf, at, at, at, end)
     later_stretches_read_alike(text, is_printf, tags, end, end)
@@ -121,14 +115,7 @@ proof fn no_placeholder_crosses_an_edge(text: [u8], from: Int, at: Int, to: Int)
     none => grammar.placeholder_end(text[from..to], at - from) is none
   }
 
-  if grammar.placeholder_end(text, at) is some(end) {
-    prove end <= to
-    prove grammar.is_placeholder(text[from..to], at - from, end - from)
-  }
-
-  if grammar.placeholder_end(text[from..to], at - from) is some(end) {
-    prove grammar.is_placeholder(text, at, from + end)
-  }
+  if grammar.placeholder_end(text, at) is some(end) { prove end <= to }
 }
 
 // Where the prose began only matters to a % that directly follows a closing brace.
