@@ -110,7 +110,8 @@ done
 
 # The caller counts rows, with the headings and any blank ones. The library counts entries.
 expect_refusal tags.tsv '2s/style/bold/' "$tags:2: expected the kind style, icon or break, not bold"
-expect_refusal tags.tsv '2G; s/icon/Icon/' "$tags:5: expected the kind style, icon or break, not Icon"
+expect_refusal tags.tsv '2G; s/icon/Icon/' \
+  "$tags:5: expected the kind style, icon or break, not Icon"
 expect_refusal tags.tsv '2G; s/^sprite/b/' "tag 3 has the name of an earlier one"
 for name in '<b>' färg ''; do
   expect_refusal tags.tsv "2s/^b/$name/" \

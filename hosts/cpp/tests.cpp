@@ -204,7 +204,9 @@ void a_large_game_with_tags_is_quoted() {
     update.tags.push_back({"icon" + std::to_string(i), workquote_TagKind_icon});
   }
 
-  const auto mark_up = [](std::string& text) { text = "<color=red>" + text + "</color><icon9999>"; };
+  const auto mark_up = [](std::string& text) {
+    text = "<color=red>" + text + "</color><icon9999>";
+  };
   for (Line& line : update.lines) mark_up(line.text);
   for (Translation& done : update.earlier) {
     mark_up(done.source);
