@@ -1,17 +1,17 @@
 # Notes
 
 ## Open questions
-- Should a translation with nothing but tags count as blank? Only whitespace does today, so
-  `<b></b>` is reused for `<b>Hej</b>`. That matters if a tool leaves just the tags in a line that
-  nobody has translated.
+None.
 
 ## Rules that must always hold
 1. Every source word is counted in exactly one price band per language.
 2. A translation is reused without review only when its text, placeholders and speaker context all
    match, and it's in the language that I asked for.
-3. Among identical new lines with the same context, exactly one is charged as new.
-4. No line is left untranslated: a repeat always points to an identical line that somebody works on.
-5. A line is priced by its closest earlier translation in that language.
+3. Among identical new lines with the same context, exactly one is charged as new. A line on hold
+   isn't one of them, wherever it stands.
+4. No line is left untranslated unless it's on hold: a repeat always points to an identical line
+   that somebody works on, and so never to one on hold.
+5. A line that isn't on hold is priced by its closest earlier translation in that language.
 6. A quote adds up: each charge is its words times its rate, and the total is the sum of the charges.
 7. A percentage in a line that isn't formatted with printf never sends a sound translation to
    review. README.md says which `%` is a percent sign, and which lines are formatted with printf. It
@@ -31,6 +31,10 @@
 14. Nothing inside a tag is charged as a word, and every word outside the tags is counted in exactly
     one band.
 15. With no tags listed, markup is ordinary text, and looking for it takes next to no time.
+16. A line on hold costs nothing in any language, and the quote shows all of its words.
+17. Only a line that's marked is on hold. The others get the tasks and prices that they'd get if
+    the lines on hold weren't in the update.
+18. A translation with nothing but listed tags and whitespace is ignored if its source has a word.
 
 ## Other rules
 - Braces (`{name}`) and printf (`%d`) are the two styles of placeholder. Tags that aren't listed and
@@ -56,9 +60,9 @@
 - Texts, speakers, notes and languages are compared byte for byte, so `de` isn't `DE`.
 - A speaker without a note has an empty one. The same note may be given twice.
 - Among equally close matches, one with the same context wins, and then the latest in the list.
-- An earlier translation is ignored if its language has no rate card, or if its target is blank and
-  its source isn't. Only whitespace is blank, so a zero-width space counts as a translation, and so
-  does `<b></b>`.
+- An earlier translation is also ignored if its language has no rate card, or if its target is blank
+  and its source isn't. Only whitespace is blank, so a zero-width space counts as a translation,
+  even between tags.
 - Lines are only graded against earlier translations, so two new lines that are nearly the same are
   both new.
 - Each band's amount is rounded once, half up, to a hundredth of whatever the currency is.
