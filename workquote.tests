@@ -43,9 +43,9 @@ test "an update is sorted and priced for each language" {
     :translate,
     :repeat(3),
   ]
-  expect de.charges.map(charge => charge.words) == [4, 1, 4, 0, 0, 4, 1]
+  expect de.charges.map(charge => charge.words) == [4, 1, 4, 0, 0, 4, 1, 0]
   expect de.total == 6 and de.currency == "SEK"
-  expect fr.charges.map(charge => charge.words) == [0, 1, 0, 0, 0, 0, 13]
+  expect fr.charges.map(charge => charge.words) == [0, 1, 0, 0, 0, 0, 13, 0]
   expect fr.total == 19.6 and fr.currency == "EUR"
 }
 

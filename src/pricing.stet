@@ -7,7 +7,7 @@ pub type Rate = Decimal(4)
 
 pub type Money = Decimal(2)
 
-// The price of a word in each band.
+// The price of a word in each band but the one for lines on hold, which is always free.
 pub data Rates {
   reused: Rate,
   repeated: Rate,
@@ -29,12 +29,13 @@ pub fn Rates.of(self, band: Band) -> Rate {
     :near_85 => @near_85
     :near_75 => @near_75
     :new_text => @new_text
+    :on_hold => 0
   }
 }
 
-// A rate card lists its rates in the order of the bands.
+// The rates in the order of the bands, as a rate card lists them, and then 0 for lines on hold.
 pub spec fn Rates.listed(self) -> [Rate] {
-  [@reused, @repeated, @review, @near_95, @near_85, @near_75, @new_text]
+  [@reused, @repeated, @review, @near_95, @near_85, @near_75, @new_text, 0]
 }
 
 // One row of a quote. `amount` is `words` times `rate`, rounded half up to a hundredth.

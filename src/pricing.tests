@@ -12,7 +12,7 @@ fn repeat_of(words: Size) -> WorkItem { WorkItem { task: :repeat(0), band: :repe
 
 test "every band is listed with its own rate, even if it's empty" {
   charges = itemize([], rates) else panic("no work costs nothing")
-  expect charges.map(charge => charge.rate) == [0, 0.0125, 0.03, 0.04, 0.07, 0.09, 0.14]
+  expect charges.map(charge => charge.rate) == [0, 0.0125, 0.03, 0.04, 0.07, 0.09, 0.14, 0]
   expect total(charges) == 0
 }
 

@@ -3,21 +3,27 @@
 import ./problem { Problem }
 
 // A line of the game's current text. Text that nobody says can have an empty speaker, or one that
-// tells where it's shown, such as "menu".
-pub data Line { text: Text, speaker: Text }
+// tells where it's shown, such as "menu". A line on hold is counted, but nobody works on it yet.
+pub data Line { text: Text, speaker: Text, is_on_hold: Bool = false }
 
 // What translators are told about a speaker, such as gender and tone.
 pub data SpeakerNote { speaker: Text, note: Text }
 
-// A text with its whole context. Equal utterances can share a translation.
-pub data Utterance { text: Text, speaker: Text, note: Text }
+// A text with its whole context. Equal utterances can share a translation. One that's on hold won't
+// have any to share, so it never equals one that isn't.
+pub data Utterance { text: Text, speaker: Text, note: Text, is_on_hold: Bool = false }
 
 pub spec fn note_of(speaker: Str, notes: [SpeakerNote]) -> Str {
   if notes.find_where(each => each.speaker == speaker) is some(at) { notes[at].note } else { "" }
 }
 
 pub spec fn Line.with_note(self, notes: [SpeakerNote]) -> Utterance {
-  Utterance { text: @text, speaker: @speaker, note: note_of(@speaker, notes) }
+  Utterance {
+    text: @text,
+    speaker: @speaker,
+    note: note_of(@speaker, notes),
+    is_on_hold: @is_on_hold,
+  }
 }
 
 pub spec fn is_contradiction(at: Int, notes: [SpeakerNote]) -> Bool {
@@ -39,6 +45,7 @@ pub fn in_context(lines: [Line], notes: [SpeakerNote]) -> List<Utterance> fails 
     text: line.text,
     speaker: line.speaker,
     note: by_speaker.get(line.speaker) else "",
+    is_on_hold: line.is_on_hold,
   })
 }
 

@@ -8,7 +8,7 @@ import ./script { Utterance }
 import ./similarity { Score }
 
 // The price bands. A near band is named after its lowest score.
-pub type Band = reused | repeated | review | near_95 | near_85 | near_75 | new_text
+pub type Band = reused | repeated | review | near_95 | near_85 | near_75 | new_text | on_hold
 
 // Why a translation of the very same text still needs a review. C++ knows these by their
 // positions, so a new one goes last. `doubt_about` says which is given when several apply.
@@ -22,7 +22,13 @@ pub data NearMatch { translation: Size, score: Score }
 
 // What to do with a line. `reuse` holds the position of an earlier translation, and `repeat` that
 // of the line whose new translation is to be copied.
-pub type Task = reuse(Size) | repeat(Size) | review(Review) | revise(NearMatch) | translate
+pub type Task =
+  | reuse(Size)
+  | repeat(Size)
+  | review(Review)
+  | revise(NearMatch)
+  | translate
+  | on_hold
 
 // One line's entry in a work list.
 pub data WorkItem { task: Task, band: Band, words: Size }
@@ -38,6 +44,7 @@ pub fn Task.band(self) -> Band {
     :revise(near) if near.score >= 85 => :near_85
     :revise(_) => :near_75
     :translate => :new_text
+    :on_hold => :on_hold
   }
 }
 
@@ -51,6 +58,7 @@ pub spec fn Band.covers(self, task: Task) -> Bool {
     :near_85 => task is :revise(near) and 85 <= near.score <= 94
     :near_75 => task is :revise(near) and 75 <= near.score <= 84
     :new_text => task is :translate
+    :on_hold => task is :on_hold
   }
 }
 
@@ -60,7 +68,7 @@ pub spec fn Task.translation(self) -> Size? {
     :reuse(translation) => translation
     :review(review) => review.translation
     :revise(near) => near.translation
-    :repeat(_) | :translate => none
+    :repeat(_) | :translate | :on_hold => none
   }
 }
 
@@ -84,7 +92,9 @@ pub fn plan(
   var tasks = List<Task>()
   for at, line in lines {
     first = firsts[at]
-    task: Task = if first == at {
+    task: Task = if line.is_on_hold {
+      :on_hold
+    } else if first == at {
       task_for(line, matches[at], earlier, tags)
     } else if tasks[first] is :reuse(translation) {
       :reuse(translation)
@@ -106,6 +116,8 @@ pub spec fn Task.suits(
   earlier: [Translation],
   tags: TagList,
 ) -> Bool {
+  if line.is_on_hold { return self is :on_hold }
+
   match self {
     :reuse(at) => memory.is_closest(at, line, language, earlier, tags)
       and earlier[at].source == line.text
@@ -116,7 +128,7 @@ pub spec fn Task.suits(
     :revise(near) => memory.is_closest(near.translation, line, language, earlier, tags)
       and near.score == likeness.score(line.text, earlier[near.translation].source, tags)
     :translate => memory.is_new(line.text, language, earlier, tags)
-    :repeat(_) => false
+    :repeat(_) | :on_hold => false
   }
 }
 
@@ -148,13 +160,14 @@ pub spec fn fits_match(
   }
 }
 
-// A later occurrence is reused if the first one is, and otherwise repeats it.
+// A later occurrence is reused or on hold if the first one is, and otherwise repeats it.
 pub spec fn follows_first(task: Task, at: Int, first: Size, first_task: Task) -> Bool {
   if at == first { return task is not :repeat(_) }
-  if first_task is :reuse(_) { task == first_task } else { task == :repeat(first) }
+  if first_task is :reuse(_) | :on_hold { task == first_task } else { task == :repeat(first) }
 }
 
 fn task_for(line: Utterance, found: Match?, earlier: [Translation], tags: TagList) -> Task {
+  proved require not line.is_on_hold
   claim fits_match(result, line, found, earlier, tags) and result is not :repeat(_)
 
   closest = found else return :translate

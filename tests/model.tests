@@ -27,7 +27,7 @@ type Speaker = astrid | narrator
 type Language = de | fr
 type Wording = usual | other | with_percentage | without_placeholders | blank
 
-data Said { letters: Text, speaker: Speaker }
+data Said { letters: Text, speaker: Speaker, is_on_hold: Bool = false }
 data Done { said: Said, language: Language, wording: Wording, has_old_note: Bool }
 
 // Sentences that are drawn for these tags also have S and E for a style, I for an icon and B for a
@@ -161,6 +161,7 @@ table rate_of(band: Band) -> Int {
   :near_85  => 7
   :near_75  => 11
   :new_text => 13
+  :on_hold  => 0
 }
 
 fn band_of(task: Task) -> Band {
@@ -172,6 +173,7 @@ fn band_of(task: Task) -> Band {
     :revise(near) if near.score < 95 => :near_85
     :revise(_) => :near_95
     :translate => :new_text
+    :on_hold => :on_hold
   }
 }
 
@@ -190,7 +192,11 @@ fn charges_for(items: [WorkItem]) -> List<Charge> {
 
 fn expect_agreement(update: [Said], history: [Done], tags: [Tag] = []) {
   quotes = workquote.quote(
-    update.map(said => Line { text: spell(said.letters), speaker: said.speaker.name }),
+    update.map(said => Line {
+      text: spell(said.letters),
+      speaker: said.speaker.name,
+      is_on_hold: said.is_on_hold,
+    }),
     history.map(translation_of),
     [SpeakerNote { speaker: "astrid", note: "formal" }],
     Language.all.map(language => RateCard {
@@ -205,7 +211,12 @@ fn expect_agreement(update: [Said], history: [Done], tags: [Tag] = []) {
     var items = List<WorkItem>()
     for at, said in update {
       var task = task_alone(said, history, language)
-      if task is not :reuse(_) and update[..at].find(said) is some(first) { task = :repeat(first) }
+      sent_out = update[..at].find_where(other => {
+        not other.is_on_hold and other.letters == said.letters and other.speaker == said.speaker
+      })
+
+      if task is not :reuse(_) and sent_out is some(first) { task = :repeat(first) }
+      if said.is_on_hold { task = :on_hold }
       words = said.letters.bytes.count(letter => letter is 'a'..='z')
       items.push(WorkItem { task, band: band_of(task), words })
     }
@@ -301,6 +312,18 @@ test "any update of drawn sentences is quoted as the model does" (seed: u32) {
 test "any update of drawn sentences with tags is quoted as the model does" (seed: u32) {
   (update, history) = draw_game(seed, has_tags: true)
   expect_agreement(update, history, game_tags)
+}
+
+test "any update with some lines on hold is quoted as the model does" (
+  seed: u32,
+  marks: [Bool; 40],
+  has_tags: Bool,
+) {
+  // Each line is said twice, so that one on hold often has a twin that isn't.
+  (drawn, history) = draw_game(seed, has_tags)
+  var update = drawn + drawn
+  for at, mark in marks { update[at].is_on_hold = mark }
+  expect_agreement(update, history, if has_tags { game_tags } else { [] })
 }
 
 test "the drawn updates reach every doubt, and both ends of every near band" {

@@ -131,7 +131,7 @@ Files read_files(const std::string& folder) {
 
 // These are in the order of workquote_Band and workquote_Doubt.
 const char* const band_names[] = {"reused", "repeated", "review", "95-99%",
-                                  "85-94%", "75-84%",   "new"};
+                                  "85-94%", "75-84%",   "new",    "on hold"};
 const char* const doubts[] = {"other context", "broken placeholders", "disputed", "broken markup"};
 
 std::string instruction(const workquote_Task& task, const Files& files) {
@@ -149,6 +149,8 @@ std::string instruction(const workquote_Task& task, const Files& files) {
              "%): " + earlier[task.revise.translation].target;
     case workquote_Task_translate:
       return "translate";
+    case workquote_Task_on_hold:
+      return "on hold";
   }
   throw std::logic_error("unknown kind of task");
 }

@@ -57,6 +57,22 @@ void every_kind_of_task_comes_across() {
   assert(charge.lines == 1 && charge.words == 4 && charge.rate == 8000 && charge.amount == 3'20);
 }
 
+void a_line_can_be_put_on_hold() {
+  Update update = small_update();
+  update.lines.insert(update.lines.begin(), {"Spring, {name}!", "", true});
+  const auto quotes = quote(update);
+  assert(quotes.size() == 2 && quotes[0].total == 6'00 && quotes[1].total == 19'60);
+
+  for (const Quote& made : quotes) {
+    assert(made.work[0].task.kind == workquote_Task_on_hold);
+    assert(made.work[5].task.kind == workquote_Task_repeat && made.work[5].task.repeat == 4);
+
+    const Charge& charge = made.charges.at(7);
+    assert(charge.band == workquote_Band_on_hold);
+    assert(charge.lines == 1 && charge.words == 1 && charge.rate == 0 && charge.amount == 0);
+  }
+}
+
 void empty_lists_are_accepted() {
   Update update;
   assert(quote(update).empty());
@@ -248,6 +264,7 @@ void tags_in_one_line_take_little_longer_than_in_many() {
 
 int main() {
   every_kind_of_task_comes_across();
+  a_line_can_be_put_on_hold();
   empty_lists_are_accepted();
   bad_input_throws_and_the_next_call_works();
   every_text_is_checked_for_utf8();

@@ -24,6 +24,7 @@ using Charge = workquote_Charge;
 
 struct Line {
   std::string text, speaker;
+  bool is_on_hold = false;  // If so, its words are counted, but nobody works on it or is paid.
 };
 
 // `speaker` and `note` are as they were when the translation was made.
@@ -83,7 +84,9 @@ inline workquote_Text lend(const std::string& text) {
   return {text.data(), text.size(), 0};  // With a capacity of 0, the bytes stay the caller's.
 }
 
-inline workquote_Line lend(const Line& line) { return {lend(line.text), lend(line.speaker)}; }
+inline workquote_Line lend(const Line& line) {
+  return {lend(line.text), lend(line.speaker), line.is_on_hold};
+}
 
 inline workquote_Translation lend(const Translation& done) {
   return {lend(done.language), lend(done.source), lend(done.target), lend(done.speaker),
