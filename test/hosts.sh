@@ -94,14 +94,38 @@ for file in lines.tsv translations.tsv notes.tsv rates.tsv; do
   diff hosts/cpp/sample/expected.txt dist/test/quote.txt
 done
 
-# The rest is about an update that lists its tags.
-sample=hosts/cpp/markup
-tags=dist/test/damaged/tags.tsv
-
 expect_quote() {
   dist/test/quote_update dist/test/damaged > dist/test/quote.txt
   diff "$sample/$1" dist/test/quote.txt
 }
+
+# Adds the column hold, with no in every row, as a sed command.
+add_hold="1s/\$/${tab}hold/; 1!s/\$/${tab}no/"
+
+damage lines.tsv "$add_hold"
+expect_quote expected.txt
+
+for change in '' "1s/^/$byte_order_mark/; s/\$/$cr/"; do
+  damage lines.tsv "$add_hold; /^quest.1/s/no\$/yes/; /^menu.1/s/no\$/yes/; $change"
+  expect_quote expected_on_hold.txt
+done
+
+lines=dist/test/damaged/lines.tsv
+for value in Yes ja '' 'no '; do
+  expect_refusal lines.tsv "$add_hold; 2s/no\$/$value/" \
+    "$lines:2: expected yes or no for hold, not \"$value\""
+done
+
+# A mark is never guessed, or passed over for lack of its heading. A line on hold needs its own id.
+expect_refusal lines.tsv "$add_hold; 2s/${tab}no\$//" "$lines:2: expected 4 columns"
+expect_refusal lines.tsv "2s/\$/${tab}yes/" "$lines:2: expected 3 columns"
+expect_refusal lines.tsv "$add_hold; 1s/hold/Hold/" \
+  "$lines:1: expected the headings id, speaker, text, hold"
+expect_repeated_id "$add_hold; $(set_id 2,3 a); 2s/no\$/yes/" 3 a
+
+# The rest is about an update that lists its tags.
+sample=hosts/cpp/markup
+tags=dist/test/damaged/tags.tsv
 
 for change in '' "1s/^/$byte_order_mark/; s/\$/$cr/"; do
   damage tags.tsv "$change"

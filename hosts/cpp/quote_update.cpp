@@ -39,10 +39,15 @@ void check_headings(const std::string& path, std::string line, const Row& headin
 // Returns what's wrong with a row, which is empty if nothing is.
 using RowCheck = std::function<std::string(const Row&)>;
 
-std::vector<Row> read_table(const std::string& path, const Row& headings, RowCheck check = {}) {
+// The table may have the `optional` columns after the others, and then every row has them.
+std::vector<Row> read_table(const std::string& path, Row headings, RowCheck check = {},
+                            const Row& optional = {}) {
   std::ifstream file(path);
   std::string line;
   if (!std::getline(file, line) && !file.eof()) throw std::runtime_error("can't read " + path);
+  if (split_row(line).size() == headings.size() + optional.size()) {
+    headings.insert(headings.end(), optional.begin(), optional.end());
+  }
   check_headings(path, line, headings);
 
   std::vector<Row> rows;
@@ -105,14 +110,17 @@ std::vector<workquote::Tag> read_tags(const std::string& path) {
 
 Files read_files(const std::string& folder) {
   std::set<std::string> ids;
-  const auto check_id = [&](const Row& row) {
-    return ids.insert(row[0]).second ? "" : "an earlier row has the id " + row[0];
+  const auto hold_in = [](const Row& row) { return row.size() > 3 ? row[3] : "no"; };
+  const auto check_line = [&](const Row& row) {
+    if (!ids.insert(row[0]).second) return "an earlier row has the id " + row[0];
+    const std::string hold = hold_in(row);
+    return hold == "yes" || hold == "no" ? "" : "expected yes or no for hold, not \"" + hold + '"';
   };
 
   Files files;
-  for (const Row& row : read_table(folder + "/lines.tsv", line_headings, check_id)) {
+  for (const Row& row : read_table(folder + "/lines.tsv", line_headings, check_line, {"hold"})) {
     files.line_ids.push_back(row[0]);
-    files.update.lines.push_back({row[2], row[1]});
+    files.update.lines.push_back({row[2], row[1], hold_in(row) == "yes"});
   }
   for (const Row& row : read_table(folder + "/translations.tsv", translation_headings)) {
     files.update.earlier.push_back({row[0], row[3], row[4], row[1], row[2]});
