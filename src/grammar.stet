@@ -218,6 +218,17 @@ pub spec fn tags_among(stretches: [Stretch], kind: TagKind) -> [[u8]] {
   stretches.filter_map(stretch => if stretch.kind == kind { some(stretch.text) } else { none })
 }
 
+// Outside its tags, it has something other than whitespace.
+pub spec fn shows_text(text: [u8], tags: [Tag]) -> Bool {
+  any stretch in stretches_of(text, tags) {
+    stretch.kind is none and not is_whitespace(stretch.text)
+  }
+}
+
+pub spec fn is_whitespace(text: [u8]) -> Bool {
+  every c in chars_of(text) { c.is_space() }
+}
+
 // With these names open, each closing tag has the name of the latest, and none is left open.
 pub spec fn nest_within(open: [[u8]], styles: [[u8]]) -> Bool {
   decreases styles.size

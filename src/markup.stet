@@ -130,6 +130,21 @@ fn name_of(tag: Str) -> Str {
   rest[..rest.find_in(name_ends) else rest.size]
 }
 
+// Returns true if a text has nothing but listed tags and whitespace.
+pub fn is_blank_but_for_tags(text: Str, tags: TagList) -> Bool {
+  claim result == not grammar.shows_text(text, tags.entries)
+
+  // Every earlier translation comes here, and most needn't be split.
+  if tags.kinds.is_empty() or not text.has('<') { return is_whitespace(text) }
+  split(text, tags).all(span => span.kind is not none or is_whitespace(span.text))
+}
+
+fn is_whitespace(text: Str) -> Bool {
+  claim result == grammar.is_whitespace(text)
+
+  text.chars.all(c => c.is_space())
+}
+
 // Returns true if a translation keeps its source's markup. Grammar may call for a tag to move, or
 // for a bold phrase to be split in two, and breaks are free.
 pub fn agree(source: Str, target: Str, tags: TagList) -> Bool {

@@ -3,18 +3,21 @@
 part proofs/memory
 
 import unicode
+import ./grammar
 import ./index { Index, TextId }
 import ./likeness
 import ./markup { TagList }
 import ./script { Utterance }
 import ./similarity
+import ./words
 
 // An earlier translation, with the speaker and the speaker's note as they were when it was made.
 pub data Translation { language: Text, source: Text, target: Text, speaker: Text, note: Text }
 
-// Text files often hold an empty target for a line that nobody has translated yet.
-fn Translation.is_missing(self) -> Bool {
-  unicode.trim(@target).is_empty() and not unicode.trim(@source).is_empty()
+// Text files often hold an empty target, or just the tags, for a line that nobody has translated.
+fn Translation.is_missing(self, tags: TagList) -> Bool {
+  (unicode.trim(@target).is_empty() and not unicode.trim(@source).is_empty())
+    or (markup.is_blank_but_for_tags(@target, tags) and words.count(@source, tags) > 0)
 }
 
 pub fn Translation.has_context_of(self, utterance: Utterance) -> Bool {
@@ -31,8 +34,11 @@ pub data Match {
 }
 
 // It's in this language, and somebody has made it.
-pub spec fn Translation.counts_for(self, language: Str) -> Bool {
-  @language == language and (unicode.trim(@target) != "" or unicode.trim(@source) == "")
+pub spec fn Translation.counts_for(self, language: Str, tags: TagList) -> Bool {
+  @language == language
+    and (unicode.trim(@target) != "" or unicode.trim(@source) == "")
+    and (grammar.shows_text(@target, tags.entries)
+      or grammar.word_count(@source, tags.entries) == 0)
 }
 
 // It was made for this very text, speaker and note.
@@ -66,15 +72,17 @@ pub spec fn is_closest(
   tags: TagList,
 ) -> Bool {
   0 <= at < earlier.size
-    and earlier[at].counts_for(language)
+    and earlier[at].counts_for(language, tags)
     and every other, translation in earlier {
-      if translation.counts_for(language) { not outranks(other, at, line, earlier, tags) }
+      if translation.counts_for(language, tags) { not outranks(other, at, line, earlier, tags) }
     }
 }
 
 pub spec fn is_new(text: Str, language: Str, earlier: [Translation], tags: TagList) -> Bool {
   every translation in earlier {
-    if translation.counts_for(language) { likeness.score(text, translation.source, tags) < 75 }
+    if translation.counts_for(language, tags) {
+      likeness.score(text, translation.source, tags) < 75
+    }
   }
 }
 
@@ -83,9 +91,10 @@ pub spec fn has_other_wording(
   line: Utterance,
   language: Str,
   earlier: [Translation],
+  tags: TagList,
 ) -> Bool {
   any rival in earlier {
-    rival.counts_for(language) and rival.is_of(line) and rival.target != target
+    rival.counts_for(language, tags) and rival.is_of(line) and rival.target != target
   }
 }
 
@@ -101,7 +110,7 @@ pub spec fn is_best_match(
   is_closest(best.translation, line, language, earlier, tags)
     and best.score == likeness.score(line.text, earlier[best.translation].source, tags)
     and best.is_disputed
-      == has_other_wording(earlier[best.translation].target, line, language, earlier)
+      == has_other_wording(earlier[best.translation].target, line, language, earlier, tags)
 }
 
 // The positions of a translation and of its language.
@@ -114,8 +123,8 @@ pub type Memory {
   sources: Index,
   entries_of_source: List<List<Entry>>,
 }
-  claim are_filed_rightly(@entries_of_source, @sources.texts, @earlier, @languages)
-  claim are_all_filed(@entries_of_source, @earlier, @languages)
+  claim are_filed_rightly(@entries_of_source, @sources.texts, @earlier, @languages, @sources.tags)
+  claim are_all_filed(@entries_of_source, @earlier, @languages, @sources.tags)
 
 // Each entry is under its own source text, and has its own language.
 spec fn are_filed_rightly(
@@ -123,12 +132,13 @@ spec fn are_filed_rightly(
   sources: [Text],
   earlier: [Translation],
   languages: [Text],
+  tags: TagList,
 ) -> Bool {
   entries_of_source.size == sources.size and every source, entries in entries_of_source {
     every entry in entries {
       entry.translation < earlier.size
         and entry.language < languages.size
-        and earlier[entry.translation].counts_for(languages[entry.language])
+        and earlier[entry.translation].counts_for(languages[entry.language], tags)
         and earlier[entry.translation].source == sources[source]
     }
   }
@@ -138,10 +148,11 @@ spec fn are_all_filed(
   entries_of_source: [List<Entry>],
   earlier: [Translation],
   languages: [Text],
+  tags: TagList,
 ) -> Bool {
   every at, translation in earlier {
     every language, name in languages {
-      if translation.counts_for(name) { is_filed(at, language, entries_of_source) }
+      if translation.counts_for(name, tags) { is_filed(at, language, entries_of_source) }
     }
   }
 }
@@ -169,11 +180,11 @@ pub fn Memory.new(earlier: [Translation], languages: [Text], tags: TagList) -> M
 
   var sources = Index(tags), entries_of_source = List<List<Entry>>()
   for at, translation in earlier {
-    invariant are_filed_rightly(entries_of_source, sources.texts, earlier, languages)
-    invariant are_all_filed(entries_of_source, earlier[..at], languages)
+    invariant are_filed_rightly(entries_of_source, sources.texts, earlier, languages, tags)
+    invariant are_all_filed(entries_of_source, earlier[..at], languages, tags)
 
     language = languages.find(translation.language) else continue
-    if translation.is_missing() { continue }
+    if translation.is_missing(tags) { continue }
 
     spec before = entries_of_source
     source = sources.add(translation.source)

@@ -31,12 +31,13 @@ pub spec fn reuses_only_full_matches(
         and earlier[used].note == script.note_of(lines[at].speaker, notes)
         and placeholders.are_intact(lines[at].text, earlier[used].target)
         and markup.is_intact(lines[at].text, earlier[used].target, tags.entries)
-        and earlier[used].counts_for(language)
+        and earlier[used].counts_for(language, tags)
         and not memory.has_other_wording(
           earlier[used].target,
           lines[at].with_note(notes),
           language,
           earlier,
+          tags,
         )
     }
   }
@@ -133,11 +134,11 @@ pub spec fn reuses_every_full_match(
   every at, item in items {
     line = lines[at].with_note(notes)
     every done in earlier {
-      if done.counts_for(language)
+      if done.counts_for(language, tags)
           and done.is_of(line)
           and placeholders.are_intact(line.text, done.target)
           and markup.is_intact(line.text, done.target, tags.entries)
-          and not memory.has_other_wording(done.target, line, language, earlier) {
+          and not memory.has_other_wording(done.target, line, language, earlier, tags) {
         item.task is :reuse(used) and used < earlier.size and earlier[used].target == done.target
       }
     }

@@ -141,7 +141,10 @@ pub spec fn first_doubt(
   if not placeholders.are_intact(line.text, found.target) { return :broken_placeholders }
   if not markup.is_intact(line.text, found.target, tags.entries) { return :broken_markup }
   if not found.is_of(line) { return :other_context }
-  if memory.has_other_wording(found.target, line, found.language, earlier) { return :disputed }
+  if memory.has_other_wording(found.target, line, found.language, earlier, tags) {
+    return :disputed
+  }
+
   none
 }
 

@@ -25,7 +25,7 @@ table Sentence   | letters: Str {
 
 type Speaker = astrid | narrator
 type Language = de | fr
-type Wording = usual | other | with_percentage | without_placeholders | blank
+type Wording = usual | other | with_percentage | without_placeholders | blank | just_tags
 
 data Said { letters: Text, speaker: Speaker, is_on_hold: Bool = false }
 data Done { said: Said, language: Language, wording: Wording, has_old_note: Bool }
@@ -58,6 +58,8 @@ fn target_of(done: Done) -> Text {
     :with_percentage => "{spell(done.said.letters)} 10%ig"
     :without_placeholders => "ja"
     :blank => ""
+    :just_tags =>
+      done.said.letters.chars.filter(c => c is 'S' | 'E' | 'I' | 'B').map(spell_letter).join(" ")
   }
 }
 
@@ -107,12 +109,17 @@ fn score_of(one: Str, other: Str) -> Int {
   if longer == 0 { 0 } else { min(99, (longer - distance(a, b)) * 100 / longer) }
 }
 
+fn word_count(said: Said) -> Size { said.letters.bytes.count(letter => letter is 'a'..='z') }
+
+fn is_ignored(done: Done) -> Bool {
+  if target_of(done) == "" { return done.said.letters != "" }
+  done.wording == :just_tags and word_count(done.said) > 0
+}
+
 fn task_alone(said: Said, history: [Done], language: Language) -> Task {
   var ranks = List<(Int, Bool, Size)>(), wordings = Set<Text>()
   for at, done in history {
-    if done.language != language or (done.wording == :blank and done.said.letters != "") {
-      continue
-    }
+    if done.language != language or is_ignored(done) { continue }
 
     fits = done.said.speaker == said.speaker and not done.has_old_note
     ranks.push((score_of(said.letters, done.said.letters), fits, at))
@@ -123,9 +130,10 @@ fn task_alone(said: Said, history: [Done], language: Language) -> Task {
   if score < 75 { return :translate }
   if score < 100 { return :revise(NearMatch { translation, score }) }
 
-  lost = if history[translation].wording == :without_placeholders { said.letters[..] } else { "" }
+  wording = history[translation].wording
+  lost = if wording is :without_placeholders | :just_tags { said.letters[..] } else { "" }
   lacks_placeholder = lost.bytes.any(letter => letter is 'N' | 'M')
-  lacks_markup = lost.bytes.any(letter => letter is 'S' | 'E' | 'I')
+  lacks_markup = wording != :just_tags and lost.bytes.any(letter => letter is 'S' | 'E' | 'I')
   if not lacks_placeholder and not lacks_markup and fits and wordings.size == 1 {
     return :reuse(translation)
   }
@@ -217,8 +225,7 @@ fn expect_agreement(update: [Said], history: [Done], tags: [Tag] = []) {
 
       if task is not :reuse(_) and sent_out is some(first) { task = :repeat(first) }
       if said.is_on_hold { task = :on_hold }
-      words = said.letters.bytes.count(letter => letter is 'a'..='z')
-      items.push(WorkItem { task, band: band_of(task), words })
+      items.push(WorkItem { task, band: band_of(task), words: word_count(said) })
     }
 
     expect quotes[position].work == items

@@ -163,6 +163,31 @@ test "broken markup doesn't change which match is closest" {
   expect against("<b>Hej</b>!", "<b>Hej</b>", "<b>Hallo", tags).0 == nearly_same
 }
 
+test "a translation with nothing but tags and whitespace is ignored" {
+  empty = each("<b></b>", "<b> </b><br>", "\u{a0}<b>\t</b>\u{3000}", "<sprite=1>", `<color={c}>`)
+  expect bold_hej([hallo(empty)]) == (:translate, 1.45)
+  expect against("<b>Hej</b>!", "<b>Hej</b>", empty, tags) == (:translate, 1, 1.45)
+
+  // It neither displaces nor disputes a real one.
+  expect bold_hej([hallo("<b>Hallo</b>"), hallo(empty)]) == (:reuse(0), 0)
+  expect bold_hej([hallo("<b>Hallo</b>", "Björn"), hallo(empty)]).0 == review_of(0, :other_context)
+}
+
+test "nothing but tags is a translation if its source has no words" {
+  expect unchanged("<sprite=1>", "<sprite=1>", tags) == (:reuse(0), 0, 0)
+  expect unchanged("<b>…</b>", "<b></b>", tags) == (:reuse(0), 0, 0)
+  expect unchanged(`<b>{name}</b>`, "<b></b>", tags) == (broken, 0, 0)
+  expect unchanged("<sprite=1>", " ", tags) == (:translate, 0, 0)
+}
+
+test "a translation counts if it has anything but listed tags and whitespace" {
+  expect unchanged(`Hej {name}`, `{name}`, tags) == (:reuse(0), 1, 0)
+  expect unchanged("<b>Hej</b>", "<b></b>") == (:reuse(0), 3, 0)
+  for target in ["<b>…</b>", "<b></b>!", "<b><lacht></b>", "<b>\u{200b}</b>"] {
+    expect bold_hej([hallo(target)]) == (:reuse(0), 0)
+  }
+}
+
 test "with no tags listed, markup isn't checked" {
   expect unchanged("<b>Hej</b>", "<b>Hallo") == (:reuse(0), 3, 0)
 }

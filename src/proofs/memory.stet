@@ -7,7 +7,7 @@ spec fn Memory.are_graded(self, matches: [Match?], line: Utterance) -> Bool {
   matches.size == @languages.size and every at, found in matches {
     if found is some(best) {
       best.translation < @earlier.size
-        and @earlier[best.translation].counts_for(@languages[at])
+        and @earlier[best.translation].counts_for(@languages[at], @tags())
         and best.score == likeness.score(line.text, @earlier[best.translation].source, @tags())
     }
   }
@@ -78,7 +78,7 @@ spec fn Memory.disputes(self, rival: Size, leader: Size, line: Utterance) -> Boo
 
 spec fn Memory.lacks_text(self, language: Str, line: Utterance) -> Bool {
   every translation in @earlier {
-    if translation.counts_for(language) { translation.source != line.text }
+    if translation.counts_for(language, @tags()) { translation.source != line.text }
   }
 }
 
@@ -117,7 +117,7 @@ proof fn exact_matches_are_best(
 
   prove every at, translation in known.earlier {
     every language, name in known.languages {
-      if translation.counts_for(name) and translation.source == line.text {
+      if translation.counts_for(name, known.tags()) and translation.source == line.text {
         any entry in known.entries_of_source[source] {
           entry.translation == at and entry.language == language
         }
@@ -145,7 +145,7 @@ proof fn near_match_is_best(known: Memory, matches: [Match?], language: Int, lin
   )
 
   prove every at, translation in known.earlier {
-    if translation.counts_for(known.languages[language])
+    if translation.counts_for(known.languages[language], known.tags())
         and likeness.score(line.text, translation.source, known.tags()) >= 75 {
       matches[language] is some(best)
         and not outranks(at, best.translation, line, known.earlier, known.tags())
