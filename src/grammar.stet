@@ -218,15 +218,14 @@ pub spec fn tags_among(stretches: [Stretch], kind: TagKind) -> [[u8]] {
   stretches.filter_map(stretch => if stretch.kind == kind { some(stretch.text) } else { none })
 }
 
-// Outside its tags, it has something other than whitespace.
-pub spec fn shows_text(text: [u8], tags: [Tag]) -> Bool {
-  any stretch in stretches_of(text, tags) {
-    stretch.kind is none and not is_whitespace(stretch.text)
-  }
-}
+// From `at` on, there's nothing but tags and whitespace.
+pub spec fn is_blank_but_for_tags(text: [u8], tags: [Tag], at: Int) -> Bool {
+  decreases text.size - at
 
-pub spec fn is_whitespace(text: [u8]) -> Bool {
-  every c in chars_of(text) { c.is_space() }
+  if not 0 <= at < text.size { return true }
+  if tag_end(text, at, tags) is some(end) { return is_blank_but_for_tags(text, tags, end) }
+  (c, size) = text.decode_char(at) else return false
+  c.is_space() and is_blank_but_for_tags(text, tags, at + size)
 }
 
 // With these names open, each closing tag has the name of the latest, and none is left open.

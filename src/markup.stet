@@ -86,9 +86,7 @@ pub fn split(text: Str, tags: TagList) -> List<Span> {
 
     next = next_bracket(text, at + 1)
     proof only_the_next_bracket_ends_a_tag(text, tags.entries, at, next)
-    if text[at] == '<'
-        and text.get(next) == '>'
-        and tags.kinds.get(name_of(text[at..next + 1])) is some(kind) {
+    if kind_between(text, at, next, tags) is some(kind) {
       spans.push(Span { text: text[ordinary_start..at], kind: none })
       spans.push(Span { text: text[at..next + 1], kind })
       ordinary_start = next + 1
@@ -123,6 +121,12 @@ fn next_bracket(text: [u8], from: Size) -> Size {
   at
 }
 
+// Returns the kind of the tag that goes from one bracket to the next, if there is one.
+fn kind_between(text: Str, at: Int, next: Int, tags: TagList) -> TagKind? {
+  if text[at] != '<' or text.get(next) != '>' { return none }
+  tags.kinds.get(name_of(text[at..next + 1]))
+}
+
 fn name_of(tag: Str) -> Str {
   claim result.bytes == grammar.name_in(tag)
 
@@ -132,17 +136,23 @@ fn name_of(tag: Str) -> Str {
 
 // Returns true if a text has nothing but listed tags and whitespace.
 pub fn is_blank_but_for_tags(text: Str, tags: TagList) -> Bool {
-  claim result == not grammar.shows_text(text, tags.entries)
+  claim result == grammar.is_blank_but_for_tags(text, tags.entries, 0)
 
-  // Every earlier translation comes here, and most needn't be split.
-  if tags.kinds.is_empty() or not text.has('<') { return is_whitespace(text) }
-  split(text, tags).all(span => span.kind is not none or is_whitespace(span.text))
-}
+  // Every earlier translation comes here, so this stops early where `split` would read it all.
+  var at = 0
+  while at < text.size {
+    if text[at] == '<' {
+      next = next_bracket(text, at + 1)
+      if kind_between(text, at, next, tags) is none { return false }
+      at = next + 1
+    } else if text.bytes.decode_char(at) is some((c, size)) and c.is_space() {
+      at += size
+    } else {
+      return false
+    }
+  }
 
-fn is_whitespace(text: Str) -> Bool {
-  claim result == grammar.is_whitespace(text)
-
-  text.chars.all(c => c.is_space())
+  true
 }
 
 // Returns true if a translation keeps its source's markup. Grammar may call for a tag to move, or

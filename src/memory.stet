@@ -37,8 +37,8 @@ pub data Match {
 pub spec fn Translation.counts_for(self, language: Str, tags: TagList) -> Bool {
   @language == language
     and (unicode.trim(@target) != "" or unicode.trim(@source) == "")
-    and (grammar.shows_text(@target, tags.entries)
-      or grammar.word_count(@source, tags.entries) == 0)
+    and not (grammar.is_blank_but_for_tags(@target, tags.entries, 0)
+      and grammar.word_count(@source, tags.entries) > 0)
 }
 
 // It was made for this very text, speaker and note.

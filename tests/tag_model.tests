@@ -94,6 +94,13 @@ test "any text is counted and scored as the model reads it" (parts: List<Part>) 
   expect task == if plain.is_blank() { :translate } else { nearly_same }
 }
 
+test "every translation of up to three parts is ignored just if the model sees nothing in it" {
+  var target = List<Part>()
+  for _ in 0..each(0..4) { target.push(each(Part.all)) }
+  is_empty = target.all(part => part.shape != "" or part is :new_row | :space)
+  expect (unchanged("guld", spell(target), tags).0 == :translate) == is_empty
+}
+
 test "a part that's lost, moved or doubled is judged as the model does" (
   parts: Parts,
   from: u8,
