@@ -87,6 +87,11 @@ export fn quote(
     prove items.map(item => Int(item.words))
       == lines.map(line => grammar.word_count(line.text, tags))
     prove items.sum(item => item.words) == lines.sum(line => grammar.word_count(line.text, tags))
+    prove items.map(item => item.band == :on_hold) == lines.map(line => line.is_on_hold)
+    prove items.count(item => item.band == :on_hold) == lines.count(line => line.is_on_hold)
+    prove items.map(item => if item.band == :on_hold { Int(item.words) } else { 0 })
+      == lines.map(line => words_on_hold(line, tags))
+    prove pricing.words_in(:on_hold, items) == lines.sum(line => words_on_hold(line, tags))
     quotes.push(priced(items, card) else fail :price_too_large(at))
   }
 
@@ -101,7 +106,23 @@ spec fn keeps_rules(
   notes: [SpeakerNote],
   tags: TagList,
 ) -> Bool {
-  rules.are_kept(made.work, card.language, lines, earlier, notes, tags) and adds_up(made, card)
+  rules.are_kept(made.work, card.language, lines, earlier, notes, tags)
+    and adds_up(made, card)
+    and shows_lines_on_hold_for_free(made.charges, lines, tags)
+}
+
+// The last charge has just the lines on hold, with all of their words.
+spec fn shows_lines_on_hold_for_free(charges: [Charge], lines: [Line], tags: TagList) -> Bool {
+  charges.last() is some(held)
+    and held.band == :on_hold
+    and held.lines == lines.count(line => line.is_on_hold)
+    and held.words == lines.sum(line => words_on_hold(line, tags.entries))
+    and held.rate == 0
+    and held.amount == 0
+}
+
+spec fn words_on_hold(line: Line, tags: [Tag]) -> Int {
+  if line.is_on_hold { grammar.word_count(line.text, tags) } else { 0 }
 }
 
 spec fn adds_up(made: Quote, card: RateCard) -> Bool {

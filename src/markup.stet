@@ -141,8 +141,13 @@ pub fn is_blank_but_for_tags(text: Str, tags: TagList) -> Bool {
   // Every earlier translation comes here, so this stops early where `split` would read it all.
   var at = 0
   while at < text.size {
+    invariant 0 <= at <= text.size and not grammar.is_within_braces(text, at)
+    invariant grammar.is_blank_but_for_tags(text, tags.entries, at)
+      == grammar.is_blank_but_for_tags(text, tags.entries, 0)
+
     if text[at] == '<' {
       next = next_bracket(text, at + 1)
+      proof only_the_next_bracket_ends_a_tag(text, tags.entries, at, next)
       if kind_between(text, at, next, tags) is none { return false }
       at = next + 1
     } else if text.bytes.decode_char(at) is some((c, size)) and c.is_space() {

@@ -14,6 +14,11 @@ pub spec fn lists_every_line(items: [WorkItem], lines: [Line], tags: TagList) ->
   }
 }
 
+// Nobody works on a line that's marked, and no other line is held back.
+pub spec fn holds_just_marked_lines(items: [WorkItem], lines: [Line]) -> Bool {
+  every at, item in items { (item.task is :on_hold) == lines[at].is_on_hold }
+}
+
 pub spec fn reuses_only_full_matches(
   items: [WorkItem],
   language: Str,
@@ -71,11 +76,11 @@ pub spec fn reuses_only_what_is_safe_to_draw(
   }
 }
 
-// Of identical lines, only the first can be new, and then all the others are its repeats.
+// Of identical lines that aren't on hold, only the first can be new, and then the others repeat it.
 pub spec fn charges_new_text_once(items: [WorkItem], lines: [Line]) -> Bool {
   every later, item in items {
     every at in 0..later {
-      if lines[at] == lines[later] {
+      if lines[at] == lines[later] and not lines[at].is_on_hold {
         item.band is :repeated | :reused
           and (if items[at].band == :new_text { item.task == :repeat(at) })
       }
@@ -87,12 +92,14 @@ pub spec fn charges_new_text_once(items: [WorkItem], lines: [Line]) -> Bool {
 pub spec fn repeats_only_paid_work(items: [WorkItem], lines: [Line]) -> Bool {
   every at, item in items {
     if item.task is :repeat(first) {
-      first < at and lines[first] == lines[at] and items[first].band is not :repeated | :reused
+      first < at
+        and lines[first] == lines[at]
+        and items[first].band is not :repeated | :reused | :on_hold
     }
   }
 }
 
-// A line that isn't a repeat is new, unless it comes with an earlier translation in this language.
+// A line is new, a repeat or on hold, unless it comes with an earlier translation in this language.
 pub spec fn discounts_only_with_a_match(
   items: [WorkItem],
   language: Str,
@@ -101,7 +108,7 @@ pub spec fn discounts_only_with_a_match(
   every item in items {
     match item.task.translation() {
       some(used) => used < earlier.size and earlier[used].language == language
-      none => item.band is :new_text | :repeated
+      none => item.band is :new_text | :repeated | :on_hold
     }
   }
 }
@@ -134,7 +141,8 @@ pub spec fn reuses_every_full_match(
   every at, item in items {
     line = lines[at].with_note(notes)
     every done in earlier {
-      if done.counts_for(language, tags)
+      if not line.is_on_hold
+          and done.counts_for(language, tags)
           and done.is_of(line)
           and placeholders.are_intact(line.text, done.target)
           and markup.is_intact(line.text, done.target, tags.entries)
@@ -145,7 +153,8 @@ pub spec fn reuses_every_full_match(
   }
 }
 
-// A translator is paid in full exactly once for a line that nothing is near, and never otherwise.
+// A translator is paid in full exactly once for a line that isn't on hold and that nothing is near,
+// and never otherwise.
 pub spec fn charges_just_new_text_as_new(
   items: [WorkItem],
   language: Str,
@@ -155,7 +164,7 @@ pub spec fn charges_just_new_text_as_new(
 ) -> Bool {
   every line in lines {
     times_charged_as_new(line, items, lines)
-      == Int(memory.is_new(line.text, language, earlier, tags))
+      == Int(not line.is_on_hold and memory.is_new(line.text, language, earlier, tags))
   }
 }
 
@@ -173,6 +182,7 @@ pub spec fn are_kept(
   tags: TagList,
 ) -> Bool {
   lists_every_line(items, lines, tags)
+    and holds_just_marked_lines(items, lines)
     and reuses_only_full_matches(items, language, lines, earlier, notes, tags)
     and reuses_only_what_printf_can_fill(items, lines, earlier)
     and reuses_only_what_is_safe_to_draw(items, lines, earlier, tags)
@@ -246,7 +256,8 @@ pub proof fn follow_from_plan(
   prove discounts_only_with_a_match(items, language, earlier)
   prove prices_by_closest_match(items, language, lines, earlier, notes, tags)
   prove every at, first in firsts {
-    (items[first].band == :new_text) == memory.is_new(lines[at].text, language, earlier, tags)
+    (items[first].band == :new_text)
+      == (not lines[at].is_on_hold and memory.is_new(lines[at].text, language, earlier, tags))
   }
 
   prove every at, first in firsts {

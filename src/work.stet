@@ -92,12 +92,10 @@ pub fn plan(
   var tasks = List<Task>()
   for at, line in lines {
     first = firsts[at]
-    task: Task = if line.is_on_hold {
-      :on_hold
-    } else if first == at {
+    task: Task = if first == at {
       task_for(line, matches[at], earlier, tags)
-    } else if tasks[first] is :reuse(translation) {
-      :reuse(translation)
+    } else if tasks[first] is :reuse(_) | :on_hold {
+      tasks[first]
     } else {
       :repeat(first)
     }
@@ -170,8 +168,9 @@ pub spec fn follows_first(task: Task, at: Int, first: Size, first_task: Task) ->
 }
 
 fn task_for(line: Utterance, found: Match?, earlier: [Translation], tags: TagList) -> Task {
-  proved require not line.is_on_hold
   claim fits_match(result, line, found, earlier, tags) and result is not :repeat(_)
+
+  if line.is_on_hold { return :on_hold }
 
   closest = found else return :translate
   translation = closest.translation
