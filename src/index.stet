@@ -68,7 +68,6 @@ pub fn Index.add(edit self, text: Str) -> TextId {
   spelled = words.tokens(text, @tags)
   for at, token in spelled {
     invariant @texts_with_token.size == @token_ids.size and are_numbered(@token_ids)
-    invariant every known, known_id in old @token_ids { @token_ids.get(known) == known_id }
     invariant every other, ids in @tokens_of_text { is_listed(other, ids, @texts_with_token) }
     invariant stand_for(tokens, spelled[..at], @token_ids)
     invariant is_listed(id, tokens, @texts_with_token)

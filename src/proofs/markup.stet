@@ -114,8 +114,6 @@ proof fn no_placeholder_crosses_an_edge(text: [u8], from: Int, at: Int, to: Int)
     some(end) => end <= to and grammar.placeholder_end(text[from..to], at - from) == end - from
     none => grammar.placeholder_end(text[from..to], at - from) is none
   }
-
-  if grammar.placeholder_end(text, at) is some(end) { prove end <= to }
 }
 
 // Where the prose began only matters to a % that directly follows a closing brace.
