@@ -31,9 +31,10 @@ Quote for de
 …
 ```
 
-Your own files need the same headings as the sample's, in the same order. Each line needs its own
-id, and ids are compared byte for byte. If one is repeated, the caller names it and the first row
-that repeats it, prints no quote and exits with 1.
+Your own files need the same headings as the sample's, in the same order, though lines.tsv may add
+[a column `hold`](#lines-on-hold). Each line needs its own id, and ids are compared byte for byte.
+If one is repeated, the caller names it and the first row that repeats it, prints no quote and exits
+with 1.
 
 ## Call it
 
@@ -69,7 +70,8 @@ doesn't fit in 64 bits.
 
 ## The price bands
 
-A line goes in the first band that fits. Its *context* is its speaker and that speaker's note.
+A line that isn't on hold goes in the first band that fits. Its *context* is its speaker and that
+speaker's note.
 
 | Band | The line |
 |-|-|
@@ -78,6 +80,7 @@ A line goes in the first band that fits. Its *context* is its speaker and that s
 | `review` | has been translated with the same text |
 | `near_95`, `near_85`, `near_75` | scores 95–99%, 85–94% or 75–84% against its closest translated text |
 | `new_text` | has no such match |
+| `on_hold` | is marked as on hold, whatever else fits |
 
 The score is 100% less the words and placeholders that have to be added, removed or replaced, as a
 share of the longer line. A change of just case, the punctuation between words or a placeholder's
@@ -135,6 +138,50 @@ These rules have limits:
 - A plural in ICU's style that gains or loses a branch goes to review, even if the language needs
   that. A branch without spaces, such as `{#}`, is read as a named placeholder, so it may be said
   more or fewer times.
+
+## Lines on hold
+
+Mark a line that the writers haven't finished, and it's on hold in every language.
+
+```cpp
+update.lines[1].is_on_hold = true;
+```
+
+It keeps its place on the work list, with the task `workquote_Task_on_hold`. Its words are counted
+as usual, in the last band, `workquote_Band_on_hold`. That band's rate is always 0, and isn't on the
+rate card.
+
+The other lines are quoted as if it weren't there. So no line is copied from one on hold: the first
+identical line that isn't on hold is reused, or is worked on and charged for.
+
+For the caller, lines.tsv may have a fourth column, headed `hold`, with `yes` or `no` in each row.
+For any other value, or none, the caller names the row, prints no quote and exits with 1. This puts
+two of the sample's lines on hold:
+
+```sh
+mkdir -p dist/held && cp hosts/cpp/sample/*.tsv dist/held
+awk '{ print $0 "\t" (NR == 1 ? "hold" : /^(quest|menu)/ ? "yes" : "no") }' \
+  hosts/cpp/sample/lines.tsv > dist/held/lines.tsv
+dist/quote_update dist/held
+```
+```text
+Work for de
+  gate.1   reuse: Willkommen in Birka, {name}!
+  gate.2   review (other context): Willkommen in Birka, {name}!
+  shop.1   review (broken placeholders): Ihr habt noch Münzen.
+  quest.1  on hold
+  fight.1  translate
+  fight.2  copy from fight.1
+  menu.1   on hold
+Quote for de
+  reused         3 words x 0.0000 =      0.00
+  repeated       3 words x 0.0125 =      0.04
+  review         7 words x 0.0400 =      0.28
+  new            3 words x 0.1500 =      0.45
+  on hold       10 words x 0.0000 =      0.00
+  total                                  0.77 EUR
+…
+```
 
 ## Markup tags
 
@@ -205,7 +252,12 @@ given is the first that applies of broken placeholders, broken markup, other con
 Whether markup is intact never affects which match is closest. Reuse and repeats need the same text,
 tags included.
 
+An earlier translation with nothing but listed tags and whitespace is ignored, as a blank one is, if
+its source has at least one word. So `<b>Hej</b>` is new if its only translation is `<b></b>`, but
+`<sprite=1>` is reused for `<sprite=1>`.
+
 These rules have limits:
+- Punctuation isn't a word, so `<b></b>` can be reused for `<b>…</b>`.
 - Text inside a tag is never charged and can't be translated. A translation that has `<link=Karte>`
   for `<link=karta>` goes to review.
 - A `>` ends a tag even within quotes, so `<sprite name="a>b">` is followed by the word `b`.
@@ -225,18 +277,24 @@ These are proved of every quote that the library returns (workquote.stet and src
   such translation words it differently. It neither lacks nor adds a placeholder, and has the
   unnamed ones in the same order, and as many loose braces of each kind. If the line is formatted
   with printf, neither it nor the translation has a stray `%`. Its markup is intact. Whenever there
-  is such a translation, it's reused.
+  is such a translation, it's reused, unless the line is on hold.
+- A translation with nothing but tags and whitespace is never reused, reviewed or revised if its
+  source has a word. It doesn't count as a translation anywhere in this list.
+- Just the lines that are marked are on hold. Their band has all of their words and no others, and
+  its rate and its amount are 0.
 - A reused translation has just its source's icons. If the source's styles nest, it closes each
   style as often as it opens it.
 - The reused translation of a printf line has its source's unnamed printf placeholders, in the same
   order and number, inside braces or outside.
 - In the reused translation of a printf line, each `%` that printf would try to fill in begins one
   of the source's placeholders. That leaves out a source with a `%` inside a placeholder in braces.
-- Of identical lines with the same context, exactly one is charged as new if no translation in that
-  language scores 75% or more, and the others are its repeats. Otherwise none of them is new.
-- A repeat always points to an identical line that's translated, revised or reviewed.
-- A line that's neither new nor a repeat comes with its closest translation in that language, as if
-  it had been compared with them all. Its score, or the reason for its review, is the true one.
+- Of identical lines with the same context that aren't on hold, exactly one is charged as new if no
+  translation in that language scores 75% or more, and the others are its repeats. Otherwise none of
+  them is new.
+- A repeat always points to an identical line that's translated, revised or reviewed, and so never
+  to one on hold.
+- A line that's reused, reviewed or revised comes with its closest translation in that language, as
+  if it had been compared with them all. Its score, or the reason for its review, is the true one.
 - Each charge is its words times the card's rate for its band, rounded half up to a hundredth, and
   the total is the sum of the charges.
 
@@ -262,8 +320,8 @@ The proofs stop here:
   wording of errors, calls from several threads, and speed.
 
 Three slow models in tests/ check whole quotes without those definitions. One draws updates of
-sentences that are a few edits apart, one draws texts with percent signs and braces, and one draws
-texts with tags.
+sentences that are a few edits apart, with some on hold, one draws texts with percent signs and
+braces, and one draws texts with tags.
 
 In the tests, 50,000 lines with 600,000 earlier translations are quoted for 13 languages in about
 a second and 350 MB. The slowest kind of input has every line near every earlier one, and its time
