@@ -76,7 +76,7 @@ speaker's note.
 | Band | The line |
 |-|-|
 | `reused` | has been translated with the same text and context, in only one way, and with its placeholders and markup intact |
-| `repeated` | has the same text and context as a line before it |
+| `repeated` | has the same text and context as a line before it that isn't on hold |
 | `review` | has been translated with the same text |
 | `near_95`, `near_85`, `near_75` | scores 95–99%, 85–94% or 75–84% against its closest translated text |
 | `new_text` | has no such match |
@@ -269,39 +269,49 @@ These rules have limits:
 
 ## What's proved, and what's tested
 
-These are proved of every quote that the library returns (workquote.stet and src/rules.stet):
-- Each line is on the work list once, with all of its words in the band that the table gives, and
-  the charges count each line and each word exactly once. A band without lines costs nothing. A
-  line's words are those outside its tags, with each tag read as its kind says.
-- A reused translation has the line's text, speaker and note and the quote's language, and no other
-  such translation words it differently. It neither lacks nor adds a placeholder, and has the
-  unnamed ones in the same order, and as many loose braces of each kind. If the line is formatted
-  with printf, neither it nor the translation has a stray `%`. Its markup is intact. Whenever there
-  is such a translation, it's reused, unless the line is on hold.
-- A translation with nothing but tags and whitespace is never reused, reviewed or revised if its
-  source has a word. It doesn't count as a translation anywhere in this list.
+These are proved of every quote that the library returns (workquote.stet and src/rules.stet).
+
+Counts and prices:
+- Each line is on the work list once, with all of its words in the band that the table gives. Its
+  words are those outside its placeholders and tags.
+- The charges count each line and each word exactly once. A band without lines costs nothing.
+- Each charge is its words times the card's rate for its band, rounded half up to a hundredth, and
+  the total is the sum of the charges.
 - Just the lines that are marked are on hold. Their band has all of their words and no others, and
   its rate and its amount are 0.
-- A reused translation has just its source's icons. If the source's styles nest, it closes each
-  style as often as it opens it.
-- The reused translation of a printf line has its source's unnamed printf placeholders, in the same
-  order and number, inside braces or outside.
-- In the reused translation of a printf line, each `%` that printf would try to fill in begins one
-  of the source's placeholders. That leaves out a source with a `%` inside a placeholder in braces.
+
+Matches and repeats:
+- A translation is ignored if it's blank and its source isn't, or if it has nothing but tags and
+  whitespace and its source has a word. The rules below are about the other translations.
+- A line that's reused, reviewed or revised comes with its closest translation in that language, as
+  if it had been compared with them all. Its score, or the reason for its review, is as defined
+  above.
 - Of identical lines with the same context that aren't on hold, exactly one is charged as new if no
   translation in that language scores 75% or more, and the others are its repeats. Otherwise none of
   them is new.
 - A repeat always points to an identical line that's translated, revised or reviewed, and so never
   to one on hold.
-- A line that's reused, reviewed or revised comes with its closest translation in that language, as
-  if it had been compared with them all. Its score, or the reason for its review, is the true one.
-- Each charge is its words times the card's rate for its band, rounded half up to a hundredth, and
-  the total is the sum of the charges.
+
+A line that isn't on hold is reused if, and only if, it has a translation that meets all of these:
+- It was made for the line's text, speaker and note, in the quote's language, and no other such
+  translation is worded differently.
+- It has the source's placeholders and no others, with the unnamed ones in the same order. A named
+  one may be said more or fewer times.
+- It has as many loose braces of each kind as the source, and its markup is intact.
+- If the line is formatted with printf, neither text has a stray `%`.
+
+What a reused translation gives the game:
+- It has just its source's icons. If the source's styles nest, it closes each style as often as it
+  opens it.
+- In a printf line, it has its source's unnamed printf placeholders, in the same order and number,
+  inside braces or outside.
+- In a printf line, each `%` that printf would try to fill in begins one of the source's
+  placeholders. That leaves out a source with a `%` inside a placeholder in braces.
 
 It's also proved that an update is refused if it has clashing notes, a repeated language, a negative
 rate or a tag with a bad or repeated name, and that the note, card or tag that's named has that
-fault. The only other refusal is a price that's too large, and then the update's words would cost
-over 9 × 10¹⁶ at one of that card's rates.
+fault. If its text is UTF-8, the only other refusal is a price that's too large, and then the
+update's words would cost over 9 × 10¹⁶ at one of that card's rates.
 
 src/markup.stet proves that splitting a text at its tags changes none of its placeholders, and that
 with no tags listed, nothing is a tag and no markup is broken.
@@ -310,10 +320,13 @@ The proofs stop here:
 - **They go by definitions,** which are written apart from the code: src/grammar.stet for words,
   placeholders, loose braces, percent signs and tags, and src/likeness.stet for the score. They have
   the limits given above, and nothing checks them against how the game formats and draws its text.
-- **Spelling out the words that a score compares is only tested,** and the score's definition takes
-  them from the code. The numbers of words and placeholders are proved, but not their order, each
-  word's letters, or that case, the encoding of accents and the edits that a reader can hardly see
-  are ignored. Stet's Unicode tables are taken as right.
+  So the rules on printf protect only the lines that the library recognizes as printf's.
+- **Inside braces, the definitions and the code know only ASCII whitespace.** So braces that hold a
+  no-break space are taken for a placeholder, and their words aren't counted (see REVIEWS.md).
+- **Picking out the words that a score compares is only tested,** and scores, closest matches and
+  what counts as new all rest on that. How many words and placeholders a line has is proved. Their
+  order and spelling aren't, nor that case, the encoding of accents and the edits that a reader can
+  hardly see are ignored. Stet's Unicode tables are taken as right.
 - **They're about calls that end normally.** Indexes and sums are checked at run time where they
   aren't proved, and a failed check throws `workquote::Error`.
 - **The C++ header and caller are only tested** (by test/hosts.sh), as are the check for UTF-8, the
