@@ -58,3 +58,54 @@ two.
   19.45 SEK for 27.10. A translation that's cut to `Save g` is reused.
 - **`ß` and `SS` count as different spellings,** and not as a change of case. So `HERR STRAUSS
   VÄNTAR` is new beside `Herr Strauß väntar`, where a change of just case would score 99%.
+
+## 2027-01-08, at 4653710
+I looked where the review above didn't, and found one more bug, which is about time. I found no new
+answer that the rules forbid. The code hasn't changed, so both bugs above are still open.
+
+### What I tried
+- The C++ header directly, in a release build: 3,000 allocations made to fail in turn, 180,000 good
+  and refused calls in one process, 6,000 short-lived threads, a stack of 32 KB, a call before
+  `main`, NUL and newlines in a text, bad UTF-8, an unknown kind of tag, and the extreme rates.
+  Each gave a quote or an exception. Memory didn't grow, and valgrind found nothing.
+- Every letter of Unicode 14 against its other cases and its decomposed form. All but 153 of the
+  17,388 pairs score 99%. Those are `ß`, `İ`, `ı`, ligatures and rare accented letters.
+- Some 90 more texts by hand, with escapes, symbols, and other engines' tags and placeholders, and
+  tables as a spreadsheet saves them.
+- Up to 200,000 varied lines, 200 languages, long notes, 50,000 translations of one line, very long
+  runs of `%`, `{`, `<` and accents, and book-length texts, both generated and real.
+
+### Bugs
+1. **A few dozen long texts, such as a game's books, take minutes even if they aren't alike.**
+   README.md warns only of lines that are all near each other. Here each is near just its own
+   earlier version.
+   - **Input:** 60 texts of 5,000 words, each with one translation by the same speaker, and one rate
+     card. Each line is its earlier text with ` igen` added. In Python, after `random.seed(1)`, each
+     word is `f"ord{int(5000 ** random.random())}"`, so a few are common and most are rare.
+   - **Right:** 60 lines at 99%, in a second or so. Quoting each line with its own translation takes
+     0.6 s for all 60, and the same 300,000 words take 0.3 s as 150 texts of 2,000.
+   - **Got:** the right quote after 250 s. One new text beside 59 of the others takes 4 s.
+   - Real prose does it too. 180,000 words of English manuals, edited in the same way, take 0.4 s as
+     texts of 200 words, 3 s as texts of 1,000, and 83 s as 45 texts of 4,000.
+
+### For the owner to decide
+These follow the rules as they're written, but could hurt a user, and aren't in the list above.
+- **Reused, with a style left open or lost:** `<Bold>Gefahr voraus` for `<Bold>Fara</> framför dig`,
+  with `Bold` listed, and `Gefahr</color>` for `<#ff0000>Fara</color>`. Neither Unreal's `</>` nor
+  the short form of a color can be listed as a tag.
+- **Reused, though nobody has translated it:** `Spara spelet`, `-`, `#N/A` or `""` for `Spara
+  spelet`. Exports often fill an empty cell with one of those.
+- **Reused, with a value lost or swapped:** `Hallo` for `Hej %player%`, `Hej %(name)s`, `Hej %@` or
+  `Hej [name]`, and `{!s} von {!r}` for `{!r} slog {!s}`. But `Hej %spelare%` is read as printf's,
+  so its sound translation is paid for as a review in every update.
+- **Escapes are charged as words.** The caller's tables can't hold a newline, so a game would write
+  `\n`. `Rad ett\n\nRad två` and `Salt&nbsp;&amp;&nbsp;peppar` are then 5 words each, and
+  `Spelet\nsparas nu` is new beside `Spelet sparas nu`.
+- **A zero-width space, joiner or word joiner splits a word,** though a soft hyphen doesn't. With
+  one inside `Spara`, `Spara spelet` is 3 new words for 4.35, where a soft hyphen makes it 2 at 99%.
+- **Signs and symbols count as punctuation.** So `+5 styrka i strid` scores 99% against `-5 styrka i
+  strid`, as do `½ liter mjölk` against `¼ liter mjölk` and `Tryck ←` against `Tryck →`.
+- **Slow, in 12 languages:** lines that are just a placeholder, such as `{item_7}`, are all near
+  each other. 10,000 take 9 s if half have no translation, and 25 s if all have been edited.
+- **The caller knows nothing of a spreadsheet's quoting,** so `"Er sagte ""hallo"""` is reused with
+  all of its quotes. And if rates.tsv has just its headings, it prints nothing and exits with 0.
