@@ -228,6 +228,16 @@ pub spec fn is_blank_but_for_tags(text: [u8], tags: [Tag], at: Int) -> Bool {
   c.is_space() and is_blank_but_for_tags(text, tags, at + size)
 }
 
+// Outside its tags, a text has a word or a placeholder. Whether it's formatted with printf makes no
+// difference, since a percent sign follows a word or a placeholder.
+pub spec fn has_something_to_read(text: [u8], tags: [Tag]) -> Bool {
+  any stretch in stretches_of(text, tags) { stretch.has_something_to_read() }
+}
+
+pub spec fn Stretch.has_something_to_read(self) -> Bool {
+  @kind is none and (words_in(@text) > 0 or placeholders_in(@text, true).size > 0)
+}
+
 // With these names open, each closing tag has the name of the latest, and none is left open.
 pub spec fn nest_within(open: [[u8]], styles: [[u8]]) -> Bool {
   decreases styles.size

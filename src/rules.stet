@@ -76,6 +76,19 @@ pub spec fn reuses_only_what_is_safe_to_draw(
   }
 }
 
+// Nor does it leave the player with nothing to read, in place of a line that has words.
+pub spec fn reuses_only_what_can_be_read(
+  items: [WorkItem],
+  earlier: [Translation],
+  tags: TagList,
+) -> Bool {
+  every item in items {
+    if item.task is :reuse(used) and item.words > 0 {
+      used < earlier.size and grammar.has_something_to_read(earlier[used].target, tags.entries)
+    }
+  }
+}
+
 // Of identical lines that aren't on hold, only the first can be new, and then the others repeat it.
 pub spec fn charges_new_text_once(items: [WorkItem], lines: [Line]) -> Bool {
   every later, item in items {
@@ -186,6 +199,7 @@ pub spec fn are_kept(
     and reuses_only_full_matches(items, language, lines, earlier, notes, tags)
     and reuses_only_what_printf_can_fill(items, lines, earlier)
     and reuses_only_what_is_safe_to_draw(items, lines, earlier, tags)
+    and reuses_only_what_can_be_read(items, earlier, tags)
     and reuses_every_full_match(items, language, lines, earlier, notes, tags)
     and charges_new_text_once(items, lines)
     and charges_just_new_text_as_new(items, language, lines, earlier, tags)
