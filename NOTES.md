@@ -34,7 +34,8 @@ None.
 16. A line on hold costs nothing in any language, and the quote shows all of its words.
 17. Only a line that's marked is on hold. The others get the tasks and prices that they'd get if
     the lines on hold weren't in the update.
-18. A translation with nothing but listed tags and whitespace is ignored if its source has a word.
+18. A line that has words is never reused with a translation that has neither a word nor a
+    placeholder outside its listed tags.
 
 ## Other rules
 - Braces (`{name}`) and printf (`%d`) are the two styles of placeholder. Tags that aren't listed and
@@ -60,9 +61,9 @@ None.
 - Texts, speakers, notes and languages are compared byte for byte, so `de` isn't `DE`.
 - A speaker without a note has an empty one. The same note may be given twice.
 - Among equally close matches, one with the same context wins, and then the latest in the list.
-- An earlier translation is also ignored if its language has no rate card, or if its target is blank
-  and its source isn't. Only whitespace is blank, so a zero-width space counts as a translation,
-  even between tags.
+- An earlier translation is also ignored if its language has no rate card.
+- Whitespace is what Unicode calls White_Space. A zero-width space isn't, so it counts as a
+  translation of a source without words.
 - Lines are only graded against earlier translations, so two new lines that are nearly the same are
   both new.
 - Each band's amount is rounded once, half up, to a hundredth of whatever the currency is.

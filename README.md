@@ -139,6 +139,17 @@ These rules have limits:
   that. A branch without spaces, such as `{#}`, is read as a named placeholder, so it may be said
   more or fewer times.
 
+## Translations that are ignored
+
+An earlier translation is ignored if it's blank and its source isn't. It's also ignored if its
+source has a word, and it has neither a word nor a placeholder outside its listed tags. So
+`Spara spelet` is new if its only translation is `-`, `""` or a zero-width space. One that's ignored
+is nobody's closest match, and disputes no other.
+
+This rule has limits:
+- A sound translation without words, such as `……` for `Öh…`, is ignored too.
+- `#N/A` and a copy of the source are still reused, since `OK` is right for `OK`.
+
 ## Lines on hold
 
 Mark a line that the writers haven't finished, and it's on hold in every language.
@@ -252,9 +263,8 @@ given is the first that applies of broken placeholders, broken markup, other con
 Whether markup is intact never affects which match is closest. Reuse and repeats need the same text,
 tags included.
 
-An earlier translation with nothing but listed tags and whitespace is ignored, as a blank one is, if
-its source has at least one word. So `<b>Hej</b>` is new if its only translation is `<b></b>`, but
-`<sprite=1>` is reused for `<sprite=1>`.
+Tags give the player [nothing to read](#translations-that-are-ignored). So `<b>Hej</b>` is new if
+its only translation is `<b></b>`, but `<sprite=1>` is reused for `<sprite=1>`, which has no word.
 
 These rules have limits:
 - Punctuation isn't a word, so `<b></b>` can be reused for `<b>…</b>`.
@@ -281,8 +291,9 @@ Counts and prices:
   its rate and its amount are 0.
 
 Matches and repeats:
-- A translation is ignored if it's blank and its source isn't, or if it has nothing but tags and
-  whitespace and its source has a word. The rules below are about the other translations.
+- A translation is ignored if it's blank and its source isn't, or if its source has a word and it
+  has neither a word nor a placeholder outside its tags. The rules below are about the other
+  translations.
 - A line that's reused, reviewed or revised comes with its closest translation in that language, as
   if it had been compared with them all. Its score, or the reason for its review, is as defined
   above.
@@ -301,6 +312,7 @@ A line that isn't on hold is reused if, and only if, it has a translation that m
 - If the line is formatted with printf, neither text has a stray `%`.
 
 What a reused translation gives the game:
+- If the line has words, it has a word or a placeholder outside its tags.
 - It has just its source's icons. If the source's styles nest, it closes each style as often as it
   opens it.
 - In a printf line, it has its source's unnamed printf placeholders, in the same order and number,

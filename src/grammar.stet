@@ -218,19 +218,11 @@ pub spec fn tags_among(stretches: [Stretch], kind: TagKind) -> [[u8]] {
   stretches.filter_map(stretch => if stretch.kind == kind { some(stretch.text) } else { none })
 }
 
-// From `at` on, there's nothing but tags and whitespace.
-pub spec fn is_blank_but_for_tags(text: [u8], tags: [Tag], at: Int) -> Bool {
-  decreases text.size - at
-
-  if not 0 <= at < text.size { return true }
-  if tag_end(text, at, tags) is some(end) { return is_blank_but_for_tags(text, tags, end) }
-  (c, size) = text.decode_char(at) else return false
-  c.is_space() and is_blank_but_for_tags(text, tags, at + size)
-}
-
 // Outside its tags, a text has a word or a placeholder. Whether it's formatted with printf makes no
 // difference, since a percent sign follows a word or a placeholder.
 pub spec fn has_something_to_read(text: [u8], tags: [Tag]) -> Bool {
+  opaque
+
   any stretch in stretches_of(text, tags) { stretch.has_something_to_read() }
 }
 
@@ -299,7 +291,7 @@ pub spec fn is_in_word(chars: [Char], at: Int) -> Bool {
       and is_in_word(chars, at - 1))
 }
 
-spec fn is_letter_or_digit(c: Char) -> Bool { unicode.is_letter(c) or unicode.is_digit(c) }
+pub spec fn is_letter_or_digit(c: Char) -> Bool { unicode.is_letter(c) or unicode.is_digit(c) }
 
 spec fn joins(left: Char, mark: Char, right: Char) -> Bool {
   is_hyphen = mark is '-' | '\u{ad}' | '\u{2010}' | '\u{2011}'

@@ -1,5 +1,6 @@
 // Finds the texts that are near a given one, without comparing it with them all.
 
+import ./grammar
 import ./likeness
 import ./markup { TagList }
 import ./similarity { Score, TokenId }
@@ -14,12 +15,15 @@ pub type Index {
   pub readonly tags: TagList,
   // Each id's text, for the claims.
   pub readonly texts: ProofOnly<List<Text>> = proof_only([]),
+  pub readonly word_counts: List<Size> = [],
   text_ids: Map<Text, TextId> = Map(),
   token_ids: Map<Token, TokenId> = Map(),
   tokens_of_text: List<List<TokenId>> = [],
   texts_with_token: List<List<TextId>> = [],
 }
   claim @tokens_of_text.size == @texts.size and @texts_with_token.size == @token_ids.size
+  claim @word_counts.size == @texts.size
+    and every id, text in @texts { @word_counts[id] == grammar.word_count(text, @tags.entries) }
   claim every id, text in @texts { @text_ids.get(text) == id }
   claim every text, id in @text_ids { id < @texts.size and @texts[id] == text }
   claim are_numbered(@token_ids)
@@ -80,6 +84,7 @@ pub fn Index.add(edit self, text: Str) -> TextId {
   }
 
   @texts = proof_only(@texts + [text])
+  @word_counts.push(spelled.count(token => token is :word(_)))
   @text_ids[text] = id
   @tokens_of_text.push(tokens)
   id

@@ -1,7 +1,8 @@
 // Finds the game's markup tags, such as <b> and <sprite=1>, and checks that translations keep them.
 
-part proofs/markup
+part proofs/markup, proofs/reading
 
+import unicode
 import ./grammar
 import ./placeholders
 import ./problem { Problem }
@@ -134,30 +135,34 @@ fn name_of(tag: Str) -> Str {
   rest[..rest.find_in(name_ends) else rest.size]
 }
 
-// Returns true if a text has nothing but listed tags and whitespace.
-pub fn is_blank_but_for_tags(text: Str, tags: TagList) -> Bool {
-  claim result == grammar.is_blank_but_for_tags(text, tags.entries, 0)
+// Returns true if a text has a word or a placeholder outside its tags.
+pub fn has_something_to_read(text: Str, tags: TagList) -> Bool {
+  claim result == grammar.has_something_to_read(text, tags.entries)
 
   // Every earlier translation comes here, so this stops early where `split` would read it all.
+  proof stretches_are_read_in_turn(text, tags.entries, 0, 0)
   var at = 0
   while at < text.size {
     invariant 0 <= at <= text.size and not grammar.is_within_braces(text, at)
-    invariant grammar.is_blank_but_for_tags(text, tags.entries, at)
-      == grammar.is_blank_but_for_tags(text, tags.entries, 0)
+    invariant is_readable_from(text, tags.entries, at) == is_readable_from(text, tags.entries, 0)
 
+    // printf's placeholders all end in a letter, so they're found as words are.
+    if text.bytes.decode_char(at) is some((c, _))
+        and (unicode.is_letter(c) or unicode.is_digit(c)) {
+      return true
+    }
+
+    if text[at] == '{' and placeholders.braces_end(text, at) is not none { return true }
     if text[at] == '<' {
       next = next_bracket(text, at + 1)
       proof only_the_next_bracket_ends_a_tag(text, tags.entries, at, next)
-      if kind_between(text, at, next, tags) is none { return false }
-      at = next + 1
-    } else if text.bytes.decode_char(at) is some((c, size)) and c.is_space() {
-      at += size
-    } else {
-      return false
+      if kind_between(text, at, next, tags) is not none { at = next }
     }
+
+    at += 1
   }
 
-  true
+  false
 }
 
 // Returns true if a translation keeps its source's markup. Grammar may call for a tag to move, or

@@ -9,15 +9,12 @@ import ./likeness
 import ./markup { TagList }
 import ./script { Utterance }
 import ./similarity
-import ./words
 
 // An earlier translation, with the speaker and the speaker's note as they were when it was made.
 pub data Translation { language: Text, source: Text, target: Text, speaker: Text, note: Text }
 
-// Text files often hold an empty target, or just the tags, for a line that nobody has translated.
-fn Translation.is_missing(self, tags: TagList) -> Bool {
-  (unicode.trim(@target).is_empty() and not unicode.trim(@source).is_empty())
-    or (markup.is_blank_but_for_tags(@target, tags) and words.count(@source, tags) > 0)
+fn Translation.is_blank(self) -> Bool {
+  unicode.trim(@target).is_empty() and not unicode.trim(@source).is_empty()
 }
 
 pub fn Translation.has_context_of(self, utterance: Utterance) -> Bool {
@@ -37,8 +34,8 @@ pub data Match {
 pub spec fn Translation.counts_for(self, language: Str, tags: TagList) -> Bool {
   @language == language
     and (unicode.trim(@target) != "" or unicode.trim(@source) == "")
-    and not (grammar.is_blank_but_for_tags(@target, tags.entries, 0)
-      and grammar.word_count(@source, tags.entries) > 0)
+    and (grammar.has_something_to_read(@target, tags.entries)
+      or grammar.word_count(@source, tags.entries) == 0)
 }
 
 // It was made for this very text, speaker and note.
@@ -184,11 +181,23 @@ pub fn Memory.new(earlier: [Translation], languages: [Text], tags: TagList) -> M
     invariant are_all_filed(entries_of_source, earlier[..at], languages, tags)
 
     language = languages.find(translation.language) else continue
-    if translation.is_missing(tags) { continue }
+    if translation.is_blank() { continue }
 
     spec before = entries_of_source
     source = sources.add(translation.source)
     if source == entries_of_source.size { entries_of_source.push([]) }
+    prove every i in 0..at {
+      every j in 0..languages.size {
+        if is_filed(i, j, before) { is_filed(i, j, entries_of_source) }
+      }
+    }
+
+    // Exports often hold a dash, or just the tags, for a line that nobody has translated.
+    if not markup.has_something_to_read(translation.target, tags)
+        and sources.word_counts[source] > 0 {
+      continue
+    }
+
     entries_of_source[source].push(Entry { translation: at, language })
     prove is_filed(at, language, entries_of_source)
     prove every i in 0..at {

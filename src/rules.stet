@@ -194,6 +194,8 @@ pub spec fn are_kept(
   notes: [SpeakerNote],
   tags: TagList,
 ) -> Bool {
+  opaque
+
   lists_every_line(items, lines, tags)
     and holds_just_marked_lines(items, lines)
     and reuses_only_full_matches(items, language, lines, earlier, notes, tags)
@@ -264,6 +266,7 @@ pub proof fn follow_from_plan(
     }
   }
 
+  prove reuses_only_what_can_be_read(items, earlier, tags)
   prove reuses_every_full_match(items, language, lines, earlier, notes, tags)
   prove charges_new_text_once(items, lines)
   prove repeats_only_paid_work(items, lines)

@@ -23,8 +23,8 @@ test "a translation that keeps its source's loose braces is reused, wherever it 
 const fragments: List<Text> = [`{`, `}`, `{n}`, `{}`, `{%s}`, "%d", "%%", "n", ":", " "]
 
 test "no text is reused with one brace more or less" (before: List<u8>, after: List<u8>) {
-  // The full stop keeps the target from being blank.
-  head = "." + before.map(pick => fragments[pick % fragments.size]).join("")
+  // The word keeps the target from being ignored.
+  head = "ja." + before.map(pick => fragments[pick % fragments.size]).join("")
   tail = after.map(pick => fragments[pick % fragments.size]).join("")
   (fewer, more) = (head + tail, head + each(`{`, `}`) + tail)
   expect unchanged(fewer, more).0 == broken

@@ -25,7 +25,7 @@ table Sentence   | letters: Str {
 
 type Speaker = astrid | narrator
 type Language = de | fr
-type Wording = usual | other | with_percentage | without_placeholders | blank | just_tags
+type Wording = usual | other | with_percentage | without_placeholders | blank | just_tags | dash
 
 data Said { letters: Text, speaker: Speaker, is_on_hold: Bool = false }
 data Done { said: Said, language: Language, wording: Wording, has_old_note: Bool }
@@ -58,6 +58,7 @@ fn target_of(done: Done) -> Text {
     :with_percentage => "{spell(done.said.letters)} 10%ig"
     :without_placeholders => "ja"
     :blank => ""
+    :dash => "-"
     :just_tags =>
       done.said.letters.chars.filter(c => c is 'S' | 'E' | 'I' | 'B').map(spell_letter).join(" ")
   }
@@ -113,7 +114,7 @@ fn word_count(said: Said) -> Size { said.letters.bytes.count(letter => letter is
 
 fn is_ignored(done: Done) -> Bool {
   if target_of(done) == "" { return done.said.letters != "" }
-  done.wording == :just_tags and word_count(done.said) > 0
+  done.wording is :just_tags | :dash and word_count(done.said) > 0
 }
 
 fn task_alone(said: Said, history: [Done], language: Language) -> Task {
@@ -131,7 +132,7 @@ fn task_alone(said: Said, history: [Done], language: Language) -> Task {
   if score < 100 { return :revise(NearMatch { translation, score }) }
 
   wording = history[translation].wording
-  lost = if wording is :without_placeholders | :just_tags { said.letters[..] } else { "" }
+  lost = if wording is :without_placeholders | :just_tags | :dash { said.letters[..] } else { "" }
   lacks_placeholder = lost.bytes.any(letter => letter is 'N' | 'M')
   lacks_markup = wording != :just_tags and lost.bytes.any(letter => letter is 'S' | 'E' | 'I')
   if not lacks_placeholder and not lacks_markup and fits and wordings.size == 1 {

@@ -1,5 +1,6 @@
 // Tests that whole quotes ignore a translation that gives the player nothing to read.
 
+import unicode
 import ../workquote
 import ../src/markup { Tag }
 import ../src/memory { Translation }
@@ -43,6 +44,12 @@ test "one word or placeholder is enough, and a source without words needs neithe
   )
   expect unchanged(line, target, tags).0 == :reuse(0)
   expect unchanged("<b>Hej</b>", "<b></b>").0 == :reuse(0)
+}
+
+test "any text without tags or braces counts just if it has a letter or a digit" (drawn: Text) {
+  target = drawn.replace("<", "").replace(`{`, "")
+  is_readable = target.chars.any(c => unicode.is_letter(c) or unicode.is_digit(c))
+  expect (unchanged("Spara spelet", target, tags).0 != :translate) == is_readable
 }
 
 test "the limits are as README.md gives them" {

@@ -182,8 +182,8 @@ fn tokens_of(source: [Part]) -> List<Text> {
 fn expect_agreement(source: [Part], target: [Part]) {
   tokens = tokens_of(source)
 
-  // The full stop keeps the target from being blank.
-  (task, words, _) = unchanged(spell(source), "{spell(target)}.")
+  // The last word keeps the target from being ignored.
+  (task, words, _) = unchanged(spell(source), "{spell(target)}. ja")
   expect task == if is_sound(source, target) { :reuse(0) } else { broken }
   expect words == tokens.count(token => token != `{}`)
 

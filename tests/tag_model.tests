@@ -60,8 +60,8 @@ fn is_intact(source: [Part], target: [Part]) -> Bool {
 }
 
 fn expect_agreement(source: [Part], target: [Part]) {
-  // The full stop keeps the target from being blank.
-  (line, translated) = (spell(source), "{spell(target)}.")
+  // The last word keeps the target from being ignored.
+  (line, translated) = (spell(source), "{spell(target)}. ja")
 
   // Placeholders are checked just as they are with no tags listed.
   expected: Task = if unchanged(line, translated).0 == broken {
@@ -97,7 +97,7 @@ test "any text is counted and scored as the model reads it" (parts: List<Part>) 
 test "every translation of up to three parts is ignored just if the model sees nothing in it" {
   var target = List<Part>()
   for _ in 0..each(0..4) { target.push(each(Part.all)) }
-  is_empty = target.all(part => part.shape != "" or part is :new_row | :space)
+  is_empty = target.all(part => part.shape != "" or part.plain.is_blank())
   expect (unchanged("guld", spell(target), tags).0 == :translate) == is_empty
 }
 

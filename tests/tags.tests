@@ -180,11 +180,12 @@ test "nothing but tags is a translation if its source has no words" {
   expect unchanged("<sprite=1>", " ", tags) == (:translate, 0, 0)
 }
 
-test "a translation counts if it has anything but listed tags and whitespace" {
+test "a translation counts just if it has a word or a placeholder outside its listed tags" {
   expect unchanged(`Hej {name}`, `{name}`, tags) == (:reuse(0), 1, 0)
   expect unchanged("<b>Hej</b>", "<b></b>") == (:reuse(0), 3, 0)
-  for target in ["<b>…</b>", "<b></b>!", "<b><lacht></b>", "<b>\u{200b}</b>"] {
-    expect bold_hej([hallo(target)]) == (:reuse(0), 0)
+  expect bold_hej([hallo("<b><lacht></b>")]) == (:reuse(0), 0)
+  for target in ["<b>…</b>", "<b></b>!", "<b>\u{200b}</b>"] {
+    expect bold_hej([hallo(target)]) == (:translate, 1.45)
   }
 }
 
