@@ -99,6 +99,21 @@ expect_quote() {
   diff "$sample/$1" dist/test/quote.txt
 }
 
+# Expects a refusal that names the last row, once one file of the sample has lost its last bytes.
+expect_cut_short() {
+  damage "$1" ''
+  head -c "$(($(wc -c < "$sample/$1") - $2))" "$sample/$1" > "dist/test/damaged/$1"
+  expect_message "dist/test/damaged/$1:$3: $no_newline"
+}
+
+no_newline="the newline is missing after the last row, so the table may be cut short"
+expect_cut_short rates.tsv 4 3
+expect_cut_short translations.tsv 4 6
+expect_cut_short lines.tsv 1 8
+expect_cut_short translations.tsv 1 6
+expect_cut_short notes.tsv 1 3
+expect_cut_short rates.tsv 1 3
+
 # Adds the column hold, with no in every row, as a sed command.
 add_hold="1s/\$/${tab}hold/; 1!s/\$/${tab}no/"
 
@@ -141,6 +156,7 @@ for name in '<b>' färg ''; do
   expect_refusal tags.tsv "2s/^b/$name/" \
     "tag 1 needs a name of ASCII letters, digits, hyphens or underscores"
 done
+expect_cut_short tags.tsv 1 5
 expect_refusal tags.tsv 1d "$tags:1: expected the headings name, kind"
 expect_refusal tags.tsv d "$tags:1: expected the headings name, kind"
 
