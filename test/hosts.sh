@@ -160,6 +160,23 @@ expect_cut_short tags.tsv 1 5
 expect_refusal tags.tsv 1d "$tags:1: expected the headings name, kind"
 expect_refusal tags.tsv d "$tags:1: expected the headings name, kind"
 
+# A cut is seen anywhere but between two rows: in the headings, within a letter, in a blank row and
+# between CR and LF.
+for file in lines.tsv translations.tsv notes.tsv rates.tsv tags.tsv; do
+  damage "$file" "s/\$/$cr/; 1s/^/$byte_order_mark/; 2{p; s/.*/$cr/;}"
+  mv "dist/test/damaged/$file" dist/test/whole.tsv
+  size=0 row=1
+  for byte in $(od -An -v -tx1 dist/test/whole.tsv); do
+    size=$((size + 1))
+    if [ "$byte" = 0a ]; then
+      row=$((row + 1))
+    else
+      head -c "$size" dist/test/whole.tsv > "dist/test/damaged/$file"
+      expect_message "dist/test/damaged/$file:$row: $no_newline"
+    fi
+  done
+done
+
 # With just the headings, or without the table, markup is ordinary text.
 damage tags.tsv '2,$d'
 expect_quote expected_without_tags.txt
