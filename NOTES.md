@@ -67,3 +67,4 @@ None.
 - Lines are only graded against earlier translations, so two new lines that are nearly the same are
   both new.
 - Each band's amount is rounded once, half up, to a hundredth of whatever the currency is.
+- A table with no bytes at all has no last row to name, so the caller refuses it for its headings.

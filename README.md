@@ -36,6 +36,10 @@ Your own files need the same headings as the sample's, in the same order, though
 If one is repeated, the caller names it and the first row that repeats it, prints no quote and exits
 with 1.
 
+Every table must end with a newline, even if it has only headings. If it doesn't, it may have been
+cut short, so the caller names the table and its last row, says that the newline is missing, prints
+no quote and exits with 1. A cut exactly between two rows can't be seen.
+
 ## Call it
 
 Build your program as quote_update is built above.

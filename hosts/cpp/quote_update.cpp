@@ -36,6 +36,21 @@ void check_headings(const std::string& path, std::string line, const Row& headin
   throw std::runtime_error(path + ":1: expected the headings " + names);
 }
 
+// Returns false at the end of the table. What's left of a row that's been cut can look sound, as
+// the rate 1 does for 1.45, so a row only counts with its newline.
+bool read_row(std::istream& file, const std::string& path, int number, std::string& line) {
+  if (!std::getline(file, line)) {
+    if (!file.eof()) throw std::runtime_error("can't read " + path);
+    return false;
+  }
+  if (file.eof()) {
+    throw std::runtime_error(path + ":" + std::to_string(number) +
+                             ": the newline is missing after the last row, so the table may be "
+                             "cut short");
+  }
+  return true;
+}
+
 // Returns what's wrong with a row, which is empty if nothing is.
 using RowCheck = std::function<std::string(const Row&)>;
 
@@ -44,14 +59,14 @@ std::vector<Row> read_table(const std::string& path, Row headings, RowCheck chec
                             const Row& optional = {}) {
   std::ifstream file(path);
   std::string line;
-  if (!std::getline(file, line) && !file.eof()) throw std::runtime_error("can't read " + path);
+  read_row(file, path, 1, line);
   if (split_row(line).size() == headings.size() + optional.size()) {
     headings.insert(headings.end(), optional.begin(), optional.end());
   }
   check_headings(path, line, headings);
 
   std::vector<Row> rows;
-  for (int number = 2; std::getline(file, line); number++) {
+  for (int number = 2; read_row(file, path, number, line); number++) {
     const Row row = split_row(line);
     if (row == Row{""}) continue;
     if (row.size() != headings.size()) {
@@ -63,7 +78,6 @@ std::vector<Row> read_table(const std::string& path, Row headings, RowCheck chec
     }
     rows.push_back(row);
   }
-  if (!file.eof()) throw std::runtime_error("can't read " + path);
   return rows;
 }
 
