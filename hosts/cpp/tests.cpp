@@ -205,6 +205,57 @@ void lines_from_one_template_are_quoted() {
   assert(timed_quote("look-alike", update)[0].charges[workquote_Band_near_75].lines == 3'000);
 }
 
+const Rates studio_rates = {0, 1500, 4000, 5000, 9000, 1'1000, 1'4500};
+
+// Returns the processor time, and adds the quotes to `quotes`.
+double seconds_to_quote(const Update& update, std::vector<Quote>& quotes) {
+  const std::clock_t start = std::clock();
+  for (Quote& made : quote(update)) quotes.push_back(std::move(made));
+  return double(std::clock() - start) / CLOCKS_PER_SEC;
+}
+
+// Holds one call to the time and the totals of two: one for twelve languages, and one for the rest.
+std::vector<Quote> quote_with_added_languages(Update update) {
+  std::vector<Quote> together, apart;
+  const std::vector<RateCard> cards = update.cards;
+  const double seconds_together = seconds_to_quote(update, together);
+  update.cards.assign(cards.begin(), cards.begin() + 12);
+  double seconds_apart = seconds_to_quote(update, apart);
+  update.cards.assign(cards.begin() + 12, cards.end());
+  seconds_apart += seconds_to_quote(update, apart);
+
+  std::cout << "added languages: " << seconds_together << " s together, " << seconds_apart
+            << " s apart" << std::endl;
+  assert(seconds_together < 3 * seconds_apart);
+  for (size_t at = 0; at < cards.size(); at++) assert(together[at].total == apart[at].total);
+  return together;
+}
+
+std::string item_description(int at) {
+  return "Sak" + std::to_string(at) + " är ett sällsynt föremål som du kan sälja hos smeden för " +
+         std::to_string(at % 500) + " mynt.";
+}
+
+void translate(Update& update, const Line& line, int card, const char* target = "done") {
+  update.earlier.push_back({update.cards[card].language, line.text, target, line.speaker, ""});
+}
+
+void a_thirteenth_language_is_added() {
+  Update update = translated_game(20'000, item_description);
+  for (RateCard& card : update.cards) card.per_word = studio_rates;
+
+  auto quotes = quote_with_added_languages(update);
+  for (int i = 0; i < 12; i++) assert(quotes[i].charges[workquote_Band_reused].lines == 20'000);
+  assert(quotes[12].charges[workquote_Band_new_text].words == 280'000);
+  assert(quotes[12].total == 406'000'00);
+
+  for (int at = 0; at < 10; at++) translate(update, update.lines[at], 12);
+  quotes = quote_with_added_languages(update);
+  assert(quotes[12].charges[workquote_Band_reused].lines == 10);
+  assert(quotes[12].charges[workquote_Band_near_85].words == 279'860);
+  assert(quotes[12].total == 251'874'00);
+}
+
 void a_very_long_line_is_quoted() {
   std::string credits;
   for (int i = 0; i < 10'000; i++) credits += " namn" + std::to_string(i);
@@ -272,6 +323,7 @@ int main() {
   a_large_game_is_quoted();
   paragraphs_take_little_longer_than_sentences();
   lines_from_one_template_are_quoted();
+  a_thirteenth_language_is_added();
   a_very_long_line_is_quoted();
   a_large_game_with_tags_is_quoted();
   tags_in_one_line_take_little_longer_than_in_many();
