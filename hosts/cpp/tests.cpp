@@ -1,5 +1,6 @@
 // Tests the built library, as a C++ program sees it.
 #undef NDEBUG
+#include <algorithm>
 #include <cassert>
 #include <chrono>
 #include <cmath>
@@ -256,6 +257,31 @@ void a_thirteenth_language_is_added() {
   assert(quotes[12].total == 251'874'00);
 }
 
+// Each added language has a few of the lines, wherever they stand. It may also have a dash for the
+// others, and many texts of its own, which have some of their words and are in other languages too.
+void added_languages_take_no_longer_together_whatever_they_have() {
+  std::mt19937 random(1);
+  for (int kind = 0; kind < 8; kind++) {
+    const bool is_one_of_several = kind & 1, has_dashes = kind & 2, has_other_texts = kind & 4;
+    Update update = translated_game(4'000, item_description);
+    if (is_one_of_several) update.cards.push_back({"l13", "SEK", rates});
+
+    for (size_t card = 12; card < update.cards.size(); card++) {
+      for (const Line& line : update.lines) {
+        if (random() % 500 == 0) translate(update, line, card);
+        else if (has_dashes) translate(update, line, card, "-");
+        if (!has_other_texts) continue;
+
+        const Line other = {"Vapen" + std::to_string(random()) + " är ett svärd som du kan ta", ""};
+        translate(update, other, card);
+        for (int i = 0; i < 3; i++) translate(update, other, random() % 12);
+      }
+    }
+    std::shuffle(update.earlier.begin(), update.earlier.end(), random);
+    quote_with_added_languages(update);
+  }
+}
+
 void a_very_long_line_is_quoted() {
   std::string credits;
   for (int i = 0; i < 10'000; i++) credits += " namn" + std::to_string(i);
@@ -324,6 +350,7 @@ int main() {
   paragraphs_take_little_longer_than_sentences();
   lines_from_one_template_are_quoted();
   a_thirteenth_language_is_added();
+  added_languages_take_no_longer_together_whatever_they_have();
   a_very_long_line_is_quoted();
   a_large_game_with_tags_is_quoted();
   tags_in_one_line_take_little_longer_than_in_many();
