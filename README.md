@@ -356,3 +356,6 @@ In the tests, 50,000 lines with 600,000 earlier translations are quoted for 13 l
 a second and 350 MB. The slowest kind of input has every line near every earlier one, and its time
 grows with the square of their number and of their length. 3,000 such lines take under a second at
 5 words each, and up to half a minute at 40.
+
+A line is only compared with the texts of the languages that lack it. So a call with a language
+that's just been added takes about as long as quoting that language and the others apart.

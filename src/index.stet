@@ -1,5 +1,6 @@
 // Finds the texts that are near a given one, without comparing it with them all.
 
+import ./coverage { Coverage }
 import ./grammar
 import ./likeness
 import ./markup { TagList }
@@ -32,6 +33,13 @@ pub type Index {
       and stand_for(@tokens_of_text[id], words.tokens(text, @tags), @token_ids)
   }
   claim every id, tokens in @tokens_of_text { is_listed(id, tokens, @texts_with_token) }
+  claim are_below(@texts.size, @texts_with_token)
+
+spec fn are_below(count: Int, texts_with_token: [List<TextId>]) -> Bool {
+  every ids in texts_with_token {
+    every id in ids { id < count }
+  }
+}
 
 // No two tokens share an id, and the next id is free.
 spec fn are_numbered(token_ids: Map<Token, TokenId>) -> Bool {
@@ -73,8 +81,9 @@ pub fn Index.add(edit self, text: Str) -> TextId {
   for at, token in spelled {
     invariant @texts_with_token.size == @token_ids.size and are_numbered(@token_ids)
     invariant every other, ids in @tokens_of_text { is_listed(other, ids, @texts_with_token) }
+    invariant every key, known in old @token_ids { @token_ids.get(key) == known }
     invariant stand_for(tokens, spelled[..at], @token_ids)
-    invariant is_listed(id, tokens, @texts_with_token)
+    invariant is_listed(id, tokens, @texts_with_token) and are_below(id + 1, @texts_with_token)
 
     unused_id = @token_ids.size
     token_id = @token_ids.get_or_insert(token, unused_id)
@@ -98,10 +107,27 @@ pub fn Index.find(self, text: Str) -> TextId? {
   @text_ids.get(text)
 }
 
-// Returns all the other texts that are near this one, in no particular order.
-pub fn Index.near(self, text: Str) -> List<Hit> {
+// Readies the index for `near`, once all of its texts have been added.
+pub fn Index.sort(edit self, coverage: Coverage) {
+  proved require coverage.languages_of_text.size == @texts.size
+  claim @is_sorted(coverage)
+  claim @texts == old @texts and identical(@tags, old @tags)
+
+  for edit ids in @texts_with_token { coverage.sort(edit ids) }
+}
+
+pub spec fn Index.is_sorted(self, coverage: Coverage) -> Bool {
+  every ids in @texts_with_token { coverage.is_sorted(ids) }
+}
+
+// Returns all the other texts that are near this one and have a wanted language, in no particular
+// order.
+pub fn Index.near(self, text: Str, coverage: Coverage, is_wanted: [Bool]) -> List<Hit> {
+  proved require @is_sorted(coverage)
   claim every hit in result { @is_graded(hit, text) }
-  claim every id in 0..@texts.size { @is_covered(id, text, result) }
+  claim every id in 0..@texts.size {
+    if coverage.serves(id, is_wanted) { @is_covered(id, text, result) }
+  }
 
   // Words that no text has can share an id, since they're only compared with words that one has.
   spelled = words.tokens(text, @tags)
@@ -123,11 +149,13 @@ pub fn Index.near(self, text: Str) -> List<Hit> {
   by_rarity = tokens.sorted_by(token => @texts_with(token).size)
   rarest = by_rarity.first_items(similarity.max_edits(tokens.size) + 1)
   for done, token in rarest {
-    invariant @has_graded(is_seen, text, hits) and @has_seen_all_with(rarest[..done], is_seen)
+    invariant @has_graded(is_seen, text, hits)
+    invariant @has_seen_all_with(rarest[..done], is_seen, coverage, is_wanted)
 
-    candidates = @texts_with(token)
+    candidates = coverage.wanted_among(@texts_with(token), is_wanted)
     for tried, candidate in candidates {
-      invariant @has_graded(is_seen, text, hits) and @has_seen_all_with(rarest[..done], is_seen)
+      invariant @has_graded(is_seen, text, hits)
+      invariant @has_seen_all_with(rarest[..done], is_seen, coverage, is_wanted)
       invariant every id in candidates[..tried] { id < is_seen.size and is_seen[id] }
 
       if replace(edit is_seen[candidate], true) { continue }
@@ -138,7 +166,9 @@ pub fn Index.near(self, text: Str) -> List<Hit> {
   }
 
   prove every id in 0..@texts.size {
-    is_seen[id] or likeness.percent(tokens, @tokens_of_text[id]) < 75
+    is_seen[id]
+      or not coverage.serves(id, is_wanted)
+      or likeness.percent(tokens, @tokens_of_text[id]) < 75
   } by {
     likeness.near_lines_share_a_token(tokens, @tokens_of_text[id], by_rarity, rarest.size)
   }
@@ -187,9 +217,17 @@ spec fn Index.has_graded(self, is_seen: [Bool], text: Str, hits: [Hit]) -> Bool 
     }
 }
 
-spec fn Index.has_seen_all_with(self, tokens: [TokenId], is_seen: [Bool]) -> Bool {
+spec fn Index.has_seen_all_with(
+  self,
+  tokens: [TokenId],
+  is_seen: [Bool],
+  coverage: Coverage,
+  is_wanted: [Bool],
+) -> Bool {
   every id, ids in @tokens_of_text {
-    is_seen.get(id) == true or every token in tokens { not ids.has(token) }
+    is_seen.get(id) == true
+      or not coverage.serves(id, is_wanted)
+      or every token in tokens { not ids.has(token) }
   }
 }
 

@@ -4,22 +4,35 @@ fn index_of(texts: [Text]) -> Index {
   index
 }
 
+// Searches as if every text were in the one language that's wanted.
+fn Index.near_any(self, text: Str) -> List<Hit> {
+  @near(text, Coverage(List.filled(@tokens_of_text.size, [0])), [true])
+}
+
 test "a text keeps its id, and isn't near itself" {
   var index = index_of(["Hej", "Hej!"])
   expect index.add("Hej") == 0 and index.find("Hej!") == 1 and index.find("hej") is none
-  expect index.near("Hej") == [Hit { text: 1, score: 99 }]
+  expect index.near_any("Hej") == [Hit { text: 1, score: 99 }]
 }
 
 test "a near text is found although the rarest word is the one that changed" {
   index = index_of(["Öppna den röda dörren", "Stäng den gröna grinden"])
-  expect index.near("Öppna den blå dörren") == [Hit { text: 0, score: 75 }]
-  expect index.near("Öppna en blå dörr").is_empty() and index.near("…").is_empty()
+  expect index.near_any("Öppna den blå dörren") == [Hit { text: 0, score: 75 }]
+  expect index.near_any("Öppna en blå dörr").is_empty() and index.near_any("…").is_empty()
 }
 
 test "a placeholder matches another placeholder, and never a word" {
   index = index_of([`Du har {guld} kvar`])
-  expect index.near("Du har %d kvar") == [Hit { text: 0, score: 99 }]
-  expect index.near("Du har guld kvar") == [Hit { text: 0, score: 75 }]
+  expect index.near_any("Du har %d kvar") == [Hit { text: 0, score: 99 }]
+  expect index.near_any("Du har guld kvar") == [Hit { text: 0, score: 75 }]
+}
+
+test "a near text is passed over if it has no language that's wanted" {
+  var index = index_of(["Hej!", "Hej?", "Hej.", "Hej…"])
+  coverage = Coverage([[0], [0, 1], [0], []])
+  index.sort(coverage)
+  expect index.near("Hej", coverage, [false, true]).map(hit => hit.text) == [1]
+  expect index.near("Hej", coverage, [true, false]).map(hit => hit.text).sorted() == [0, 1, 2]
 }
 
 // Each number's digits in base 3 make a different short line.
@@ -41,5 +54,5 @@ test "the index finds what comparing with every text does" (numbers: List<u16>, 
     if number != query { expected.push(Hit { text, score }) }
   }
 
-  expect index_of(known.map(spell)).near(spell(query)).sorted_by(hit => hit.text) == expected
+  expect index_of(known.map(spell)).near_any(spell(query)).sorted_by(hit => hit.text) == expected
 }

@@ -3,6 +3,7 @@
 part proofs/memory
 
 import unicode
+import ./coverage { Coverage }
 import ./grammar
 import ./index { Index, TextId }
 import ./likeness
@@ -119,7 +120,10 @@ pub type Memory {
   pub readonly languages: [Text],
   sources: Index,
   entries_of_source: List<List<Entry>>,
+  coverage: Coverage,
 }
+  claim @sources.is_sorted(@coverage)
+  claim are_covered(@entries_of_source, @coverage.languages_of_text)
   claim are_filed_rightly(@entries_of_source, @sources.texts, @earlier, @languages, @sources.tags)
   claim are_all_filed(@entries_of_source, @earlier, @languages, @sources.tags)
 
@@ -160,6 +164,13 @@ spec fn is_filed(translation: Int, language: Int, entries_of_source: [List<Entry
       entry.translation == translation and entry.language == language
     }
   }
+}
+
+spec fn are_covered(entries_of_source: [List<Entry>], languages_of_source: [List<Size>]) -> Bool {
+  languages_of_source.size == entries_of_source.size
+    and every source, entries in entries_of_source {
+      every entry in entries { languages_of_source[source].has(entry.language) }
+    }
 }
 
 pub spec fn Memory.tags(self) -> TagList { @sources.tags }
@@ -207,7 +218,19 @@ pub fn Memory.new(earlier: [Translation], languages: [Text], tags: TagList) -> M
     }
   }
 
-  Memory { earlier, languages, sources, entries_of_source }
+  coverage = Coverage(entries_of_source.map(entries => languages_of(entries)))
+  sources.sort(coverage)
+  Memory { earlier, languages, sources, entries_of_source, coverage }
+}
+
+// Each language comes once and in order, so that the same languages always make the same list.
+fn languages_of(entries: [Entry]) -> List<Size> {
+  claim every entry in entries { result.has(entry.language) }
+
+  var languages = entries.map(entry => entry.language)
+  languages.sort()
+  languages.dedup()
+  languages
 }
 
 // Returns the closest match in each language, or none where nothing is near.
@@ -228,7 +251,8 @@ pub fn Memory.closest(self, utterance: Utterance) -> List<Match?> {
   spec exact = best
   prove @are_exact_matches(exact, utterance)
   if best.any(found => found is none) {
-    hits = @sources.near(utterance.text)
+    is_wanted = best.map(found => found is none)
+    hits = @sources.near(utterance.text, @coverage, is_wanted)
     for done, hit in hits {
       invariant @are_graded(best, utterance)
       invariant every at, found in best {
@@ -241,9 +265,14 @@ pub fn Memory.closest(self, utterance: Utterance) -> List<Match?> {
     }
 
     prove every source, text in @sources.texts {
-      if 75 <= likeness.score(utterance.text, text, @tags()) <= 99 {
+      if 75 <= likeness.score(utterance.text, text, @tags()) <= 99
+          and @coverage.serves(source, is_wanted) {
         @was_offered(source, best, utterance)
       }
+    }
+
+    prove every at, found in exact {
+      if found is none { @were_near_offered(at, best, utterance) }
     }
   }
 

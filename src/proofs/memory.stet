@@ -46,6 +46,16 @@ spec fn Memory.was_offered(self, source: Int, matches: [Match?], line: Utterance
     and every entry in @entries_of_source[source] { @is_matched(entry, matches, line) }
 }
 
+// Each near source text that has a translation in this language was offered.
+spec fn Memory.were_near_offered(self, language: Int, matches: [Match?], line: Utterance) -> Bool {
+  every source, text in @sources.texts {
+    if 75 <= likeness.score(line.text, text, @tags()) <= 99
+        and @coverage.languages_of_text[source].has(language) {
+      @was_offered(source, matches, line)
+    }
+  }
+}
+
 // The matches are as they were, except for marking those that one of these entries disputes.
 spec fn Memory.are_marked(
   self,
@@ -130,12 +140,7 @@ proof fn near_match_is_best(known: Memory, matches: [Match?], language: Int, lin
   require known.are_graded(matches, line) and 0 <= language < matches.size
   require known.lacks_text(known.languages[language], line)
     and matches[language]?.is_disputed != true
-  require every source, text in known.sources.texts {
-    if 75 <= likeness.score(line.text, text, known.tags()) <= 99 {
-      known.was_offered(source, matches, line)
-    }
-  }
-
+  require known.were_near_offered(language, matches, line)
   claim is_best_match(
     matches[language],
     line,
