@@ -282,6 +282,39 @@ void added_languages_take_no_longer_together_whatever_they_have() {
   }
 }
 
+// Returns the processor time for unrelated texts, of words that are drawn from this many. Each text
+// has had a word added since it was translated.
+double seconds_for_texts(int count, int words, int vocabulary) {
+  std::mt19937 random(1);
+  Update update;
+  update.cards = {{"de", "SEK", studio_rates}};
+  for (int at = 0; at < count; at++) {
+    Line line;
+    for (int i = 0; i < words; i++) {
+      line.text += " ord" + std::to_string(int(std::pow(vocabulary, random() / 0x1p32)));
+    }
+    translate(update, line, 0);
+    update.lines.push_back({line.text + " igen", ""});
+  }
+
+  std::vector<Quote> quotes;
+  const double seconds = seconds_to_quote(update, quotes);
+  std::cout << count << " texts of " << words << " words: " << seconds << " s" << std::endl;
+
+  for (int at = 0; at < count; at++) {
+    const workquote_Task& task = quotes[0].work[at].task;
+    assert(task.kind == workquote_Task_revise);
+    assert(int(task.revise.translation) == at && task.revise.score == 99);
+  }
+  assert(quotes[0].total == count * (words + 1) * 50);
+  return seconds;
+}
+
+void books_take_little_longer_than_chapters() {
+  const double limit = 10 * seconds_for_texts(150, 2'000, 5'000);
+  assert(seconds_for_texts(60, 5'000, 5'000) < limit);
+}
+
 void a_very_long_line_is_quoted() {
   std::string credits;
   for (int i = 0; i < 10'000; i++) credits += " namn" + std::to_string(i);
@@ -351,6 +384,7 @@ int main() {
   lines_from_one_template_are_quoted();
   a_thirteenth_language_is_added();
   added_languages_take_no_longer_together_whatever_they_have();
+  books_take_little_longer_than_chapters();
   a_very_long_line_is_quoted();
   a_large_game_with_tags_is_quoted();
   tags_in_one_line_take_little_longer_than_in_many();
