@@ -315,6 +315,16 @@ void books_take_little_longer_than_chapters() {
   assert(seconds_for_texts(60, 5'000, 5'000) < limit);
 }
 
+// The longer the texts and the smaller their vocabulary, the more of their words they all share.
+void unrelated_texts_take_little_longer_than_reading_them() {
+  for (int vocabulary : {100, 1'000, 20'000}) {
+    const double limit = 15 * seconds_for_texts(1, 120'000, vocabulary);
+    for (int count : {120, 30, 8, 2}) {
+      assert(seconds_for_texts(count, 120'000 / count, vocabulary) < limit);
+    }
+  }
+}
+
 void a_very_long_line_is_quoted() {
   std::string credits;
   for (int i = 0; i < 10'000; i++) credits += " namn" + std::to_string(i);
@@ -385,6 +395,7 @@ int main() {
   a_thirteenth_language_is_added();
   added_languages_take_no_longer_together_whatever_they_have();
   books_take_little_longer_than_chapters();
+  unrelated_texts_take_little_longer_than_reading_them();
   a_very_long_line_is_quoted();
   a_large_game_with_tags_is_quoted();
   tags_in_one_line_take_little_longer_than_in_many();
