@@ -352,10 +352,23 @@ Three slow models in tests/ check whole quotes without those definitions. One dr
 sentences that are a few edits apart, with some on hold, one draws texts with percent signs and
 braces, and one draws texts with tags.
 
-In the tests, 50,000 lines with 600,000 earlier translations are quoted for 13 languages in about
-a second and 350 MB. The slowest kind of input has every line near every earlier one, and its time
-grows with the square of their number and of their length. 3,000 such lines take under a second at
-5 words each, and up to half a minute at 40.
+## Speed
+
+In the tests, 50,000 lines with 600,000 earlier translations are quoted for 13 languages in a
+second or two and 350 MB. 60 unrelated books of 5,000 words, each edited in one place, take about a
+second.
 
 A line is only compared with the texts of the languages that lack it. So a call with a language
 that's just been added takes about as long as quoting that language and the others apart.
+
+These kinds of update are still slow. Their time grows with the square of the numbers given.
+- **Many look-alike lines that need work,** in a language that has translations of many like them.
+  3,000 that are all near each other take a second or two at 5 words each, and half a minute at 40.
+  Putting them on hold saves no time.
+- **One line that thousands of speakers say,** with a translation for each. 10,000 take half a
+  minute in 12 languages.
+- **A long text that's edited in places far apart,** since all that's between them is compared word
+  by word. That takes a tenth of a second for 5,000 words, and 6 s for 50,000.
+- **Long texts that share half of their phrases or more,** or that are made of just a few dozen
+  words. Each pair can take as long as such an edited text.
+- **Hundreds of edited or new books,** even if they're unrelated. 300 of 5,000 words take 20 s.

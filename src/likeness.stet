@@ -128,3 +128,47 @@ pub proof fn near_lines_share_a_token<T: Exact + Equal>(a: [T], b: [T], ordered:
     a.size > 0 and 4 * a.count(token => b.has(token)) >= 3 * a.size
   }
 }
+
+// It takes at least this many edits to turn `a` into `b`, or into any beginning of it.
+pub spec fn needs_edits<T: Exact + Equal>(a: [T], b: [T], edits: Int) -> Bool {
+  every end in 0..b.size + 1 { distance(a, b[..end]) >= edits }
+}
+
+// If the part before `start` uses up all of the edits, `b` has to end with the rest as it is.
+pub proof fn rest_is_kept_or_edited<T: Exact + Equal>(a: [T], b: [T], start: Int, edits: Int) {
+  require 0 <= start <= a.size and needs_edits(a[..start], b, edits)
+  decreases a.size + b.size
+  claim distance(a, b) >= edits
+  claim if distance(a, b) == edits {
+    a.size - start <= b.size and every at in start..a.size { a[at] == b[at + b.size - a.size] }
+  }
+
+  if start == a.size {
+    prove distance(a[..start], b[..b.size]) >= edits
+  } else if b.size == 0 {
+    prove distance(a[..start], b[..0]) >= edits
+  } else {
+    (i, j) = (a.size - 1, b.size - 1)
+    rest_is_kept_or_edited(a[..i], b, start, edits)
+    rest_is_kept_or_edited(a, b[..j], start, edits)
+    rest_is_kept_or_edited(a[..i], b[..j], start, edits)
+  }
+}
+
+// The phrase is a[from..].
+pub proof fn missing_phrase_needs_an_edit<T: Exact + Equal>(
+  a: [T],
+  b: [T],
+  start: Int,
+  from: Int,
+  edits: Int,
+) {
+  require 0 <= start <= from < a.size and needs_edits(a[..start], b, edits)
+  require every end in a.size - from..b.size + 1 { b[end - (a.size - from)..end] != a[from..] }
+  claim needs_edits(a, b, edits + 1)
+
+  prove every end in 0..b.size + 1 { distance(a, b[..end]) > edits } by {
+    rest_is_kept_or_edited(a, b[..end], start, edits)
+    prove if distance(a, b[..end]) == edits { b[end - (a.size - from)..end] == a[from..] }
+  }
+}

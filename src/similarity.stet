@@ -1,6 +1,7 @@
 // Grades how alike two lines are, word by word.
 
 import ./likeness
+import ./phrases
 
 // Stands for a word or a placeholder. Equal tokens have equal ids.
 pub type TokenId = Size
@@ -22,12 +23,18 @@ pub fn grade(a: [TokenId], b: [TokenId]) -> Score? {
 
   longer = max(a.size, b.size)
   if longer == 0 or (a.size - b.size).abs() > max_edits(longer) { return none }
-  Score.of(min(100 * (longer - edit_distance(a, b)) / longer, 99))
+  edits = try edit_distance(a, b, max_edits(longer))
+  Score.of(min(100 * (longer - edits) / longer, 99))
 }
 
-// Counts the tokens that have to be added, removed or replaced to turn `a` into `b`.
-fn edit_distance(a: [TokenId], b: [TokenId]) -> Int {
-  claim result == likeness.distance(a, b)
+// From this many tokens on, comparing phrases takes next to no time beside `levenshtein`.
+const long_text = 200
+
+// Counts the tokens that have to be added, removed or replaced to turn `a` into `b`. It may give up
+// if that's more than `limit`.
+fn edit_distance(a: [TokenId], b: [TokenId], limit: Int) -> Int? {
+  claim if result is some(edits) { edits == likeness.distance(a, b) }
+  claim if result is none { likeness.distance(a, b) > limit }
 
   // Most edits leave the start and the end of a line alone, so those are skipped.
   shorter = min(a.size, b.size)
@@ -37,7 +44,12 @@ fn edit_distance(a: [TokenId], b: [TokenId]) -> Int {
 
   proof likeness.same_end_is_free(a, b, tail)
   proof likeness.same_start_is_free(a[..a.size - tail], b[..b.size - tail], head)
-  levenshtein(a[head..a.size - tail], b[head..b.size - tail])
+  (a_rest, b_rest) = (a[head..a.size - tail], b[head..b.size - tail])
+  if shorter - head - tail >= long_text and phrases.least_edits(a_rest, b_rest) > limit {
+    return none
+  }
+
+  levenshtein(a_rest, b_rest)
 }
 
 fn levenshtein(a: [TokenId], b: [TokenId]) -> Int {

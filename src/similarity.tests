@@ -17,5 +17,15 @@ fn distance_by_definition(a: [TokenId], b: [TokenId]) -> Int {
 test "the edit distance is the fewest edits" (left: List<u8>, right: List<u8>) {
   a = left.first_items(6).map(pick => TokenId(pick % 3))
   b = right.first_items(6).map(pick => TokenId(pick % 3))
-  expect edit_distance(a, b) == distance_by_definition(a, b)
+  expect edit_distance(a, b, 6) == distance_by_definition(a, b)
+}
+
+test "long texts are near up to the last edit that's allowed, however the edits are spread" {
+  text = List.filled_by(400, at => TokenId(at))
+  (edits, gap) = (each(100, 101), each(1, 2, 3))
+  var changed = copy text
+  changed[399] = 400
+  for done in 0..edits - 1 { changed[done * gap] = 400 }
+  expect grade(text, changed) == if edits == 100 { some(75) } else { none }
+  expect grade(changed, text) == grade(text, changed)
 }

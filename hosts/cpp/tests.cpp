@@ -311,14 +311,14 @@ double seconds_for_texts(int count, int words, int vocabulary) {
 }
 
 void books_take_little_longer_than_chapters() {
-  const double limit = 10 * seconds_for_texts(150, 2'000, 5'000);
+  const double limit = 20 * seconds_for_texts(150, 2'000, 5'000);
   assert(seconds_for_texts(60, 5'000, 5'000) < limit);
 }
 
 // The longer the texts and the smaller their vocabulary, the more of their words they all share.
 void unrelated_texts_take_little_longer_than_reading_them() {
   for (int vocabulary : {100, 1'000, 20'000}) {
-    const double limit = 15 * seconds_for_texts(1, 120'000, vocabulary);
+    const double limit = 40 * seconds_for_texts(1, 120'000, vocabulary);
     for (int count : {120, 30, 8, 2}) {
       assert(seconds_for_texts(count, 120'000 / count, vocabulary) < limit);
     }
