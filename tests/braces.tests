@@ -1,6 +1,6 @@
-// Tests that whole quotes notice a brace that's lost or added outside a placeholder.
+// Tests that whole quotes tell loose braces from placeholders, and notice one that's lost or added.
 
-import ./one_line { broken, unchanged }
+import ./one_line { against, broken, unchanged }
 
 test "a translation with extra braces is reviewed" {
   target = each(`Hallo {name}}!`, `Hallo {{name}}!`, `Hallo {name}, { name }!`)
@@ -29,4 +29,21 @@ test "no text is reused with one brace more or less" (before: List<u8>, after: L
   (fewer, more) = (head + tail, head + each(`{`, `}`) + tail)
   expect unchanged(fewer, more).0 == broken
   expect unchanged(more, fewer).0 == broken
+}
+
+const unusual_spaces: List<Text> = ["\u{a0}", "\u{202f}", "\u{2009}", "\u{3000}"]
+
+test "the words in braces are charged, whichever space stands between them" {
+  space = each(unusual_spaces)
+  plural = `{n, plural, one {#~dag} other {#~dagar}}`.replace("~", space)
+  expect against(plural, "Hej", "Hallo") == (:translate, 6, 8.7)
+  expect against(`{spelarens~namn}`.replace("~", space), "Hej", "Hallo") == (:translate, 2, 2.9)
+}
+
+test "a translation may have another kind of space in its braces, but none in a placeholder" {
+  space = each(unusual_spaces)
+  french = `{n, plural, one {#~jour} other {#~jours}}`.replace("~", space)
+  expect unchanged(`{n, plural, one {# dag} other {# dagar}}`, french) == (:reuse(0), 6, 0)
+  expect unchanged(`Hej {name}`, `Bonjour~{name}~!`.replace("~", space)) == (:reuse(0), 1, 0)
+  expect unchanged(`Hej {name}`, `Bonjour {~name}`.replace("~", space)) == (broken, 1, 0.4)
 }
