@@ -11,10 +11,12 @@ pub spec fn is_in_braces(text: [u8], start: Int, end: Int) -> Bool {
   0 <= start < end - 1 < text.size
     and text[start] == '{'
     and text[end - 1] == '}'
-    and every at in start + 1..end - 1 { not ends_braces(text[at]) }
+    and every at in start + 1..end - 1 { not ends_braces(text, at) }
 }
 
-spec fn ends_braces(byte: u8) -> Bool { byte is '{' | '}' or byte.is_space() }
+spec fn ends_braces(text: [u8], at: Int) -> Bool {
+  text.decode_char(at) is some((c, _)) and (c is '{' | '}' or c.is_space())
+}
 
 spec fn is_option(byte: u8) -> Bool { byte is '0'..='9' | '$' | '-' | '+' | '#' | '.' | '*' }
 spec fn is_length(byte: u8) -> Bool { byte is 'h' | 'l' | 'L' | 'j' | 'z' | 't' }

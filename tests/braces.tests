@@ -47,3 +47,17 @@ test "a translation may have another kind of space in its braces, but none in a 
   expect unchanged(`Hej {name}`, `Bonjour~{name}~!`.replace("~", space)) == (:reuse(0), 1, 0)
   expect unchanged(`Hej {name}`, `Bonjour {~name}`.replace("~", space)) == (broken, 1, 0.4)
 }
+
+test "braces are a placeholder just if they hold nothing that a blank translation may have" {
+  // No whitespace comes after U+3000.
+  for code in 0..0x3100 {
+    c = Char.of(u32(code)) else panic("the surrogates come later")
+    if c is '{' | '}' { continue }
+
+    is_whitespace = unchanged("…", "{c}").0 == :translate
+    for inside in ["{c}ab", "a{c}b", "ab{c}"] {
+      line = "\{{inside}}"
+      expect (unchanged(line, line).1 > 0) == is_whitespace
+    }
+  }
+}
