@@ -36,6 +36,7 @@ None.
     the lines on hold weren't in the update.
 18. A line that has words is never reused with a translation that has neither a word nor a
     placeholder outside its listed tags.
+19. Braces that hold whitespace of any kind are never a placeholder, so their words are counted.
 
 ## Other rules
 - Braces (`{name}`) and printf (`%d`) are the two styles of placeholder. Tags that aren't listed and
@@ -53,7 +54,7 @@ None.
   word each. The source language has to put spaces between its words.
 - Placeholders and punctuation aren't words, but the ending in `{name}s` is. A line without words
   is still on the work list, and costs nothing.
-- Braces with whitespace inside aren't a placeholder, and nor are `%%` and `50% skada`.
+- `%%` and `50% skada` have no placeholder.
 - A `%%` anywhere in a source marks it as formatted with printf, even inside braces.
 - Inside a placeholder in braces, a `%` after a digit isn't a percent sign. So `{slot1%d}` marks its
   source as formatted with printf, as `{slot%d}` does.
@@ -62,8 +63,8 @@ None.
 - A speaker without a note has an empty one. The same note may be given twice.
 - Among equally close matches, one with the same context wins, and then the latest in the list.
 - An earlier translation is also ignored if its language has no rate card.
-- Whitespace is what Unicode calls White_Space. A zero-width space isn't, so it counts as a
-  translation of a source without words.
+- Whitespace is what Unicode calls White_Space. A zero-width space isn't, so it may stand in a
+  placeholder, and counts as a translation of a source without words.
 - Lines are only graded against earlier translations, so two new lines that are nearly the same are
   both new.
 - Each band's amount is rounded once, half up, to a hundredth of whatever the currency is.

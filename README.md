@@ -136,9 +136,9 @@ These rules have limits:
 - A `%` inside a placeholder in braces, as in `{n:.0%}`, is never stray.
 - `%2$d for %1$s` goes to review for `%s har %d`, since not every printf knows that form. If the
   game's does, the studio can number the source's placeholders, as in `%1$s har %2$d`.
-- Braces aren't a placeholder if they're unpaired, or hold whitespace or other braces. What stands
-  between loose braces is ordinary text. So the `n` and the `5` of `{n: >5}` are charged as words,
-  and a translation that changes them can be reused.
+- Braces aren't a placeholder if they're unpaired, or hold other braces or any whitespace, such as a
+  no-break space. What stands between loose braces is ordinary text. So the `n` and the `5` of
+  `{n: >5}` are charged as words, and a translation that changes them can be reused.
 - A plural in ICU's style that gains or loses a branch goes to review, even if the language needs
   that. A branch without spaces, such as `{#}`, is read as a named placeholder, so it may be said
   more or fewer times.
@@ -287,7 +287,8 @@ These are proved of every quote that the library returns (workquote.stet and src
 
 Counts and prices:
 - Each line is on the work list once, with all of its words in the band that the table gives. Its
-  words are those outside its placeholders and tags.
+  words are those outside its placeholders and tags, and braces that hold whitespace of any kind are
+  never a placeholder.
 - The charges count each line and each word exactly once. A band without lines costs nothing.
 - Each charge is its words times the card's rate for its band, rounded half up to a hundredth, and
   the total is the sum of the charges.
@@ -337,8 +338,6 @@ The proofs stop here:
   placeholders, loose braces, percent signs and tags, and src/likeness.stet for the score. They have
   the limits given above, and nothing checks them against how the game formats and draws its text.
   So the rules on printf protect only the lines that the library recognizes as printf's.
-- **Inside braces, the definitions and the code know only ASCII whitespace.** So braces that hold a
-  no-break space are taken for a placeholder, and their words aren't counted (see REVIEWS.md).
 - **Picking out the words that a score compares is only tested,** and scores, closest matches and
   what counts as new all rest on that. How many words and placeholders a line has is proved. Their
   order and spelling aren't, nor that case, the encoding of accents and the edits that a reader can

@@ -15,7 +15,9 @@ pub spec fn is_in_braces(text: [u8], start: Int, end: Int) -> Bool {
 }
 
 spec fn ends_braces(text: [u8], at: Int) -> Bool {
-  text.decode_char(at) is some((c, _)) and (c is '{' | '}' or c.is_space())
+  require 0 <= at < text.size
+
+  text[at] is '{' | '}' or (utf8_whole(text, at) and char_of(utf8_point(text, at)).is_space())
 }
 
 spec fn is_option(byte: u8) -> Bool { byte is '0'..='9' | '$' | '-' | '+' | '#' | '.' | '*' }

@@ -87,9 +87,18 @@ fn placeholder_end(text: [u8], start: Size) -> Size? {
 
 // Returns where the placeholder ends, if the { at `start` begins one.
 pub fn braces_end(text: [u8], start: Size) -> Size? {
-  inside = text[start + 1..]
-  stop = try inside.find_where(byte => byte is '{' | '}' or byte.is_space())
-  if inside[stop] == '}' { start + stop + 2 } else { none }
+  proved require text.get(start) == '{'
+  claim if result is some(end) { grammar.is_in_braces(text, start, end) }
+  claim if result is none {
+    every end in 0..text.size + 1 { not grammar.is_in_braces(text, start, end) }
+  }
+
+  for at in start + 1..text.size {
+    if text[at] == '}' { return at + 1 }
+    if text.decode_char(at) is some((c, _)) and (c == '{' or c.is_space()) { return none }
+  }
+
+  none
 }
 
 fn printf_end(text: [u8], start: Size) -> Size? {
