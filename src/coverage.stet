@@ -22,7 +22,6 @@ pub fn Coverage.new(take languages_of_text: List<List<Size>>) -> Coverage {
 
   var groups = Map<List<Size>, TextId>(), group_of_text = List<TextId>()
   for text, languages in languages_of_text {
-    invariant are_grouped(group_of_text, languages_of_text[..text])
     invariant every key, first in groups { first < text and languages_of_text[first] == key }
 
     group_of_text.push(groups.get_or_insert(languages, text))
@@ -59,14 +58,8 @@ pub fn Coverage.wanted_among(self, texts: [TextId], is_wanted: [Bool]) -> List<T
 
   var wanted = List<TextId>(), start = 0
   while start < texts.size {
-    invariant 0 <= start <= texts.size
-    invariant every text in texts[..start] {
-      if @serves(text, is_wanted) { wanted.has(text) }
-    }
-
     group = @group_of_text[texts[start]]
     end = start + texts[start..].partition_point(text => @group_of_text[text] == group)
-    prove every at in start..end { @group_of_text[texts[at]] == group }
     if @languages_of_text[group].any(language => is_wanted[language]) {
       wanted.extend(texts[start..end])
     }

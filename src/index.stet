@@ -149,14 +149,10 @@ pub fn Index.near(self, text: Str, coverage: Coverage, is_wanted: [Bool]) -> Lis
   by_rarity = tokens.sorted_by(token => @texts_with(token).size)
   rarest = by_rarity.first_items(similarity.max_edits(tokens.size) + 1)
   for done, token in rarest {
-    invariant @has_graded(is_seen, text, hits)
-    invariant @has_seen_all_with(rarest[..done], is_seen, coverage, is_wanted)
-
     candidates = coverage.wanted_among(@texts_with(token), is_wanted)
-    for tried, candidate in candidates {
+    for candidate in candidates {
       invariant @has_graded(is_seen, text, hits)
       invariant @has_seen_all_with(rarest[..done], is_seen, coverage, is_wanted)
-      invariant every id in candidates[..tried] { id < is_seen.size and is_seen[id] }
 
       if replace(edit is_seen[candidate], true) { continue }
       if shares_too_few(tokens, is_in_text, @tokens_of_text[candidate]) { continue }

@@ -143,11 +143,7 @@ pub proof fn rest_is_kept_or_edited<T: Exact + Equal>(a: [T], b: [T], start: Int
     a.size - start <= b.size and every at in start..a.size { a[at] == b[at + b.size - a.size] }
   }
 
-  if start == a.size {
-    prove distance(a[..start], b[..b.size]) >= edits
-  } else if b.size == 0 {
-    prove distance(a[..start], b[..0]) >= edits
-  } else {
+  if start < a.size and b.size > 0 {
     (i, j) = (a.size - 1, b.size - 1)
     rest_is_kept_or_edited(a[..i], b, start, edits)
     rest_is_kept_or_edited(a, b[..j], start, edits)
@@ -169,6 +165,5 @@ pub proof fn missing_phrase_needs_an_edit<T: Exact + Equal>(
 
   prove every end in 0..b.size + 1 { distance(a, b[..end]) > edits } by {
     rest_is_kept_or_edited(a, b[..end], start, edits)
-    prove if distance(a, b[..end]) == edits { b[end - (a.size - from)..end] == a[from..] }
   }
 }

@@ -110,8 +110,6 @@ fn next_bracket(text: [u8], from: Size) -> Size {
 
   var at = from
   while at < text.size and text[at] is not '<' | '>' {
-    invariant from <= at <= text.size and not grammar.is_within_braces(text, at)
-
     at = if text[at] == '{' and placeholders.braces_end(text, at) is some(end) {
       end
     } else {

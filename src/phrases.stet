@@ -17,6 +17,7 @@ pub fn least_edits(a: [TokenId], b: [TokenId]) -> Int {
   marks = mark_phrases(b)
   var edits = 0, start = 0
   for at in 0..a.size {
+    // The edits so far all lie before `start`, however the two texts are lined up.
     invariant 0 <= start <= at and likeness.needs_edits(a[..start], b, edits)
 
     from = max(start, at + 1 - longest_phrase)
@@ -37,14 +38,7 @@ fn mark_phrases(text: [TokenId]) -> List<Bool> {
 
   var marks = List.filled(slots_per_token * text.size + 1, false)
   for at in 0..text.size {
-    invariant are_marked(text, at, marks)
-
     for from in max(0, at + 1 - longest_phrase)..at + 1 {
-      invariant are_marked(text, at, marks)
-      invariant every done in max(0, at + 1 - longest_phrase)..from {
-        marks[slot_of(text[done..at + 1], marks.size)]
-      }
-
       marks[slot_of(text[from..at + 1], marks.size)] = true
     }
   }

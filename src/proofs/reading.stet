@@ -49,12 +49,9 @@ proof fn stretch_is_read_in_place(text: [u8], from: Int, to: Int) {
     == any at in from..to { is_readable_at(text, at) }
 
   alone = text[from..to]
-  utf8_part(text, from, to)
   prove every at in from..to { is_readable_at(text, at) == is_readable_at(alone, at - from) } by {
     no_placeholder_crosses_an_edge(text, from, at, to)
   }
-
-  prove every at in 0..alone.size { is_readable_at(alone, at) == is_readable_at(text, from + at) }
 
   first_letter_starts_a_word(grammar.chars_of(alone), grammar.chars_of(alone).size)
   letters_are_found_by_byte(alone)
@@ -85,18 +82,9 @@ proof fn letters_are_found_by_byte(text: [u8]) {
     rest = text[width..]
     letters_are_found_by_byte(rest)
     prove text.decode_char(0) is some((c, _)) and Int(c) == utf8_point(text, 0)
-    prove utf8_chars(text) == [utf8_point(text, 0)] + utf8_chars(rest)
-    prove text.decode_char(0) is some((c, _)) and grammar.chars_of(text)[0] == c
     prove grammar.chars_of(text)[1..] == grammar.chars_of(rest)
-    prove text.decode_char(0) is some((c, _))
-      and grammar.chars_of(text) == [c] + grammar.chars_of(rest)
-    prove every at in 1..width { not has_letter_or_digit_at(text, at) }
     prove every at in width..text.size {
       has_letter_or_digit_at(text, at) == has_letter_or_digit_at(rest, at - width)
-    }
-
-    prove every at in 0..rest.size {
-      has_letter_or_digit_at(rest, at) == has_letter_or_digit_at(text, at + width)
     }
   }
 }
