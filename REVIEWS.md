@@ -1,5 +1,9 @@
 # Reviews
 
+The three bugs below have since been mended. So have two of the points for the owner: a table that's
+cut short is refused, and a translation of words that has nothing to read is ignored. The others
+stand.
+
 ## 2027-01-08, at 9cbbe60
 I found two bugs, and both need unusual text. Neither gives a line on hold a wrong task or price.
 The prices below are 0 for a reused word, 0.40 for review and 1.45 for a new one.
