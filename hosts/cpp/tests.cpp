@@ -368,7 +368,7 @@ double seconds_for_styles_nested(int depth) {
       ends += "</size>";
     }
     update.lines.push_back({source + ends, ""});
-    update.earlier.push_back({"de", source + ends, target + ends, "", ""});
+    update.earlier.push_back({"de", source + ends, target + ends + "ja", "", ""});
   }
 
   const std::clock_t start = std::clock();
