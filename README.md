@@ -354,8 +354,8 @@ braces, and one draws texts with tags.
 ## Speed
 
 In the tests, 50,000 lines with 600,000 earlier translations are quoted for 13 languages in a
-second or two and 350 MB. 60 unrelated books of 5,000 words, each edited in one place, take about a
-second.
+second or two and under 400 MB. 60 unrelated books of 5,000 words, each edited in one place, take
+about a second.
 
 A line is only compared with the texts of the languages that lack it. So a call with a language
 that's just been added takes about as long as quoting that language and the others apart.
