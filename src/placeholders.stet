@@ -55,7 +55,9 @@ pub fn split(text: Str, formatting: Formatting) -> List<Piece> {
         + grammar.parts_from(text, is_printf, prose_start, at)
       == grammar.parts_of(text, is_printf)
 
-    if placeholder_end(text, at) is some(end)
+    if text[at] is not '{' | '%' {
+      at += 1
+    } else if placeholder_end(text, at) is some(end)
         and not (formatting == :plain and is_percent_sign(text, at, prose_start)) {
       if prose_start < at { pieces.push(:prose(text[prose_start..at])) }
       pieces.push(:placeholder(text[at..end]))
@@ -94,6 +96,7 @@ pub fn braces_end(text: [u8], start: Size) -> Size? {
   }
 
   for at in start + 1..text.size {
+    if text[at] is '!'..='z' { continue }  // Names are mostly ASCII, which needs no decoding.
     if text[at] == '}' { return at + 1 }
     if text.decode_char(at) is some((c, _)) and (c == '{' or c.is_space()) { return none }
   }
