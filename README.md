@@ -86,6 +86,8 @@ speaker's note.
 | `new_text` | has no such match |
 | `on_hold` | is marked as on hold, whatever else fits |
 
+Each band's amount is rounded once, half up, to a hundredth of whatever the currency is.
+
 The score is 100% less the words and placeholders that have to be added, removed or replaced, as a
 share of the longer line. A change of just case, the punctuation between words or a placeholder's
 name scores 99%. So does an edit inside a word that a reader can hardly see: soft hyphens (U+00AD)
@@ -281,6 +283,18 @@ These rules have limits:
   formatted with printf, `<b>10</b>%ige` has the placeholder `%i`, and a translation that splits a
   phrase in `<color=%s>` has a placeholder too many.
 
+## Other limits
+
+- Other engines' placeholders, such as `%player%`, `%(name)s`, `%@`, `$name` and `[name]`, aren't
+  protected, and nor is the order of `{!r}` and `{!s}`. A translation that loses one can be reused.
+- `</>` and `<#ff0000>` can't be listed as tags, so they're ordinary text.
+- Escapes such as `\n` and `&nbsp;` are charged as words, and a zero-width character splits a word.
+- Signs count as punctuation, so `+5 styrka` scores 99% against `-5 styrka`.
+- `ß` and `SS` are different spellings, and not just a change of case.
+- Languages are compared byte for byte, so a translation that's filed under `DE` isn't used for `de`.
+- The caller knows nothing of a spreadsheet's quoting, so quotation marks are part of the text. It
+  prints nothing if there's no rate card.
+
 ## What's proved, and what's tested
 
 These are proved of every quote that the library returns (workquote.stet and src/rules.stet).
@@ -358,7 +372,8 @@ second or two and under 400 MB. 60 unrelated books of 5,000 words, each edited i
 about a second.
 
 A line is only compared with the texts of the languages that lack it. So a call with a language
-that's just been added takes about as long as quoting that language and the others apart.
+that's just been added takes about as long as quoting that language and the others apart. With no
+tags listed, looking for markup takes next to no time.
 
 These kinds of update are still slow. Their time grows with the square of the numbers given.
 - **Many look-alike lines that need work,** in a language that has translations of many like them.
