@@ -1,16 +1,16 @@
 // Tests that whole quotes tell loose braces from placeholders, and notice one that's lost or added.
 
-import ./one_line { against, broken, unchanged }
+import ./helpers { against, broken_placeholders, unchanged }
 
 test "a translation with extra braces is reviewed" {
   target = each(`Hallo {name}}!`, `Hallo {{name}}!`, `Hallo {name}, { name }!`)
-  expect unchanged(`Hej {name}!`, target) == (broken, 1, 0.4)
+  expect unchanged(`Hej {name}!`, target) == (broken_placeholders, 1, 0.4)
 }
 
 test "a translation that loses loose braces is reviewed" {
-  expect unchanged(`Poäng: {n: >5}`, "Punkte:") == (broken, 3, 1.2)
-  expect unchanged(`Poäng: {n:>{width}}`, `Punkte: {width}`) == (broken, 2, 0.8)
-  expect unchanged(`Hej {{name}}!`, `Hallo {name}!`) == (broken, 1, 0.4)
+  expect unchanged(`Poäng: {n: >5}`, "Punkte:") == (broken_placeholders, 3, 1.2)
+  expect unchanged(`Poäng: {n:>{width}}`, `Punkte: {width}`) == (broken_placeholders, 2, 0.8)
+  expect unchanged(`Hej {{name}}!`, `Hallo {name}!`) == (broken_placeholders, 1, 0.4)
 }
 
 test "a translation that keeps its source's loose braces is reused, wherever it has them" {
@@ -27,8 +27,8 @@ test "no text is reused with one brace more or less" (before: List<u8>, after: L
   head = "ja." + before.map(pick => fragments[pick % fragments.size]).join("")
   tail = after.map(pick => fragments[pick % fragments.size]).join("")
   (fewer, more) = (head + tail, head + each(`{`, `}`) + tail)
-  expect unchanged(fewer, more).0 == broken
-  expect unchanged(more, fewer).0 == broken
+  expect unchanged(fewer, more).0 == broken_placeholders
+  expect unchanged(more, fewer).0 == broken_placeholders
 }
 
 const unusual_spaces: List<Text> = ["\u{a0}", "\u{202f}", "\u{2009}", "\u{3000}"]
@@ -45,7 +45,8 @@ test "a translation may have another kind of space in its braces, but none in a 
   french = `{n, plural, one {#~jour} other {#~jours}}`.replace("~", space)
   expect unchanged(`{n, plural, one {# dag} other {# dagar}}`, french) == (:reuse(0), 6, 0)
   expect unchanged(`Hej {name}`, `Bonjour~{name}~!`.replace("~", space)) == (:reuse(0), 1, 0)
-  expect unchanged(`Hej {name}`, `Bonjour {~name}`.replace("~", space)) == (broken, 1, 0.4)
+  expect unchanged(`Hej {name}`, `Bonjour {~name}`.replace("~", space))
+    == (broken_placeholders, 1, 0.4)
 }
 
 test "braces are a placeholder just if they hold nothing that a blank translation may have" {

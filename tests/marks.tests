@@ -1,8 +1,6 @@
 // Tests that an edit inside a word which a reader can hardly see isn't charged as new.
 
-import ../workquote
-import ../src/script { Line }
-import ./one_line { against, german, nearly_same }
+import ./helpers { against, line_of, nearly_same, outcome, quoted }
 
 test "a soft hyphen, or another form of apostrophe or hyphen, scores 99%" {
   expect against("Inställ\u{ad}ningar", "Inställningar", "Optionen") == (nearly_same, 1, 0.5)
@@ -17,10 +15,8 @@ test "any other difference in a word's marks is spelling" {
 }
 
 test "lines that differ only in those marks aren't repeats" {
-  lines = ["Vi ses se’n", "Vi ses se'n"].map(text => Line { text, speaker: "item" })
-  quotes = workquote.quote(lines, [], [], [german])
-  expect quotes[0].work.map(item => item.task) == [:translate, :translate]
-  expect quotes[0].total == 8.7
+  lines = [line_of("Vi ses se’n"), line_of("Vi ses se'n")]
+  expect outcome(quoted(lines)) == ([:translate, :translate], 8.7)
 }
 
 table Mark           | written: Str | seen: Str {

@@ -7,6 +7,7 @@ import ../src/memory { Translation }
 import ../src/pricing { Charge, Money, Rate, Rates }
 import ../src/script { Line, SpeakerNote }
 import ../src/work { Band, Doubt, NearMatch, Review, Task, WorkItem }
+import ./helpers { basic_tags }
 
 // Each letter stands for a word, N and M for placeholders, and ! for itself.
 table Sentence   | letters: Str {
@@ -30,14 +31,8 @@ type Wording = usual | other | with_percentage | without_placeholders | blank | 
 data Said { letters: Text, speaker: Speaker, is_on_hold: Bool = false }
 data Done { said: Said, language: Language, wording: Wording, has_old_note: Bool }
 
-// Sentences that are drawn for these tags also have S and E for a style, I for an icon and B for a
+// Sentences that are drawn with tags also have S and E for a style, I for an icon and B for a
 // break.
-const game_tags: List<Tag> = [
-  Tag { name: "b", kind: :style },
-  Tag { name: "sprite", kind: :icon },
-  Tag { name: "br", kind: :break },
-]
-
 fn spell(letters: Str) -> Text { letters.char_list().map(spell_letter).join(" ") }
 
 fn spell_letter(c: Char) -> Text {
@@ -319,7 +314,7 @@ test "any update of drawn sentences is quoted as the model does" (seed: u32) {
 
 test "any update of drawn sentences with tags is quoted as the model does" (seed: u32) {
   (update, history) = draw_game(seed, has_tags: true)
-  expect_agreement(update, history, game_tags)
+  expect_agreement(update, history, basic_tags)
 }
 
 test "any update with some lines on hold is quoted as the model does" (
@@ -331,7 +326,7 @@ test "any update with some lines on hold is quoted as the model does" (
   (drawn, history) = draw_game(seed, has_tags)
   var update = drawn + drawn
   for at, mark in marks { update[at].is_on_hold = mark }
-  expect_agreement(update, history, if has_tags { game_tags } else { [] })
+  expect_agreement(update, history, if has_tags { basic_tags } else { [] })
 }
 
 test "the drawn updates reach every doubt, and both ends of every near band" {

@@ -1,6 +1,6 @@
 // Tests that whole quotes tell a percent sign from the start of a printf placeholder.
 
-import ./one_line { against, broken, nearly_same, unchanged }
+import ./helpers { against, broken_placeholders, nearly_same, unchanged }
 
 test "a sound translation of a percentage is reused" {
   expect unchanged("10% chans att träffa", "10%ige Chance zu treffen") == (:reuse(0), 4, 0)
@@ -16,20 +16,21 @@ test "what follows a percent sign is graded as ordinary text" {
 }
 
 test "in a line that's formatted with printf, a placeholder may follow a digit" {
-  expect unchanged("10%% chans", "10%ige Chance") == (broken, 2, 0.8)
-  expect unchanged("%s når nivå 1%d", "%s erreicht Stufe 1") == (broken, 3, 1.2)
+  expect unchanged("10%% chans", "10%ige Chance") == (broken_placeholders, 2, 0.8)
+  expect unchanged("%s når nivå 1%d", "%s erreicht Stufe 1") == (broken_placeholders, 3, 1.2)
 }
 
 test "a percentage doesn't hide a placeholder that's added or lost" {
-  expect unchanged("10% chans att träffa", "%d Prozent Chance") == (broken, 4, 1.6)
-  expect unchanged(`{n}% chans att träffa`, "10%ige Chance zu treffen") == (broken, 3, 1.2)
+  expect unchanged("10% chans att träffa", "%d Prozent Chance") == (broken_placeholders, 4, 1.6)
+  expect unchanged(`{n}% chans att träffa`, "10%ige Chance zu treffen")
+    == (broken_placeholders, 3, 1.2)
 }
 
 test "a printf line is reviewed if it or its translation has a stray percent sign" {
-  expect unchanged("%s ger 10%% skada", "%s deals 10% damage") == (broken, 3, 1.2)
-  expect unchanged("+%d%% fart", "+%d% speed") == (broken, 1, 0.4)
-  expect unchanged("Hälsa: %d%%", "Health: %d%") == (broken, 1, 0.4)
-  expect unchanged("%s har %'d mynt", "%s has coins") == (broken, 3, 1.2)
+  expect unchanged("%s ger 10%% skada", "%s deals 10% damage") == (broken_placeholders, 3, 1.2)
+  expect unchanged("+%d%% fart", "+%d% speed") == (broken_placeholders, 1, 0.4)
+  expect unchanged("Hälsa: %d%%", "Health: %d%") == (broken_placeholders, 1, 0.4)
+  expect unchanged("%s har %'d mynt", "%s has coins") == (broken_placeholders, 3, 1.2)
 }
 
 test "a percent sign may be doubled or spelled out, and needn't be without printf" {
@@ -44,10 +45,11 @@ test "a stray percent sign doesn't change a near match" {
 }
 
 test "in a printf line, braces don't let an unnamed placeholder move, double or go" {
-  expect unchanged(`{%s} har %d mynt`, `%d coins for {%s}`) == (broken, 2, 0.8)
-  expect unchanged(`{color=%s} %s vann`, `%s {color=%s} won`) == (broken, 1, 0.4)
-  expect unchanged(`Ta %d {icon_%s}`, `Take %d {icon_%s} {icon_%s}`) == (broken, 1, 0.4)
-  expect unchanged(`{%d} av {%d} till %s`, `{%d} for %s`) == (broken, 2, 0.8)
+  expect unchanged(`{%s} har %d mynt`, `%d coins for {%s}`) == (broken_placeholders, 2, 0.8)
+  expect unchanged(`{color=%s} %s vann`, `%s {color=%s} won`) == (broken_placeholders, 1, 0.4)
+  expect unchanged(`Ta %d {icon_%s}`, `Take %d {icon_%s} {icon_%s}`)
+    == (broken_placeholders, 1, 0.4)
+  expect unchanged(`{%d} av {%d} till %s`, `{%d} for %s`) == (broken_placeholders, 2, 0.8)
 }
 
 test "braces may stay, and may move if printf takes no value in turn for them" {
@@ -59,8 +61,8 @@ test "braces may stay, and may move if printf takes no value in turn for them" {
 
 test "a printf placeholder in braces marks its source as formatted with printf" {
   source = `{%s} slår {%d}`
-  expect unchanged(source, `{%d} hit by {%s}`) == (broken, 1, 0.4)
-  expect unchanged(source, `{%s} hits {%d} 10% harder`) == (broken, 1, 0.4)
+  expect unchanged(source, `{%d} hit by {%s}`) == (broken_placeholders, 1, 0.4)
+  expect unchanged(source, `{%s} hits {%d} 10% harder`) == (broken_placeholders, 1, 0.4)
   expect unchanged(source, `{%s} hits {%d}`) == (:reuse(0), 1, 0)
 }
 
@@ -90,7 +92,7 @@ test "a reused printf line takes the same values as its source" (picks: Picks, f
   mark = each("%% ", "%s ", `{%s} `, `{color=%d} `, `{%1$s:>3} `, `{slot1%d} `)
   (source, target) = (mark + parts.join(""), mark + changed.join(""))
   task = unchanged(source, target).0
-  if values_taken(source) != values_taken(target) { expect task == broken }
+  if values_taken(source) != values_taken(target) { expect task == broken_placeholders }
   if source == target { expect task == :reuse(0) }
 }
 
@@ -184,7 +186,7 @@ fn expect_agreement(source: [Part], target: [Part]) {
 
   // The last word keeps the target from being ignored.
   (task, words, _) = unchanged(spell(source), "{spell(target)}. ja")
-  expect task == if is_sound(source, target) { :reuse(0) } else { broken }
+  expect task == if is_sound(source, target) { :reuse(0) } else { broken_placeholders }
   expect words == tokens.count(token => token != `{}`)
 
   if tokens.is_empty() { return }

@@ -1,16 +1,12 @@
 // Compares whole quotes with a slow model of markup. It builds texts from parts, so it knows where
 // their tags are without parsing.
 
-import ../src/markup { Tag }
-import ../src/work { Review, Task }
-import ./one_line { against, broken, nearly_same, unchanged }
+import ../src/work { Task }
+import ./helpers {
+  against, basic_tags, broken_markup, broken_placeholders, nearly_same, style, unchanged,
+}
 
-const tags: List<Tag> = [
-  Tag { name: "b", kind: :style },
-  Tag { name: "size", kind: :style },
-  Tag { name: "sprite", kind: :icon },
-  Tag { name: "br", kind: :break },
-]
+const tags = basic_tags + [style("size")]
 
 // `plain` is what a part is read as, with {} for a placeholder. `shape` is a bracket for a style,
 // and a star for an icon.
@@ -64,12 +60,12 @@ fn expect_agreement(source: [Part], target: [Part]) {
   (line, translated) = (spell(source), "{spell(target)}. ja")
 
   // Placeholders are checked just as they are with no tags listed.
-  expected: Task = if unchanged(line, translated).0 == broken {
-    broken
+  expected: Task = if unchanged(line, translated).0 == broken_placeholders {
+    broken_placeholders
   } else if is_intact(source, target) {
     :reuse(0)
   } else {
-    :review(Review { translation: 0, doubt: :broken_markup })
+    broken_markup
   }
 
   expect unchanged(line, translated, tags).0 == expected

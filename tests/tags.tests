@@ -1,34 +1,19 @@
 // Tests whole quotes of lines that have markup tags.
 
-import ../workquote { Quote }
-import ../src/markup { Tag }
-import ../src/memory { Translation }
-import ../src/pricing { Money }
-import ../src/script { Line }
-import ../src/work { Doubt, NearMatch, Review, Task }
-import ./one_line { against, broken, german, nearly_same, unchanged }
-
-const tags: List<Tag> = [
-  Tag { name: "b", kind: :style },
-  Tag { name: "i", kind: :style },
-  Tag { name: "color", kind: :style },
-  Tag { name: "size", kind: :style },
-  Tag { name: "sprite", kind: :icon },
-  Tag { name: "br", kind: :break },
-]
-
-fn untranslated(texts: [Str], listed: [Tag]) -> Quote {
-  workquote.quote(texts.map(text => Line { text, speaker: "item" }), [], [], [german], listed)[0]
+import ./helpers {
+  against, basic_tags, broken_markup, broken_placeholders, line_of, nearly_same, one_line, outcome,
+  quoted, review_of, revision_of, style, translated, unchanged,
 }
+
+const tags = basic_tags + [style("i"), style("color"), style("size")]
 
 test "a tag is charged as words only if it isn't listed" {
   line = "<color=#ff0000>Fara</color> framför dig"
-  (listed, unlisted) = (untranslated([line], tags), untranslated([line], []))
-  expect listed.work[0].words == 3 and listed.total == 4.35
-  expect unlisted.work[0].words == 6 and unlisted.total == 8.7
+  expect one_line(line, [], tags) == (:translate, 3, 4.35)
+  expect one_line(line) == (:translate, 6, 8.7)
 }
 
-fn words_in(line: Str) -> Size { untranslated([line], tags).work[0].words }
+fn words_in(line: Str) -> Size { one_line(line, [], tags).1 }
 
 test words_in {
   "<b>S</b>para"             => 1
@@ -52,9 +37,8 @@ test "placeholders are read before the tags are taken out" {
 }
 
 test "a repeat needs the same tags" {
-  quoted = untranslated(["<b>Spara</b>", "Spara", "<b>Spara</b>"], tags)
-  expect quoted.work.map(item => item.task) == [:translate, :translate, :repeat(0)]
-  expect quoted.total == 3.05
+  lines = ["<b>Spara</b>", "Spara", "<b>Spara</b>"].map(text => line_of(text))
+  expect outcome(quoted(lines, [], tags)) == ([:translate, :translate, :repeat(0)], 3.05)
 }
 
 test "a style is scored as nothing, and a break as a space" {
@@ -68,13 +52,8 @@ test "a style is scored as nothing, and a break as a space" {
 test "an icon is scored as one placeholder" {
   line = each("Tryck <sprite=1> för att hoppa", `Tryck <sprite={a}{b}> för att hoppa`)
   expect against(line, `Tryck {knapp} för att hoppa`, "Spring", tags) == (nearly_same, 4, 2)
-  expect against(line, "Tryck för att hoppa", "Spring", tags)
-    == (:revise(NearMatch { translation: 0, score: 80 }), 4, 4.4)
+  expect against(line, "Tryck för att hoppa", "Spring", tags) == (revision_of(0, 80), 4, 4.4)
 }
-
-fn review_of(translation: Size, doubt: Doubt) -> Task { :review(Review { translation, doubt }) }
-
-const broken_markup = review_of(0, :broken_markup)
 
 test "styles that nest may move or be split, and a break may be added" {
   target = each("<i>Jetzt</i> <b>anheben</b>", "<b>Heb</b> es<br><i>jetzt</i> <b>auf</b>")
@@ -120,72 +99,71 @@ test "styles that don't nest have to stay just as they are" {
 test "a placeholder inside a tag is checked, and that comes before the markup" {
   line = "<color=%s>Fara</color> om %d steg"
   expect unchanged(line, "<color=%s>Gefahr</color> in %d Schritten", tags) == (:reuse(0), 3, 0)
-  expect unchanged(line, "In %d Schritten <color=%s>Gefahr</color>", tags) == (broken, 3, 1.2)
-  expect unchanged(line, "Gefahr in %d Schritten", tags) == (broken, 3, 1.2)
+  expect unchanged(line, "In %d Schritten <color=%s>Gefahr</color>", tags)
+    == (broken_placeholders, 3, 1.2)
+  expect unchanged(line, "Gefahr in %d Schritten", tags) == (broken_placeholders, 3, 1.2)
 }
 
 test "braces and percent signs inside a tag are read as they are elsewhere" {
   expect unchanged(`<size={n:>3}>Hej</size>`, `<size={n:>3}>Hallo</size>`, tags)
     == (:reuse(0), 1, 0)
   expect unchanged("<size=120%>Hej</size>", "<size=120%>Hallo</size>", tags) == (:reuse(0), 1, 0)
-  expect unchanged("<size=120%>Hej</size> %s", "<size=120%>Hallo</size> %s", tags).0 == broken
-  expect unchanged("Hej", each(`Hallo<br {>`, `Hallo<br {n}>`), tags).0 == broken
+  expect unchanged("<size=120%>Hej</size> %s", "<size=120%>Hallo</size> %s", tags).0
+    == broken_placeholders
+  expect unchanged("Hej", each(`Hallo<br {>`, `Hallo<br {n}>`), tags).0 == broken_placeholders
 }
 
 test "the limits are as README.md gives them" {
   expect words_in(`<sprite name="a>b">`) == 1 and words_in("<b Hej") == 2
   expect unchanged("Hej", "<b Hallo", tags).0 == :reuse(0)
-  expect unchanged("<b>10</b>% chans", "<b>10</b>%ige Chance", tags).0 == broken
+  expect unchanged("<b>10</b>% chans", "<b>10</b>%ige Chance", tags).0 == broken_placeholders
 
   phrase = "<color=%s>ja</color>"
-  expect unchanged(phrase, "{phrase} {phrase}", tags).0 == broken
+  expect unchanged(phrase, "{phrase} {phrase}", tags).0 == broken_placeholders
 }
 
-fn hallo(target: Str, speaker: Str = "item") -> Translation {
-  Translation { language: "de", source: "<b>Hej</b>", target, speaker, note: "" }
-}
-
-fn bold_hej(earlier: [Translation]) -> (Task, Money) {
-  quotes =
-    workquote.quote([Line { text: "<b>Hej</b>", speaker: "item" }], earlier, [], [german], tags)
-  (quotes[0].work[0].task, quotes[0].total)
-}
+const hej = "<b>Hej</b>"
 
 test "broken markup comes before another context and a dispute" {
-  expect bold_hej([hallo("<b>Hallo", "Björn")]) == (broken_markup, 0.4)
-  expect bold_hej([hallo("<b>Hallo</b>", "Björn")]) == (review_of(0, :other_context), 0.4)
-  expect bold_hej([hallo("<b>Hallo</b>"), hallo("<b>Hallo")]).0 == review_of(1, :broken_markup)
-  expect bold_hej([hallo("<b>Hallo"), hallo("<b>Hallo</b>")]).0 == review_of(1, :disputed)
+  (sound, unclosed) = (translated(hej, "<b>Hallo</b>"), translated(hej, "<b>Hallo"))
+  expect one_line(hej, [translated(hej, "<b>Hallo", "Björn")], tags) == (broken_markup, 1, 0.4)
+  expect one_line(hej, [translated(hej, "<b>Hallo</b>", "Björn")], tags)
+    == (review_of(0, :other_context), 1, 0.4)
+  expect one_line(hej, [sound, unclosed], tags).0 == review_of(1, :broken_markup)
+  expect one_line(hej, [unclosed, sound], tags).0 == review_of(1, :disputed)
 }
 
 test "broken markup doesn't change which match is closest" {
-  expect bold_hej([hallo("<b>Hallo"), hallo("<b>Hallo</b>", "Björn")]).0 == broken_markup
-  expect against("<b>Hej</b>!", "<b>Hej</b>", "<b>Hallo", tags).0 == nearly_same
+  earlier = [translated(hej, "<b>Hallo"), translated(hej, "<b>Hallo</b>", "Björn")]
+  expect one_line(hej, earlier, tags).0 == broken_markup
+  expect against("{hej}!", hej, "<b>Hallo", tags).0 == nearly_same
 }
 
 test "a translation with nothing but tags and whitespace is ignored" {
   empty = each("<b></b>", "<b> </b><br>", "\u{a0}<b>\t</b>\u{3000}", "<sprite=1>", `<color={c}>`)
-  expect bold_hej([hallo(empty)]) == (:translate, 1.45)
-  expect against("<b>Hej</b>!", "<b>Hej</b>", empty, tags) == (:translate, 1, 1.45)
+  expect unchanged(hej, empty, tags) == (:translate, 1, 1.45)
+  expect against("{hej}!", hej, empty, tags) == (:translate, 1, 1.45)
 
   // It neither displaces nor disputes a real one.
-  expect bold_hej([hallo("<b>Hallo</b>"), hallo(empty)]) == (:reuse(0), 0)
-  expect bold_hej([hallo("<b>Hallo</b>", "Björn"), hallo(empty)]).0 == review_of(0, :other_context)
+  ignored = translated(hej, empty)
+  expect one_line(hej, [translated(hej, "<b>Hallo</b>"), ignored], tags) == (:reuse(0), 1, 0)
+  expect one_line(hej, [translated(hej, "<b>Hallo</b>", "Björn"), ignored], tags).0
+    == review_of(0, :other_context)
 }
 
 test "nothing but tags is a translation if its source has no words" {
   expect unchanged("<sprite=1>", "<sprite=1>", tags) == (:reuse(0), 0, 0)
   expect unchanged("<b>…</b>", "<b></b>", tags) == (:reuse(0), 0, 0)
-  expect unchanged(`<b>{name}</b>`, "<b></b>", tags) == (broken, 0, 0)
+  expect unchanged(`<b>{name}</b>`, "<b></b>", tags) == (broken_placeholders, 0, 0)
   expect unchanged("<sprite=1>", " ", tags) == (:translate, 0, 0)
 }
 
 test "a translation counts just if it has a word or a placeholder outside its listed tags" {
   expect unchanged(`Hej {name}`, `{name}`, tags) == (:reuse(0), 1, 0)
-  expect unchanged("<b>Hej</b>", "<b></b>") == (:reuse(0), 3, 0)
-  expect bold_hej([hallo("<b><lacht></b>")]) == (:reuse(0), 0)
+  expect unchanged(hej, "<b></b>") == (:reuse(0), 3, 0)
+  expect unchanged(hej, "<b><lacht></b>", tags) == (:reuse(0), 1, 0)
   for target in ["<b>…</b>", "<b></b>!", "<b>\u{200b}</b>"] {
-    expect bold_hej([hallo(target)]) == (:translate, 1.45)
+    expect unchanged(hej, target, tags) == (:translate, 1, 1.45)
   }
 }
 
