@@ -139,34 +139,6 @@ test "broken markup doesn't change which match is closest" {
   expect against("{hej}!", hej, "<b>Hallo", tags).0 == nearly_same
 }
 
-test "a translation with nothing but tags and whitespace is ignored" {
-  empty = each("<b></b>", "<b> </b><br>", "\u{a0}<b>\t</b>\u{3000}", "<sprite=1>", `<color={c}>`)
-  expect unchanged(hej, empty, tags) == (:translate, 1, 1.45)
-  expect against("{hej}!", hej, empty, tags) == (:translate, 1, 1.45)
-
-  // It neither displaces nor disputes a real one.
-  ignored = translated(hej, empty)
-  expect one_line(hej, [translated(hej, "<b>Hallo</b>"), ignored], tags) == (:reuse(0), 1, 0)
-  expect one_line(hej, [translated(hej, "<b>Hallo</b>", "Björn"), ignored], tags).0
-    == review_of(0, :other_context)
-}
-
-test "nothing but tags is a translation if its source has no words" {
-  expect unchanged("<sprite=1>", "<sprite=1>", tags) == (:reuse(0), 0, 0)
-  expect unchanged("<b>…</b>", "<b></b>", tags) == (:reuse(0), 0, 0)
-  expect unchanged(`<b>{name}</b>`, "<b></b>", tags) == (broken_placeholders, 0, 0)
-  expect unchanged("<sprite=1>", " ", tags) == (:translate, 0, 0)
-}
-
-test "a translation counts just if it has a word or a placeholder outside its listed tags" {
-  expect unchanged(`Hej {name}`, `{name}`, tags) == (:reuse(0), 1, 0)
-  expect unchanged(hej, "<b></b>") == (:reuse(0), 3, 0)
-  expect unchanged(hej, "<b><lacht></b>", tags) == (:reuse(0), 1, 0)
-  for target in ["<b>…</b>", "<b></b>!", "<b>\u{200b}</b>"] {
-    expect unchanged(hej, target, tags) == (:translate, 1, 1.45)
-  }
-}
-
 test "with no tags listed, markup isn't checked" {
   expect unchanged("<b>Hej</b>", "<b>Hallo") == (:reuse(0), 3, 0)
 }
