@@ -1,8 +1,11 @@
 // Tests that whole quotes ignore a translation that gives the player nothing to read.
 
 import unicode
+import ../workquote { RateCard }
+import ../src/memory { Translation }
 import ./helpers {
-  against, basic_tags, broken_placeholders, one_line, review_of, style, translated, unchanged,
+  against, basic_tags, broken_placeholders, german, line_of, one_line, outcome, review_of,
+  revision_of, style, translated, unchanged,
 }
 
 const tags = basic_tags + [style("color")]
@@ -18,6 +21,21 @@ test "a translation with neither a word nor a placeholder is ignored" {
 test "it neither displaces nor disputes a real one" {
   earlier = [translated("Spara spelet", "Spiel speichern"), translated("Spara spelet", "-")]
   expect one_line("Spara spelet", earlier, tags).0 == :reuse(0)
+}
+
+test "in one call, each language goes by the translations that count in it" {
+  (old_door, new_door) = ("Öppna den gamla dörren", "Öppna den nya dörren")
+  earlier = [
+    translated(old_door, "Öffne die alte Tür"),
+    translated(new_door, "Öffne die neue Tür"),
+    Translation { ..translated(old_door, "-"), language: "fr" },
+    Translation { ..translated(new_door, "Ouvre la nouvelle porte"), language: "fr" },
+    Translation { ..translated("{old_door}!", "-"), language: "ja" },
+  ]
+
+  cards = ["de", "fr", "ja"].map(language => RateCard { ..german, language })
+  expect workquote.quote([line_of(old_door)], earlier, [], cards).map(outcome)
+    == [([:reuse(0)], 0), ([revision_of(3, 75)], 4.4), ([:translate], 5.8)]
 }
 
 test "one word or placeholder is enough, and a source without words needs neither" {
