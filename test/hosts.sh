@@ -9,8 +9,11 @@ build() {
   c++ -std=c++17 -O2 -Wall -Wextra -Werror -Idist/test "hosts/cpp/$1.cpp" dist/test/libworkquote.a -pthread -o "dist/test/$1"
 }
 
-build tests
-dist/test/tests
+build interface_tests
+dist/test/interface_tests
+
+build speed_tests
+dist/test/speed_tests
 
 build quote_update
 dist/test/quote_update hosts/cpp/sample > dist/test/quote.txt

@@ -1,13 +1,12 @@
-// Tests the built library, as a C++ program sees it.
+// Tests the built library on large updates. A limit on time is always a multiple of another call's,
+// so that a slow machine passes too.
 #undef NDEBUG
 #include <algorithm>
 #include <cassert>
-#include <chrono>
 #include <cmath>
 #include <ctime>
 #include <iostream>
 #include <random>
-#include <thread>
 
 #include "workquote.hpp"
 
@@ -16,117 +15,24 @@ using namespace workquote;
 namespace {
 
 const Rates rates = {0, 1000, 3000, 4000, 6000, 8000, 1'5000};
+const Rates studio_rates = {0, 1500, 4000, 5000, 9000, 1'1000, 1'4500};
 
-Update small_update() {
-  Update update;
-  update.lines = {{"Öppna den röda dörren", "Astrid"},
-                  {"Öppna den röda dörren", "Björn"},
-                  {"Öppna den blå dörren", "Astrid"},
-                  {"Spring, {name}!", ""},
-                  {"Spring, {name}!", ""}};
-  update.earlier = {{"fr", "Hej", "Salut", "", ""},
-                    {"de", "Öppna den röda dörren", "Öffnen Sie die rote Tür", "Astrid", "formal"}};
-  update.notes = {{"Astrid", "formal"}};
-  update.cards = {{"de", "SEK", rates}, {"fr", "EUR", rates}};
-  return update;
+struct Timed {
+  std::vector<Quote> quotes;
+  double seconds;
+};
+
+// Quotes an update, and prints the processor time that it took.
+Timed timed_quote(const std::string& name, const Update& update) {
+  const std::clock_t start = std::clock();
+  std::vector<Quote> quotes = quote(update);
+  const double seconds = double(std::clock() - start) / CLOCKS_PER_SEC;
+  std::cout << name << ", " << update.lines.size() << " lines: " << seconds << " s" << std::endl;
+  return {std::move(quotes), seconds};
 }
 
-std::string refusal(const Update& update) {
-  try {
-    quote(update);
-  } catch (const Error& error) {
-    return error.what();
-  }
-  return "";
-}
-
-void every_kind_of_task_comes_across() {
-  const auto quotes = quote(small_update());
-  assert(quotes.size() == 2 && quotes[0].total == 6'00 && quotes[1].total == 19'60);
-  assert(quotes[1].language == "fr" && quotes[1].currency == "EUR");
-
-  const auto& work = quotes[0].work;
-  assert(work.size() == 5);
-  assert(work[0].task.kind == workquote_Task_reuse && work[0].task.reuse == 1);
-  assert(work[1].task.kind == workquote_Task_review);
-  assert(work[1].task.review.doubt == workquote_Doubt_other_context);
-  assert(work[2].task.kind == workquote_Task_revise && work[2].task.revise.score == 75);
-  assert(work[3].task.kind == workquote_Task_translate && work[3].words == 1);
-  assert(work[4].task.kind == workquote_Task_repeat && work[4].task.repeat == 3);
-
-  const Charge& charge = quotes[0].charges.at(workquote_Band_near_75);
-  assert(charge.lines == 1 && charge.words == 4 && charge.rate == 8000 && charge.amount == 3'20);
-}
-
-void a_line_can_be_put_on_hold() {
-  Update update = small_update();
-  update.lines.insert(update.lines.begin(), {"Spring, {name}!", "", true});
-  const auto quotes = quote(update);
-  assert(quotes.size() == 2 && quotes[0].total == 6'00 && quotes[1].total == 19'60);
-
-  for (const Quote& made : quotes) {
-    assert(made.work[0].task.kind == workquote_Task_on_hold);
-    assert(made.work[5].task.kind == workquote_Task_repeat && made.work[5].task.repeat == 4);
-
-    const Charge& charge = made.charges.at(7);
-    assert(charge.band == workquote_Band_on_hold);
-    assert(charge.lines == 1 && charge.words == 1 && charge.rate == 0 && charge.amount == 0);
-  }
-}
-
-void empty_lists_are_accepted() {
-  Update update;
-  assert(quote(update).empty());
-  update.cards = {{"de", "", rates}};
-  assert(quote(update).at(0).total == 0);
-}
-
-void bad_input_throws_and_the_next_call_works() {
-  Update negative = small_update();
-  negative.cards[1].per_word.review = -1;
-  assert(refusal(negative) == "rate card 2 has a negative rate");
-
-  Update latin1 = small_update();
-  latin1.lines[2].text = "\xd6ppna";
-  assert(refusal(latin1) == "line 3 isn't UTF-8");
-
-  Update tagged = small_update();
-  tagged.tags = {{"b", workquote_TagKind_style}, {"b", workquote_TagKind_icon}};
-  assert(refusal(tagged) == "tag 2 has the name of an earlier one");
-  tagged.tags = {{"b", TagKind(3)}};
-  assert(!refusal(tagged).empty());
-
-  assert(refusal(small_update()).empty());
-}
-
-void every_text_is_checked_for_utf8() {
-  Update update = small_update();
-  const auto expect_checked = [&](const std::string& place, std::vector<std::string*> texts) {
-    for (std::string* text : texts) {
-      text->push_back('\xd6');
-      assert(refusal(update) == place + " isn't UTF-8");
-      text->pop_back();
-    }
-  };
-
-  update.tags = {{"b", workquote_TagKind_style}};
-  Translation& done = update.earlier[1];
-  expect_checked("line 1", {&update.lines[0].text, &update.lines[0].speaker});
-  expect_checked("earlier translation 2",
-                 {&done.language, &done.source, &done.target, &done.speaker, &done.note});
-  expect_checked("speaker note 1", {&update.notes[0].speaker, &update.notes[0].note});
-  expect_checked("rate card 2", {&update.cards[1].language, &update.cards[1].currency});
-  expect_checked("tag 1", {&update.tags[0].name});
-}
-
-void threads_can_quote_at_once() {
-  std::vector<std::thread> threads;
-  for (int i = 0; i < 4; i++) {
-    threads.emplace_back([] {
-      for (int run = 0; run < 200; run++) every_kind_of_task_comes_across();
-    });
-  }
-  for (auto& thread : threads) thread.join();
+void translate(Update& update, const Line& line, int card, const char* target = "done") {
+  update.earlier.push_back({update.cards[card].language, line.text, target, line.speaker, ""});
 }
 
 // A game whose `count` lines are translated into twelve languages, with a thirteenth to come.
@@ -137,19 +43,9 @@ Update translated_game(int count, MakeText make_text) {
   for (int at = 0; at < count; at++) {
     const Line line = {make_text(at), "speaker" + std::to_string(at % 50)};
     update.lines.push_back(line);
-    for (int i = 0; i < 12; i++) {
-      update.earlier.push_back({update.cards[i].language, line.text, "done", line.speaker, ""});
-    }
+    for (int i = 0; i < 12; i++) translate(update, line, i);
   }
   return update;
-}
-
-std::vector<Quote> timed_quote(const char* name, const Update& update) {
-  const auto start = std::chrono::steady_clock::now();
-  auto quotes = quote(update);
-  const std::chrono::duration<double> taken = std::chrono::steady_clock::now() - start;
-  std::cout << update.lines.size() << ' ' << name << " lines: " << taken.count() << " s\n";
-  return quotes;
 }
 
 Update varied_game(int count, int words_per_line) {
@@ -168,7 +64,7 @@ void a_large_game_is_quoted() {
   Update update = varied_game(50'000, 12);
   for (int at = 0; at < 10'000; at++) update.lines[at].text += " igen";
 
-  const auto quotes = timed_quote("varied", update);
+  const auto quotes = timed_quote("varied", update).quotes;
   assert(quotes[0].charges[workquote_Band_reused].words == 40'000 * 12);
   assert(quotes[0].charges[workquote_Band_near_85].words == 10'000 * 13);
   assert(quotes[12].charges[workquote_Band_new_text].words == 610'000);
@@ -179,11 +75,8 @@ double seconds_for_lines_of(int words) {
   Update update = varied_game(200'000 / words, words);
   for (Line& line : update.lines) line.text += " igen";
 
-  const std::clock_t start = std::clock();
-  const auto work = quote(update)[0].work;
-  const double seconds = double(std::clock() - start) / CLOCKS_PER_SEC;
-  std::cout << work.size() << " lines of " << words << " words: " << seconds << " s" << std::endl;
-
+  const auto [quotes, seconds] = timed_quote(std::to_string(words) + " words each", update);
+  const auto& work = quotes[0].work;
   for (size_t at = 0; at < work.size(); at++) {
     const workquote_Task& task = work[at].task;
     assert(task.kind == workquote_Task_revise);
@@ -192,7 +85,6 @@ double seconds_for_lines_of(int words) {
   return seconds;
 }
 
-// It goes by a ratio, so that a slow machine passes too.
 void paragraphs_take_little_longer_than_sentences() {
   const double limit = 10 * seconds_for_lines_of(10);
   for (int words = 25; words <= 1'600; words *= 2) assert(seconds_for_lines_of(words) < limit);
@@ -203,42 +95,31 @@ void lines_from_one_template_are_quoted() {
   const auto found = [](int at) { return "Du hittade sak" + std::to_string(at) + " i kistan"; };
   Update update = translated_game(3'000, found);
   for (int at = 0; at < 3'000; at++) update.lines[at].text = found(3'000 + at);
-  assert(timed_quote("look-alike", update)[0].charges[workquote_Band_near_75].lines == 3'000);
-}
 
-const Rates studio_rates = {0, 1500, 4000, 5000, 9000, 1'1000, 1'4500};
-
-// Returns the processor time, and adds the quotes to `quotes`.
-double seconds_to_quote(const Update& update, std::vector<Quote>& quotes) {
-  const std::clock_t start = std::clock();
-  for (Quote& made : quote(update)) quotes.push_back(std::move(made));
-  return double(std::clock() - start) / CLOCKS_PER_SEC;
+  const auto quotes = timed_quote("look-alike", update).quotes;
+  assert(quotes[0].charges[workquote_Band_near_75].lines == 3'000);
 }
 
 // Holds one call to the time and the totals of two: one for twelve languages, and one for the rest.
 std::vector<Quote> quote_with_added_languages(Update update) {
-  std::vector<Quote> together, apart;
   const std::vector<RateCard> cards = update.cards;
-  const double seconds_together = seconds_to_quote(update, together);
+  const Timed together = timed_quote("all languages", update);
   update.cards.assign(cards.begin(), cards.begin() + 12);
-  double seconds_apart = seconds_to_quote(update, apart);
+  const Timed twelve = timed_quote("the first twelve", update);
   update.cards.assign(cards.begin() + 12, cards.end());
-  seconds_apart += seconds_to_quote(update, apart);
+  const Timed added = timed_quote("the added ones", update);
 
-  std::cout << "added languages: " << seconds_together << " s together, " << seconds_apart
-            << " s apart" << std::endl;
-  assert(seconds_together < 3 * seconds_apart);
-  for (size_t at = 0; at < cards.size(); at++) assert(together[at].total == apart[at].total);
-  return together;
+  assert(together.seconds < 3 * (twelve.seconds + added.seconds));
+  for (size_t at = 0; at < cards.size(); at++) {
+    const Quote& apart = at < 12 ? twelve.quotes[at] : added.quotes[at - 12];
+    assert(together.quotes[at].total == apart.total);
+  }
+  return together.quotes;
 }
 
 std::string item_description(int at) {
   return "Sak" + std::to_string(at) + " är ett sällsynt föremål som du kan sälja hos smeden för " +
          std::to_string(at % 500) + " mynt.";
-}
-
-void translate(Update& update, const Line& line, int card, const char* target = "done") {
-  update.earlier.push_back({update.cards[card].language, line.text, target, line.speaker, ""});
 }
 
 void a_thirteenth_language_is_added() {
@@ -297,10 +178,7 @@ double seconds_for_texts(int count, int words, int vocabulary) {
     update.lines.push_back({line.text + " igen", ""});
   }
 
-  std::vector<Quote> quotes;
-  const double seconds = seconds_to_quote(update, quotes);
-  std::cout << count << " texts of " << words << " words: " << seconds << " s" << std::endl;
-
+  const auto [quotes, seconds] = timed_quote(std::to_string(words) + " words each", update);
   for (int at = 0; at < count; at++) {
     const workquote_Task& task = quotes[0].work[at].task;
     assert(task.kind == workquote_Task_revise);
@@ -330,7 +208,9 @@ void a_very_long_line_is_quoted() {
   for (int i = 0; i < 10'000; i++) credits += " namn" + std::to_string(i);
   Update update = translated_game(1, [&](int) { return credits; });
   update.lines[0].text = "Tack" + credits + " slut";
-  assert(timed_quote("very long", update)[0].charges[workquote_Band_near_95].words == 10'002);
+
+  const auto quotes = timed_quote("very long", update).quotes;
+  assert(quotes[0].charges[workquote_Band_near_95].words == 10'002);
 }
 
 void a_large_game_with_tags_is_quoted() {
@@ -349,7 +229,7 @@ void a_large_game_with_tags_is_quoted() {
     if (done.language != "l1") mark_up(done.target);
   }
 
-  const auto quotes = timed_quote("tagged", update);
+  const auto quotes = timed_quote("tagged", update).quotes;
   assert(quotes[0].charges[workquote_Band_reused].words == 600'000);
   assert(quotes[1].charges[workquote_Band_review].words == 600'000);
   assert(quotes[1].work[0].task.review.doubt == workquote_Doubt_broken_markup);
@@ -371,9 +251,9 @@ double seconds_for_styles_nested(int depth) {
     update.earlier.push_back({"de", source + ends, target + ends + "ja", "", ""});
   }
 
-  const std::clock_t start = std::clock();
-  assert(quote(update)[0].charges[workquote_Band_reused].lines == 50'000 / depth);
-  return double(std::clock() - start) / CLOCKS_PER_SEC;
+  const auto [quotes, seconds] = timed_quote("nested " + std::to_string(depth) + " deep", update);
+  assert(quotes[0].charges[workquote_Band_reused].lines == 50'000 / depth);
+  return seconds;
 }
 
 void tags_in_one_line_take_little_longer_than_in_many() {
@@ -383,12 +263,6 @@ void tags_in_one_line_take_little_longer_than_in_many() {
 }  // namespace
 
 int main() {
-  every_kind_of_task_comes_across();
-  a_line_can_be_put_on_hold();
-  empty_lists_are_accepted();
-  bad_input_throws_and_the_next_call_works();
-  every_text_is_checked_for_utf8();
-  threads_can_quote_at_once();
   a_large_game_is_quoted();
   paragraphs_take_little_longer_than_sentences();
   lines_from_one_template_are_quoted();
