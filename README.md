@@ -358,7 +358,7 @@ The proofs stop here:
   hardly see are ignored. Stet's Unicode tables are taken as right.
 - **They're about calls that end normally.** Indexes and sums are checked at run time where they
   aren't proved, and a failed check throws `workquote::Error`.
-- **The C++ header and caller are only tested** (by test/hosts.sh), as are the check for UTF-8, the
+- **The C++ header and caller are only tested** (by the scripts in test/), as are the check for UTF-8, the
   wording of errors, calls from several threads, and speed.
 
 Three slow models in tests/ check whole quotes without those definitions. One draws updates of
