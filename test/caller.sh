@@ -74,6 +74,11 @@ for sample in sample every_band markup; do
   expect_quote < "$samples/$sample/expected.txt"
 done
 
+# The command line
+
+expect_run 2 "usage: quote_update FOLDER" < /dev/null
+expect_run 2 "usage: quote_update FOLDER" "$samples/sample" "$samples/sample" < /dev/null
+
 # The form of a table
 
 for table in lines.tsv translations.tsv notes.tsv rates.tsv; do
@@ -91,6 +96,21 @@ done
 
 copy sample lines.tsv 's/^menu.*/menu/'
 expect_bad_row lines.tsv 8 "expected 3 columns"
+
+# Quotation marks are part of the text, however a spreadsheet meant them.
+quoting='s/Willkommen in Birka, {name}!/"Willkommen in ""Birka"", {name}!"/'
+copy sample translations.tsv "$quoting"
+sed "$quoting" "$samples/sample/expected.txt" | expect_quote
+
+copy sample lines.tsv '2,$d'
+expect_quote <<END
+Work for de
+Quote for de
+  total                                  0.00 EUR
+Work for en
+Quote for en
+  total                                  0.00 SEK
+END
 
 # Tables that are cut short
 
@@ -171,10 +191,26 @@ expect_bad_row lines.tsv 1 "expected the headings id, speaker, text, hold"
 copy sample notes.tsv 's/Björn/Astrid/'
 expect_refusal "speaker note 2 contradicts an earlier one for its speaker"
 
+copy sample
+rm "$update/notes.tsv"
+expect_refusal "can't read $update/notes.tsv"
+
 # rates.tsv
 
 copy sample rates.tsv 's/0.0125/0.01255/'
 expect_refusal "not a rate with at most four decimals: 0.01255"
+
+for rate in -1 1. .5 ''; do
+  copy sample rates.tsv "s/1\.45/$rate/"
+  expect_refusal "not a rate with at most four decimals: $rate"
+done
+
+# A fault in the table's form is named first, even if a bad rate comes before it.
+copy sample rates.tsv "2s/0.0125/x/; 3s/\$/${tab}1/"
+expect_bad_row rates.tsv 3 "expected 9 columns"
+
+copy sample rates.tsv '2,$d'
+expect_quote < /dev/null
 
 # tags.tsv
 
