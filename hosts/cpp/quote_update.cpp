@@ -1,84 +1,63 @@
 // A small build tool, which reads an update from a folder of tab-separated files, and prints each
-// language's work list and quote. markup/ shows the files, and the headings that they must have.
+// language's work list and quote. README.md describes the files.
 #include <filesystem>
-#include <fstream>
-#include <functional>
 #include <iomanip>
 #include <iostream>
 #include <map>
 #include <regex>
 #include <set>
 
+#include "table.hpp"
 #include "workquote.hpp"
 
 namespace {
 
-using Row = std::vector<std::string>;
+// The library refers to a line by its position, so the ids stay here.
+struct Files {
+  std::vector<std::string> line_ids;
+  workquote::Update update;
+};
 
-Row split_row(std::string line) {
-  if (!line.empty() && line.back() == '\r') line.pop_back();
-  Row row(1);
-  for (char c : line) {
-    if (c == '\t') row.emplace_back();
-    else row.back() += c;
-  }
-  return row;
-}
+void read_lines(const std::string& path, Files& files) {
+  Table table(path);
+  const bool has_hold = table.column_count() == 4;
+  if (has_hold) table.expect_headings({"id", "speaker", "text", "hold"});
+  else table.expect_headings({"id", "speaker", "text"});
 
-// Any other first row may be data that would go unquoted, or name the columns in another order.
-void check_headings(const std::string& path, std::string line, const Row& headings) {
-  const std::string byte_order_mark = "\xef\xbb\xbf";
-  if (line.rfind(byte_order_mark, 0) == 0) line.erase(0, byte_order_mark.size());
-  if (split_row(line) == headings) return;
+  std::set<std::string> ids;
+  while (const auto row = table.next_row()) {
+    const std::string& id = row->at("id");
+    if (!ids.insert(id).second) table.refuse_row("an earlier row has the id " + id);
 
-  std::string names;
-  for (const std::string& name : headings) names += (names.empty() ? "" : ", ") + name;
-  throw std::runtime_error(path + ":1: expected the headings " + names);
-}
-
-// Returns false at the end of the table. What's left of a row that's been cut can look sound, as
-// the rate 1 does for 1.45, so a row only counts with its newline.
-bool read_row(std::istream& file, const std::string& path, int number, std::string& line) {
-  if (!std::getline(file, line)) {
-    if (!file.eof()) throw std::runtime_error("can't read " + path);
-    return false;
-  }
-  if (file.eof()) {
-    throw std::runtime_error(path + ":" + std::to_string(number) +
-                             ": the newline is missing after the last row, so the table may be "
-                             "cut short");
-  }
-  return true;
-}
-
-// Returns what's wrong with a row, which is empty if nothing is.
-using RowCheck = std::function<std::string(const Row&)>;
-
-// The table may have the `optional` columns after the others, and then every row has them.
-std::vector<Row> read_table(const std::string& path, Row headings, RowCheck check = {},
-                            const Row& optional = {}) {
-  std::ifstream file(path);
-  std::string line;
-  read_row(file, path, 1, line);
-  if (split_row(line).size() == headings.size() + optional.size()) {
-    headings.insert(headings.end(), optional.begin(), optional.end());
-  }
-  check_headings(path, line, headings);
-
-  std::vector<Row> rows;
-  for (int number = 2; read_row(file, path, number, line); number++) {
-    const Row row = split_row(line);
-    if (row == Row{""}) continue;
-    if (row.size() != headings.size()) {
-      throw std::runtime_error(path + ":" + std::to_string(number) + ": expected " +
-                               std::to_string(headings.size()) + " columns");
+    const std::string hold = has_hold ? row->at("hold") : "no";
+    if (hold != "yes" && hold != "no") {
+      table.refuse_row("expected yes or no for hold, not \"" + hold + '"');
     }
-    if (const std::string fault = check ? check(row) : ""; !fault.empty()) {
-      throw std::runtime_error(path + ":" + std::to_string(number) + ": " + fault);
-    }
-    rows.push_back(row);
+
+    files.line_ids.push_back(id);
+    files.update.lines.push_back({row->at("text"), row->at("speaker"), hold == "yes"});
   }
-  return rows;
+}
+
+std::vector<workquote::Translation> read_translations(const std::string& path) {
+  Table table(path);
+  table.expect_headings({"language", "speaker", "note", "source", "target"});
+
+  std::vector<workquote::Translation> earlier;
+  while (const auto row = table.next_row()) {
+    earlier.push_back({row->at("language"), row->at("source"), row->at("target"),
+                       row->at("speaker"), row->at("note")});
+  }
+  return earlier;
+}
+
+std::vector<workquote::SpeakerNote> read_notes(const std::string& path) {
+  Table table(path);
+  table.expect_headings({"speaker", "note"});
+
+  std::vector<workquote::SpeakerNote> notes;
+  while (const auto row = table.next_row()) notes.push_back({row->at("speaker"), row->at("note")});
+  return notes;
 }
 
 // Reads a rate exactly, with a decimal point or the Swedish comma. 14 + 4 digits always fit.
@@ -90,18 +69,25 @@ workquote::Rate parse_rate(const std::string& text) {
   return std::stoll(parts.str(1) + (parts.str(2) + "0000").substr(0, 4));
 }
 
-// The library refers to a line by its position, so the ids stay here.
-struct Files {
-  std::vector<std::string> line_ids;
-  workquote::Update update;
-};
+std::vector<workquote::RateCard> read_cards(const std::string& path) {
+  Table table(path);
+  table.expect_headings({"language", "currency", "reused", "repeated", "review", "95-99%", "85-94%",
+                         "75-84%", "new"});
 
-const Row line_headings = {"id", "speaker", "text"};
-const Row translation_headings = {"language", "speaker", "note", "source", "target"};
-const Row note_headings = {"speaker", "note"};
-const Row rate_headings = {"language", "currency", "reused", "repeated", "review",
-                           "95-99%",   "85-94%",   "75-84%", "new"};
-const Row tag_headings = {"name", "kind"};
+  // All rows are read first, so that a fault in the table's form is named before a bad rate.
+  std::vector<Row> rows;
+  while (const auto row = table.next_row()) rows.push_back(*row);
+
+  std::vector<workquote::RateCard> cards;
+  for (const Row& row : rows) {
+    const auto rate = [&](const char* band) { return parse_rate(row.at(band)); };
+    cards.push_back({row.at("language"),
+                     row.at("currency"),
+                     {rate("reused"), rate("repeated"), rate("review"), rate("95-99%"),
+                      rate("85-94%"), rate("75-84%"), rate("new")}});
+  }
+  return cards;
+}
 
 const std::map<std::string, workquote::TagKind> tag_kinds = {{"style", workquote_TagKind_style},
                                                              {"icon", workquote_TagKind_icon},
@@ -112,41 +98,26 @@ const std::map<std::string, workquote::TagKind> tag_kinds = {{"style", workquote
 std::vector<workquote::Tag> read_tags(const std::string& path) {
   if (!std::filesystem::exists(std::filesystem::symlink_status(path))) return {};
 
-  const auto check_kind = [](const Row& row) {
-    return tag_kinds.count(row[1]) ? "" : "expected the kind style, icon or break, not " + row[1];
-  };
+  Table table(path);
+  table.expect_headings({"name", "kind"});
+
   std::vector<workquote::Tag> tags;
-  for (const Row& row : read_table(path, tag_headings, check_kind)) {
-    tags.push_back({row[0], tag_kinds.at(row[1])});
+  while (const auto row = table.next_row()) {
+    const std::string& kind = row->at("kind");
+    if (!tag_kinds.count(kind)) {
+      table.refuse_row("expected the kind style, icon or break, not " + kind);
+    }
+    tags.push_back({row->at("name"), tag_kinds.at(kind)});
   }
   return tags;
 }
 
 Files read_files(const std::string& folder) {
-  std::set<std::string> ids;
-  const auto hold_in = [](const Row& row) { return row.size() > 3 ? row[3] : "no"; };
-  const auto check_line = [&](const Row& row) {
-    if (!ids.insert(row[0]).second) return "an earlier row has the id " + row[0];
-    const std::string hold = hold_in(row);
-    return hold == "yes" || hold == "no" ? "" : "expected yes or no for hold, not \"" + hold + '"';
-  };
-
   Files files;
-  for (const Row& row : read_table(folder + "/lines.tsv", line_headings, check_line, {"hold"})) {
-    files.line_ids.push_back(row[0]);
-    files.update.lines.push_back({row[2], row[1], hold_in(row) == "yes"});
-  }
-  for (const Row& row : read_table(folder + "/translations.tsv", translation_headings)) {
-    files.update.earlier.push_back({row[0], row[3], row[4], row[1], row[2]});
-  }
-  for (const Row& row : read_table(folder + "/notes.tsv", note_headings)) {
-    files.update.notes.push_back({row[0], row[1]});
-  }
-  for (const Row& row : read_table(folder + "/rates.tsv", rate_headings)) {
-    const auto rate = [&](int column) { return parse_rate(row[column]); };
-    files.update.cards.push_back(
-        {row[0], row[1], {rate(2), rate(3), rate(4), rate(5), rate(6), rate(7), rate(8)}});
-  }
+  read_lines(folder + "/lines.tsv", files);
+  files.update.earlier = read_translations(folder + "/translations.tsv");
+  files.update.notes = read_notes(folder + "/notes.tsv");
+  files.update.cards = read_cards(folder + "/rates.tsv");
   files.update.tags = read_tags(folder + "/tags.tsv");
   return files;
 }
