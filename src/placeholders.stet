@@ -71,7 +71,7 @@ pub fn split(text: Str, formatting: Formatting) -> List<Piece> {
   pieces
 }
 
-// `prose_start` is where the last placeholder ended, which tells its brace from a stray one.
+// `prose_start` is where the last placeholder ended, which tells its brace from a loose one.
 fn is_percent_sign(text: [u8], at: Size, prose_start: Size) -> Bool {
   if at == 0 or text[at] != '%' { return false }
   text[at - 1].is_digit() or (text[at - 1] == '}' and at == prose_start)
@@ -145,7 +145,7 @@ proof fn keeps_placeholders(pieces: [Piece]) {
 }
 
 // Returns true for a placeholder with no name or number, which takes whichever value comes next.
-pub fn is_positional(placeholder: Str, formatting: Formatting) -> Bool {
+pub fn is_unnamed(placeholder: Str, formatting: Formatting) -> Bool {
   claim result == grammar.is_unnamed(placeholder, formatting == :printf)
 
   if placeholder.starts_with("%") { return not placeholder.has('$') }
@@ -157,16 +157,16 @@ pub fn is_positional(placeholder: Str, formatting: Formatting) -> Bool {
     and list(inside, :printf).any(found => not found.has('$'))
 }
 
-fn positional_among(placeholders: [Str], formatting: Formatting) -> List<Str> {
+fn unnamed_among(placeholders: [Str], formatting: Formatting) -> List<Str> {
   spec bytes = placeholders.map(found => found.bytes)
   claim result == bytes.filter(found => grammar.is_unnamed(found, formatting == :printf))
 
-  var positional = List<Str>()
+  var unnamed = List<Str>()
   for placeholder in placeholders {
-    if is_positional(placeholder, formatting) { positional.push(placeholder) }
+    if is_unnamed(placeholder, formatting) { unnamed.push(placeholder) }
   }
 
-  positional
+  unnamed
 }
 
 // Counts the braces of one kind that aren't part of any of the text's placeholders.
@@ -192,7 +192,7 @@ fn loose_count(brace: u8, text: [u8], placeholders: [Str]) -> Int {
 }
 
 // Returns true if the game would fill in the same values in both texts. Grammar may call for a
-// named placeholder to move or to be said twice, but positional ones have to keep their order.
+// named placeholder to move or to be said twice, but unnamed ones have to keep their order.
 pub fn agree(source: Str, target: Str) -> Bool {
   claim result == are_intact(source, target)
 
@@ -206,7 +206,7 @@ pub fn agree(source: Str, target: Str) -> Bool {
   prove given.map(found => found.bytes) == grammar.placeholders_in(target, formatting == :printf)
   wanted.all(found => given.has(found))
     and given.all(found => wanted.has(found))
-    and positional_among(wanted, formatting) == positional_among(given, formatting)
+    and unnamed_among(wanted, formatting) == unnamed_among(given, formatting)
     and loose_count('{', source, wanted) == loose_count('{', target, given)
     and loose_count('}', source, wanted) == loose_count('}', target, given)
 }

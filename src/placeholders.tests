@@ -6,7 +6,7 @@ test "placeholders are found in braces and in printf's style" {
   expect list(`{{name}}{a}%d%%`, :printf) == [`{name}`, `{a}`, "%d"]
 }
 
-test "percentages and stray braces are prose" {
+test "percentages and loose braces are prose" {
   text = each("50% skada", "100%", "5%%s", `{`, `} {öppen`, `{två ord}`, "%å")
   expect split(text, each(Formatting.all)) == [:prose(text)]
 }

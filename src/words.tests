@@ -54,19 +54,19 @@ table Run    | written: Str | compared: Str {
   digits     | "35"         | "35"
 }
 
-table Gap      | written: Str | joins: Bool | compared: Str {
-  nothing      | ""           | true        | ""
-  hyphen       | "-"          | true        | "-"
-  soft_hyphen  | "\u{ad}"     | true        | ""
-  wide_hyphen  | "\u{2011}"   | true        | "-"
-  apostrophe   | "’"          | true        | "'"
-  colon        | ":"          | true        | ":"
-  comma        | ","          | false       | ","
-  space        | " "          | false       | ""
-  dash         | "–"          | false       | ""
-  two_hyphens  | "--"         | false       | ""
-  stray_accent | " \u{30a}"   | false       | ""
-  braces       | `{n}`        | false       | ""
+table Gap     | written: Str | joins: Bool | compared: Str {
+  nothing     | ""           | true        | ""
+  hyphen      | "-"          | true        | "-"
+  soft_hyphen | "\u{ad}"     | true        | ""
+  wide_hyphen | "\u{2011}"   | true        | "-"
+  apostrophe  | "’"          | true        | "'"
+  colon       | ":"          | true        | ":"
+  comma       | ","          | false       | ","
+  space       | " "          | false       | ""
+  dash        | "–"          | false       | ""
+  two_hyphens | "--"         | false       | ""
+  lone_accent | " \u{30a}"   | false       | ""
+  braces      | `{n}`        | false       | ""
 }
 
 test "each word is spelled as it's written, apart from its case and the form of its marks" (
