@@ -3,11 +3,12 @@
 
 import ./src/grammar
 import ./src/markup { Tag, TagList }
-import ./src/memory { Match, Memory, Translation }
+import ./src/memory { Match, Memory }
 import ./src/pricing { Charge, Money, Rates }
 import ./src/problem { Problem }
 import ./src/rules
 import ./src/script { Line, SpeakerNote, Utterance }
+import ./src/translation { Translation }
 import ./src/words
 import ./src/work { Band, WorkItem }
 

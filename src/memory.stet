@@ -2,25 +2,14 @@
 
 part proofs/memory
 
-import unicode
 import ./coverage { Coverage }
-import ./grammar
 import ./index { Index, TextId }
 import ./likeness
 import ./markup { TagList }
+import ./ranking
 import ./script { Utterance }
 import ./similarity
-
-// An earlier translation, with the speaker and the speaker's note as they were when it was made.
-pub data Translation { language: Text, source: Text, target: Text, speaker: Text, note: Text }
-
-fn Translation.is_blank(self) -> Bool {
-  unicode.trim(@target).is_empty() and not unicode.trim(@source).is_empty()
-}
-
-pub fn Translation.has_context_of(self, utterance: Utterance) -> Bool {
-  @speaker == utterance.speaker and @note == utterance.note
-}
+import ./translation { Translation }
 
 const identical_score = 100
 
@@ -31,71 +20,6 @@ pub data Match {
   is_disputed: Bool = false,
 }
 
-// It's in this language, and somebody has made it.
-pub spec fn Translation.counts_for(self, language: Str, tags: TagList) -> Bool {
-  @language == language
-    and (unicode.trim(@target) != "" or unicode.trim(@source) == "")
-    and (grammar.has_something_to_read(@target, tags.entries)
-      or grammar.word_count(@source, tags.entries) == 0)
-}
-
-// It was made for this very text, speaker and note.
-pub spec fn Translation.is_of(self, line: Utterance) -> Bool {
-  @source == line.text and @speaker == line.speaker and @note == line.note
-}
-
-// Translations are ranked by their score, then by having the line's context, and then by position.
-pub spec fn outranks(
-  a: Int,
-  b: Int,
-  line: Utterance,
-  earlier: [Translation],
-  tags: TagList,
-) -> Bool {
-  require 0 <= a < earlier.size and 0 <= b < earlier.size
-
-  a_score = likeness.score(line.text, earlier[a].source, tags)
-  b_score = likeness.score(line.text, earlier[b].source, tags)
-  a_fits = earlier[a].speaker == line.speaker and earlier[a].note == line.note
-  b_fits = earlier[b].speaker == line.speaker and earlier[b].note == line.note
-  a_score > b_score
-    or (a_score == b_score and ((a_fits and not b_fits) or (a_fits == b_fits and a > b)))
-}
-
-pub spec fn is_closest(
-  at: Int,
-  line: Utterance,
-  language: Str,
-  earlier: [Translation],
-  tags: TagList,
-) -> Bool {
-  0 <= at < earlier.size
-    and earlier[at].counts_for(language, tags)
-    and every other, translation in earlier {
-      if translation.counts_for(language, tags) { not outranks(other, at, line, earlier, tags) }
-    }
-}
-
-pub spec fn is_new(text: Str, language: Str, earlier: [Translation], tags: TagList) -> Bool {
-  every translation in earlier {
-    if translation.counts_for(language, tags) {
-      likeness.score(text, translation.source, tags) < 75
-    }
-  }
-}
-
-pub spec fn has_other_wording(
-  target: Str,
-  line: Utterance,
-  language: Str,
-  earlier: [Translation],
-  tags: TagList,
-) -> Bool {
-  any rival in earlier {
-    rival.counts_for(language, tags) and rival.is_of(line) and rival.target != target
-  }
-}
-
 // It's what holding the line against every translation would find.
 pub spec fn is_best_match(
   found: Match?,
@@ -104,11 +28,11 @@ pub spec fn is_best_match(
   earlier: [Translation],
   tags: TagList,
 ) -> Bool {
-  best = found else return is_new(line.text, language, earlier, tags)
-  is_closest(best.translation, line, language, earlier, tags)
+  best = found else return ranking.is_new(line.text, language, earlier, tags)
+  ranking.is_closest(best.translation, line, language, earlier, tags)
     and best.score == likeness.score(line.text, earlier[best.translation].source, tags)
     and best.is_disputed
-      == has_other_wording(earlier[best.translation].target, line, language, earlier, tags)
+      == ranking.has_other_wording(earlier[best.translation].target, line, language, earlier, tags)
 }
 
 // The positions of a translation and of its language.
@@ -139,7 +63,7 @@ spec fn are_filed_rightly(
     every entry in entries {
       entry.translation < earlier.size
         and entry.language < languages.size
-        and earlier[entry.translation].counts_for(languages[entry.language], tags)
+        and ranking.counts_for(earlier[entry.translation], languages[entry.language], tags)
         and earlier[entry.translation].source == sources[source]
     }
   }
@@ -153,7 +77,7 @@ spec fn are_all_filed(
 ) -> Bool {
   every at, translation in earlier {
     every language, name in languages {
-      if translation.counts_for(name, tags) { is_filed(at, language, entries_of_source) }
+      if ranking.counts_for(translation, name, tags) { is_filed(at, language, entries_of_source) }
     }
   }
 }

@@ -2,9 +2,10 @@
 
 import ./grammar
 import ./markup { TagList }
-import ./memory { Translation }
 import ./placeholders
+import ./ranking
 import ./script { Line, SpeakerNote }
+import ./translation { Translation }
 import ./work { WorkItem }
 
 // Each line has one item, with all of the line's words, in the band that its task belongs to.
@@ -36,8 +37,8 @@ pub spec fn reuses_only_full_matches(
         and earlier[used].note == script.note_of(lines[at].speaker, notes)
         and placeholders.are_intact(lines[at].text, earlier[used].target)
         and markup.is_intact(lines[at].text, earlier[used].target, tags.entries)
-        and earlier[used].counts_for(language, tags)
-        and not memory.has_other_wording(
+        and ranking.counts_for(earlier[used], language, tags)
+        and not ranking.has_other_wording(
           earlier[used].target,
           lines[at].with_note(notes),
           language,
@@ -155,11 +156,11 @@ pub spec fn reuses_every_full_match(
     line = lines[at].with_note(notes)
     every done in earlier {
       if not line.is_on_hold
-          and done.counts_for(language, tags)
-          and done.is_of(line)
+          and ranking.counts_for(done, language, tags)
+          and ranking.is_of(done, line)
           and placeholders.are_intact(line.text, done.target)
           and markup.is_intact(line.text, done.target, tags.entries)
-          and not memory.has_other_wording(done.target, line, language, earlier, tags) {
+          and not ranking.has_other_wording(done.target, line, language, earlier, tags) {
         item.task is :reuse(used) and used < earlier.size and earlier[used].target == done.target
       }
     }
@@ -177,7 +178,7 @@ pub spec fn charges_just_new_text_as_new(
 ) -> Bool {
   every line in lines {
     times_charged_as_new(line, items, lines)
-      == Int(not line.is_on_hold and memory.is_new(line.text, language, earlier, tags))
+      == Int(not line.is_on_hold and ranking.is_new(line.text, language, earlier, tags))
   }
 }
 
@@ -274,7 +275,7 @@ pub proof fn follow_from_plan(
   prove prices_by_closest_match(items, language, lines, earlier, notes, tags)
   prove every at, first in firsts {
     (items[first].band == :new_text)
-      == (not lines[at].is_on_hold and memory.is_new(lines[at].text, language, earlier, tags))
+      == (not lines[at].is_on_hold and ranking.is_new(lines[at].text, language, earlier, tags))
   }
 
   prove every at, first in firsts {

@@ -2,10 +2,12 @@
 
 import ./likeness
 import ./markup { TagList }
-import ./memory { Match, Translation }
+import ./memory { Match }
 import ./placeholders
+import ./ranking
 import ./script { Utterance }
 import ./similarity { Score }
+import ./translation { Translation }
 
 // The price bands. A near band is named after its lowest score.
 pub type Band = reused | repeated | review | near_95 | near_85 | near_75 | new_text | on_hold
@@ -117,15 +119,15 @@ pub spec fn Task.suits(
   if line.is_on_hold { return self is :on_hold }
 
   match self {
-    :reuse(at) => memory.is_closest(at, line, language, earlier, tags)
+    :reuse(at) => ranking.is_closest(at, line, language, earlier, tags)
       and earlier[at].source == line.text
       and first_doubt(earlier[at], line, earlier, tags) is none
-    :review(review) => memory.is_closest(review.translation, line, language, earlier, tags)
+    :review(review) => ranking.is_closest(review.translation, line, language, earlier, tags)
       and earlier[review.translation].source == line.text
       and first_doubt(earlier[review.translation], line, earlier, tags) == review.doubt
-    :revise(near) => memory.is_closest(near.translation, line, language, earlier, tags)
+    :revise(near) => ranking.is_closest(near.translation, line, language, earlier, tags)
       and near.score == likeness.score(line.text, earlier[near.translation].source, tags)
-    :translate => memory.is_new(line.text, language, earlier, tags)
+    :translate => ranking.is_new(line.text, language, earlier, tags)
     :repeat(_) | :on_hold => false
   }
 }
@@ -138,8 +140,8 @@ pub spec fn first_doubt(
 ) -> Doubt? {
   if not placeholders.are_intact(line.text, found.target) { return :broken_placeholders }
   if not markup.is_intact(line.text, found.target, tags.entries) { return :broken_markup }
-  if not found.is_of(line) { return :other_context }
-  if memory.has_other_wording(found.target, line, found.language, earlier, tags) {
+  if not ranking.is_of(found, line) { return :other_context }
+  if ranking.has_other_wording(found.target, line, found.language, earlier, tags) {
     return :disputed
   }
 

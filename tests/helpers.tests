@@ -3,9 +3,9 @@
 
 import ../workquote { Quote, RateCard }
 import ../src/markup { Tag }
-import ../src/memory { Translation }
 import ../src/pricing { Money, Rates }
 import ../src/script { Line }
+import ../src/translation { Translation }
 import ../src/work { Doubt, NearMatch, Review, Task }
 
 const rates = Rates {

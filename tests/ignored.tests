@@ -2,7 +2,7 @@
 
 import unicode
 import ../workquote { RateCard }
-import ../src/memory { Translation }
+import ../src/translation { Translation }
 import ./helpers {
   against, basic_tags, broken_placeholders, german, line_of, one_line, outcome, review_of,
   revision_of, style, translated, unchanged,

@@ -1,6 +1,6 @@
 // Tests the answers that README.md gives as limits of what the library recognizes.
 
-import ../src/memory { Translation }
+import ../src/translation { Translation }
 import ./helpers { against, nearly_same, one_line, style, translated, unchanged }
 
 test "other engines' placeholders aren't protected" {

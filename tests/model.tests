@@ -3,9 +3,9 @@
 import random
 import ../workquote { RateCard }
 import ../src/markup { Tag }
-import ../src/memory { Translation }
 import ../src/pricing { Charge, Money, Rate, Rates }
 import ../src/script { Line, SpeakerNote }
+import ../src/translation { Translation }
 import ../src/work { Band, Doubt, NearMatch, Review, Task, WorkItem }
 import ./helpers { basic_tags }
 

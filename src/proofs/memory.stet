@@ -7,7 +7,7 @@ spec fn Memory.are_graded(self, matches: [Match?], line: Utterance) -> Bool {
   matches.size == @languages.size and every at, found in matches {
     if found is some(best) {
       best.translation < @earlier.size
-        and @earlier[best.translation].counts_for(@languages[at], @tags())
+        and ranking.counts_for(@earlier[best.translation], @languages[at], @tags())
         and best.score == likeness.score(line.text, @earlier[best.translation].source, @tags())
     }
   }
@@ -19,7 +19,7 @@ spec fn Memory.is_matched(self, entry: Entry, matches: [Match?], line: Utterance
     and entry.translation < @earlier.size
     and matches[entry.language] is some(best)
     and best.translation < @earlier.size
-    and not outranks(entry.translation, best.translation, line, @earlier, @tags())
+    and not ranking.outranks(entry.translation, best.translation, line, @earlier, @tags())
 }
 
 // Each match is as it was, or has given way to a better one with this score.
@@ -36,7 +36,7 @@ spec fn Memory.are_improved(
         and best.score == score
         and not best.is_disputed
         and (if before[at] is some(leader) {
-          outranks(best.translation, leader.translation, line, @earlier, @tags())
+          ranking.outranks(best.translation, leader.translation, line, @earlier, @tags())
         }))
   }
 }
@@ -82,13 +82,13 @@ spec fn Memory.are_marked(
 spec fn Memory.disputes(self, rival: Size, leader: Size, line: Utterance) -> Bool {
   rival < @earlier.size
     and leader < @earlier.size
-    and @earlier[rival].is_of(line)
+    and ranking.is_of(@earlier[rival], line)
     and @earlier[rival].target != @earlier[leader].target
 }
 
 spec fn Memory.lacks_text(self, language: Str, line: Utterance) -> Bool {
   every translation in @earlier {
-    if translation.counts_for(language, @tags()) { translation.source != line.text }
+    if ranking.counts_for(translation, language, @tags()) { translation.source != line.text }
   }
 }
 
@@ -127,7 +127,7 @@ proof fn exact_matches_are_best(
 
   prove every at, translation in known.earlier {
     every language, name in known.languages {
-      if translation.counts_for(name, known.tags()) and translation.source == line.text {
+      if ranking.counts_for(translation, name, known.tags()) and translation.source == line.text {
         any entry in known.entries_of_source[source] {
           entry.translation == at and entry.language == language
         }
@@ -150,10 +150,10 @@ proof fn near_match_is_best(known: Memory, matches: [Match?], language: Int, lin
   )
 
   prove every at, translation in known.earlier {
-    if translation.counts_for(known.languages[language], known.tags())
+    if ranking.counts_for(translation, known.languages[language], known.tags())
         and likeness.score(line.text, translation.source, known.tags()) >= 75 {
       matches[language] is some(best)
-        and not outranks(at, best.translation, line, known.earlier, known.tags())
+        and not ranking.outranks(at, best.translation, line, known.earlier, known.tags())
     }
   }
 }
