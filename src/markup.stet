@@ -269,18 +269,6 @@ spec fn left_open(name: [u8], styles: [[u8]]) -> Int {
     - styles.count(style => grammar.name_in(style) == name and style.starts_with("</"))
 }
 
-pub proof fn intact_is_safe(source: [u8], target: [u8], tags: [Tag]) {
-  require is_intact(source, target, tags)
-  claim is_safe_to_draw(source, target, tags)
-
-  styles = grammar.tags_in(target, :style, tags)
-  if grammar.nest_within([], styles) {
-    prove every tag in tags { left_open(tag.name, styles) == 0 } by {
-      nested_are_closed(tag.name, [], styles)
-    }
-  }
-}
-
 // With no tags listed, a text is just its placeholders and its prose, and no markup is broken.
 pub proof fn no_tags_change_nothing(source: [u8], target: [u8]) {
   claim grammar.parts_read(source, []) == grammar.parts_of(source, grammar.uses_printf(source))

@@ -1,6 +1,6 @@
 // The translation memory, which finds a line's closest earlier translation in each language.
 
-part proofs/memory
+part proofs/filing, proofs/memory
 
 import ./coverage { Coverage }
 import ./index { Index, TextId }
@@ -50,52 +50,6 @@ pub type Memory {
   claim are_covered(@entries_of_source, @coverage.languages_of_text)
   claim are_filed_rightly(@entries_of_source, @sources.texts, @earlier, @languages, @sources.tags)
   claim are_all_filed(@entries_of_source, @earlier, @languages, @sources.tags)
-
-// Each entry is under its own source text, and has its own language.
-spec fn are_filed_rightly(
-  entries_of_source: [List<Entry>],
-  sources: [Text],
-  earlier: [Translation],
-  languages: [Text],
-  tags: TagList,
-) -> Bool {
-  entries_of_source.size == sources.size and every source, entries in entries_of_source {
-    every entry in entries {
-      entry.translation < earlier.size
-        and entry.language < languages.size
-        and ranking.counts_for(earlier[entry.translation], languages[entry.language], tags)
-        and earlier[entry.translation].source == sources[source]
-    }
-  }
-}
-
-spec fn are_all_filed(
-  entries_of_source: [List<Entry>],
-  earlier: [Translation],
-  languages: [Text],
-  tags: TagList,
-) -> Bool {
-  every at, translation in earlier {
-    every language, name in languages {
-      if ranking.counts_for(translation, name, tags) { is_filed(at, language, entries_of_source) }
-    }
-  }
-}
-
-spec fn is_filed(translation: Int, language: Int, entries_of_source: [List<Entry>]) -> Bool {
-  any entries in entries_of_source {
-    any entry in entries {
-      entry.translation == translation and entry.language == language
-    }
-  }
-}
-
-spec fn are_covered(entries_of_source: [List<Entry>], languages_of_source: [List<Size>]) -> Bool {
-  languages_of_source.size == entries_of_source.size
-    and every source, entries in entries_of_source {
-      every entry in entries { languages_of_source[source].has(entry.language) }
-    }
-}
 
 pub spec fn Memory.tags(self) -> TagList { @sources.tags }
 

@@ -139,11 +139,6 @@ pub fn list(text: Str, formatting: Formatting) -> List<Str> {
   pieces.filter_map(piece => if piece is :placeholder(found) { some(found) } else { none })
 }
 
-proof fn keeps_placeholders(pieces: [Piece]) {
-  claim pieces.filter_map(piece => if piece is :placeholder(found) { some(found) } else { none })
-    == grammar.placeholders_among(pieces.map(piece => piece.part()))
-}
-
 // Returns true for a placeholder with no name or number, which takes whichever value comes next.
 pub fn is_unnamed(placeholder: Str, formatting: Formatting) -> Bool {
   claim result == grammar.is_unnamed(placeholder, formatting == :printf)
@@ -235,16 +230,4 @@ pub spec fn is_safe_for_printf(source: [u8], target: [u8]) -> Bool {
   grammar.filled_in_turn(source, 0) == grammar.filled_in_turn(target, 0)
     and ((any found in wanted { found.starts_with(`{`) and found.has('%') })
       or grammar.printf_fills_only(wanted, target, 0))
-}
-
-pub proof fn intact_is_safe(source: [u8], target: [u8]) {
-  require grammar.uses_printf(source) and are_intact(source, target)
-  claim is_safe_for_printf(source, target)
-
-  only_unnamed_are_filled_in_turn(source)
-  only_unnamed_are_filled_in_turn(target)
-  wanted = grammar.placeholders_in(source, true)
-  if not any found in wanted { found.starts_with(`{`) and found.has('%') } {
-    printf_reads_alike(wanted, target, 0, 0)
-  }
 }

@@ -131,3 +131,15 @@ proof fn earlier_prose_is_ignored(text: [u8], is_printf: Bool, start: Int, other
     earlier_prose_is_ignored(text, is_printf, start, other, at + 2)
   }
 }
+
+pub proof fn intact_is_safe(source: [u8], target: [u8], tags: [Tag]) {
+  require is_intact(source, target, tags)
+  claim is_safe_to_draw(source, target, tags)
+
+  styles = grammar.tags_in(target, :style, tags)
+  if grammar.nest_within([], styles) {
+    prove every tag in tags { left_open(tag.name, styles) == 0 } by {
+      nested_are_closed(tag.name, [], styles)
+    }
+  }
+}

@@ -1,5 +1,5 @@
-// The stages of two proofs: that loose braces are counted rightly, and that printf, which knows
-// nothing of braces, can fill in an intact text.
+// The stages of the proofs that placeholders are listed and loose braces counted rightly, and that
+// printf, which knows nothing of braces, can fill in an intact text.
 
 part of placeholders
 
@@ -153,5 +153,22 @@ proof fn numbered_fill_nothing(inside: [u8], start: Int, at: Int) {
   } else if at < inside.size {
     is_doubled = inside[at] == '%' and inside.get(at + 1) == '%'
     numbered_fill_nothing(inside, start, if is_doubled { at + 2 } else { at + 1 })
+  }
+}
+
+proof fn keeps_placeholders(pieces: [Piece]) {
+  claim pieces.filter_map(piece => if piece is :placeholder(found) { some(found) } else { none })
+    == grammar.placeholders_among(pieces.map(piece => piece.part()))
+}
+
+pub proof fn intact_is_safe(source: [u8], target: [u8]) {
+  require grammar.uses_printf(source) and are_intact(source, target)
+  claim is_safe_for_printf(source, target)
+
+  only_unnamed_are_filled_in_turn(source)
+  only_unnamed_are_filled_in_turn(target)
+  wanted = grammar.placeholders_in(source, true)
+  if not any found in wanted { found.starts_with(`{`) and found.has('%') } {
+    printf_reads_alike(wanted, target, 0, 0)
   }
 }
