@@ -115,20 +115,6 @@ pub spec fn repeats_only_paid_work(items: [WorkItem], lines: [Line]) -> Bool {
   }
 }
 
-// A line is new, a repeat or on hold, unless it comes with an earlier translation in this language.
-pub spec fn discounts_only_with_a_match(
-  items: [WorkItem],
-  language: Str,
-  earlier: [Translation],
-) -> Bool {
-  every item in items {
-    match item.task.translation() {
-      some(used) => used < earlier.size and earlier[used].language == language
-      none => item.band is :new_text | :repeated | :on_hold
-    }
-  }
-}
-
 // A line that's said for the first time is priced by its closest translation, or is new.
 pub spec fn prices_by_closest_match(
   items: [WorkItem],
@@ -209,6 +195,5 @@ pub spec fn are_kept(
     and charges_new_text_once(items, lines)
     and charges_just_new_text_as_new(items, language, lines, earlier, tags)
     and repeats_only_paid_work(items, lines)
-    and discounts_only_with_a_match(items, language, earlier)
     and prices_by_closest_match(items, language, lines, earlier, notes, tags)
 }

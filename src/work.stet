@@ -64,16 +64,6 @@ pub spec fn Band.covers(self, task: Task) -> Bool {
   }
 }
 
-// The position of the earlier translation that a task starts from.
-pub spec fn Task.translation(self) -> Size? {
-  match self {
-    :reuse(translation) => translation
-    :review(review) => review.translation
-    :revise(near) => near.translation
-    :repeat(_) | :translate | :on_hold => none
-  }
-}
-
 // Returns a task for each line. Only the match at a line's first occurrence is read.
 pub fn plan(
   lines: [Utterance],

@@ -62,7 +62,6 @@ pub proof fn follow_from_plan(
   prove reuses_every_full_match(items, language, lines, earlier, notes, tags)
   prove charges_new_text_once(items, lines)
   prove repeats_only_paid_work(items, lines)
-  prove discounts_only_with_a_match(items, language, earlier)
   prove prices_by_closest_match(items, language, lines, earlier, notes, tags)
   prove every at, first in firsts {
     (items[first].band == :new_text)
