@@ -1,6 +1,8 @@
 // Sorts a game's text into reused, repeated, nearly translated and new lines, and prices the work
 // for each language.
 
+part src/proofs/workquote
+
 import ./src/grammar
 import ./src/markup { Tag, TagList }
 import ./src/memory { Match, Memory }
@@ -75,24 +77,10 @@ export fn quote(
       keeps_rules(done, cards[i], lines, earlier, notes, tag_list)
     }
 
-    tasks =
-      work.plan(utterances, firsts, closest.map(by_language => by_language[at]), earlier, tag_list)
-    items = work.list(tasks, word_counts)
-    prove every i, item in items {
-      if firsts[i] == i {
-        item.task.suits(utterances[i], card.language, earlier, tag_list)
-      }
-    }
-
+    matches = closest.map(by_language => by_language[at])
+    items = work.list(work.plan(utterances, firsts, matches, earlier, tag_list), word_counts)
     proof rules.follow_from_plan(items, card.language, lines, earlier, notes, firsts, tag_list)
-    prove items.map(item => Int(item.words))
-      == lines.map(line => grammar.word_count(line.text, tags))
-    prove items.sum(item => item.words) == lines.sum(line => grammar.word_count(line.text, tags))
-    prove items.map(item => item.band == :on_hold) == lines.map(line => line.is_on_hold)
-    prove items.count(item => item.band == :on_hold) == lines.count(line => line.is_on_hold)
-    prove items.map(item => if item.band == :on_hold { Int(item.words) } else { 0 })
-      == lines.map(line => words_on_hold(line, tags))
-    prove pricing.words_in(:on_hold, items) == lines.sum(line => words_on_hold(line, tags))
+    proof sums_are_those_of_lines(items, lines, tag_list)
     quotes.push(priced(items, card) else fail :price_too_large(at))
   }
 
