@@ -1,8 +1,7 @@
 // Finds the game's markup tags, such as <b> and <sprite=1>, and checks that translations keep them.
 
-part proofs/markup, proofs/reading
+part proofs/markup
 
-import unicode
 import ./grammar
 import ./placeholders
 import ./problem { Problem }
@@ -103,6 +102,16 @@ pub fn split(text: Str, tags: TagList) -> List<Span> {
   spans
 }
 
+// Returns where the tag ends, if the < at `start` begins one.
+pub fn tag_end(text: Str, start: Size, tags: TagList) -> Size? {
+  proved require grammar.is_bracket(text, start)
+  claim result == grammar.tag_end(text, start, tags.entries)
+
+  next = next_bracket(text, start + 1)
+  proof only_the_next_bracket_ends_a_tag(text, tags.entries, start, next)
+  if kind_between(text, start, next, tags) is none { none } else { next + 1 }
+}
+
 // Returns where the next < or > outside a placeholder is, or else the text's size.
 fn next_bracket(text: [u8], from: Size) -> Size {
   proved require from <= text.size and (from == 0 or grammar.is_bracket(text, from - 1))
@@ -131,36 +140,6 @@ fn name_of(tag: Str) -> Str {
 
   rest = tag.strip_prefix("</") else tag.trim_prefix("<")
   rest[..rest.find_in(name_ends) else rest.size]
-}
-
-// Returns true if a text has a word or a placeholder outside its tags.
-pub fn has_something_to_read(text: Str, tags: TagList) -> Bool {
-  claim result == grammar.has_something_to_read(text, tags.entries)
-
-  // Every earlier translation comes here, so this stops early where `split` would read it all.
-  proof stretches_are_read_in_turn(text, tags.entries, 0, 0)
-  var at = 0
-  while at < text.size {
-    invariant 0 <= at <= text.size and not grammar.is_within_braces(text, at)
-    invariant is_readable_from(text, tags.entries, at) == is_readable_from(text, tags.entries, 0)
-
-    // printf's placeholders all end in a letter, so they're found as words are.
-    if text.bytes.decode_char(at) is some((c, _))
-        and (unicode.is_letter(c) or unicode.is_digit(c)) {
-      return true
-    }
-
-    if text[at] == '{' and placeholders.braces_end(text, at) is not none { return true }
-    if text[at] == '<' {
-      next = next_bracket(text, at + 1)
-      proof only_the_next_bracket_ends_a_tag(text, tags.entries, at, next)
-      if kind_between(text, at, next, tags) is not none { at = next }
-    }
-
-    at += 1
-  }
-
-  false
 }
 
 // Returns true if a translation keeps its source's markup. Grammar may call for a tag to move, or

@@ -7,6 +7,7 @@ import ./index { Index, TextId }
 import ./likeness
 import ./markup { TagList }
 import ./ranking
+import ./reading
 import ./script { Utterance }
 import ./similarity
 import ./translation { Translation }
@@ -82,7 +83,7 @@ pub fn Memory.new(earlier: [Translation], languages: [Text], tags: TagList) -> M
     }
 
     // Exports often hold a dash, or just the tags, for a line that nobody has translated.
-    if not markup.has_something_to_read(translation.target, tags)
+    if not reading.has_something_to_read(translation.target, tags)
         and sources.word_counts[source] > 0 {
       continue
     }

@@ -55,14 +55,14 @@ proof fn nested_are_closed(name: [u8], open: [[u8]], styles: [[u8]]) {
   }
 }
 
-spec fn placeholders_from(text: [u8], is_printf: Bool, start: Int, at: Int) -> [[u8]] {
+pub spec fn placeholders_from(text: [u8], is_printf: Bool, start: Int, at: Int) -> [[u8]] {
   require 0 <= start <= at <= text.size
 
   grammar.placeholders_among(grammar.parts_from(text, is_printf, start, at))
 }
 
 // A stretch could begin or end here.
-spec fn is_edge(text: [u8], at: Int) -> Bool {
+pub spec fn is_edge(text: [u8], at: Int) -> Bool {
   at == 0 or at == text.size or grammar.is_bracket(text, at) or grammar.is_bracket(text, at - 1)
 }
 
@@ -108,7 +108,7 @@ proof fn stretch_reads_alike(text: [u8], is_printf: Bool, from: Int, start: Int,
   }
 }
 
-proof fn no_placeholder_crosses_an_edge(text: [u8], from: Int, at: Int, to: Int) {
+pub proof fn no_placeholder_crosses_an_edge(text: [u8], from: Int, at: Int, to: Int) {
   require 0 <= from <= at < to <= text.size and is_edge(text, to)
   claim match grammar.placeholder_end(text, at) {
     some(end) => end <= to and grammar.placeholder_end(text[from..to], at - from) == end - from

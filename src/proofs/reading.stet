@@ -1,7 +1,7 @@
 // The stages of the proof that a text has something to read just if a letter, a digit or a
 // placeholder in braces stands outside its tags.
 
-part of markup
+part of reading
 
 spec fn is_readable_from(text: [u8], tags: [Tag], at: Int) -> Bool {
   decreases text.size - at
@@ -24,7 +24,7 @@ spec fn has_braces_at(text: [u8], at: Int) -> Bool {
 }
 
 proof fn stretches_are_read_in_turn(text: [u8], tags: [Tag], start: Int, at: Int) {
-  require is_utf8(text) and 0 <= start <= at <= text.size and is_edge(text, start)
+  require is_utf8(text) and 0 <= start <= at <= text.size and markup.is_edge(text, start)
   decreases text.size - at
   claim (any stretch in grammar.stretches_from(text, tags, start, at) {
     stretch.has_something_to_read()
@@ -43,14 +43,14 @@ proof fn stretches_are_read_in_turn(text: [u8], tags: [Tag], start: Int, at: Int
 proof fn stretch_is_read_in_place(text: [u8], from: Int, to: Int) {
   require is_utf8(text)
     and 0 <= from <= to <= text.size
-    and is_edge(text, from)
-    and is_edge(text, to)
+    and markup.is_edge(text, from)
+    and markup.is_edge(text, to)
   claim grammar.Stretch { text: text[from..to], kind: none }.has_something_to_read()
     == any at in from..to { is_readable_at(text, at) }
 
   alone = text[from..to]
   prove every at in from..to { is_readable_at(text, at) == is_readable_at(alone, at - from) } by {
-    no_placeholder_crosses_an_edge(text, from, at, to)
+    markup.no_placeholder_crosses_an_edge(text, from, at, to)
   }
 
   first_letter_starts_a_word(grammar.chars_of(alone), grammar.chars_of(alone).size)
@@ -92,7 +92,7 @@ proof fn letters_are_found_by_byte(text: [u8]) {
 proof fn placeholders_are_found_by_byte(text: [u8], start: Int, at: Int) {
   require 0 <= start <= at <= text.size
   decreases text.size - at
-  claim if placeholders_from(text, true, start, at).size > 0 {
+  claim if markup.placeholders_from(text, true, start, at).size > 0 {
     any i in at..text.size { is_readable_at(text, i) }
   } else {
     every i in at..text.size { not has_braces_at(text, i) }
