@@ -1,7 +1,7 @@
 // Knows which languages each source text is translated into, so that a search for some languages
 // can pass over the other texts, a whole group at a time.
 
-import ./index { TextId }
+import ./corpus { TextId }
 
 // Languages are known by their positions. Texts with the same languages form a group.
 pub type Coverage {
@@ -9,9 +9,9 @@ pub type Coverage {
   // A group is known by its first text.
   group_of_text: List<TextId>,
 }
-  claim are_grouped(@group_of_text, @languages_of_text)
+  claim groups_share_languages(@group_of_text, @languages_of_text)
 
-spec fn are_grouped(group_of_text: [TextId], languages_of_text: [List<Size>]) -> Bool {
+spec fn groups_share_languages(group_of_text: [TextId], languages_of_text: [List<Size>]) -> Bool {
   group_of_text.size == languages_of_text.size and every text, first in group_of_text {
     first <= text and languages_of_text[first] == languages_of_text[text]
   }
@@ -36,22 +36,23 @@ pub spec fn Coverage.serves(self, text: Int, is_wanted: [Bool]) -> Bool {
     and any language in @languages_of_text[text] { is_wanted.get(language) == true }
 }
 
-pub spec fn Coverage.is_sorted(self, texts: [TextId]) -> Bool {
+// The texts of each group stand together.
+pub spec fn Coverage.is_grouped(self, texts: [TextId]) -> Bool {
   (every text in texts { text < @group_of_text.size })
     and texts.sorted((a, b) => @group_of_text[a] < @group_of_text[b])
 }
 
 // Brings the texts of each group together.
-pub fn Coverage.sort(self, edit texts: [TextId]) {
+pub fn Coverage.group(self, edit texts: [TextId]) {
   proved require every text in texts { text < @languages_of_text.size }
-  claim @is_sorted(texts) and every text in old texts { texts.has(text) }
+  claim @is_grouped(texts) and every text in old texts { texts.has(text) }
 
   texts.sort_by_int(text => @group_of_text[text])
 }
 
 // Returns those of the texts that are translated into a language that's wanted.
 pub fn Coverage.wanted_among(self, texts: [TextId], is_wanted: [Bool]) -> List<TextId> {
-  proved require @is_sorted(texts)
+  proved require @is_grouped(texts)
   claim every text in texts {
     if @serves(text, is_wanted) { result.has(text) }
   }

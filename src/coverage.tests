@@ -11,6 +11,6 @@ test "just the texts that have a wanted language are picked" (
   }
 
   expected = texts.filter(text => coverage.languages_of_text[text].any(at => is_wanted[at]))
-  coverage.sort(edit texts)
+  coverage.group(edit texts)
   expect coverage.wanted_among(texts, is_wanted).sorted() == expected
 }

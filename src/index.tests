@@ -1,18 +1,18 @@
-fn index_of(texts: [Text]) -> Index {
-  var index = Index(TagList([]))
-  for text in texts { _ = index.add(text) }
-  index
+import ./markup { TagList }
+
+fn corpus_of(texts: [Text]) -> Corpus {
+  var corpus = Corpus(TagList([]))
+  for text in texts { _ = corpus.add(text) }
+  corpus
 }
 
-// Searches as if every text were in the one language that's wanted.
-fn Index.near_any(self, text: Str) -> List<Hit> {
-  @near(text, Coverage(List.filled(@tokens_of_text.size, [0])), [true])
-}
+// Every text is in the one language, which `near_any` wants.
+fn index_of(texts: [Text]) -> Index { Index(corpus_of(texts), List.filled(texts.size, [0])) }
 
-test "a text keeps its id, and isn't near itself" {
-  var index = index_of(["Hej", "Hej!"])
-  expect index.add("Hej") == 0 and index.find("Hej!") == 1 and index.find("hej") is none
-  expect index.near_any("Hej") == [Hit { text: 1, score: 99 }]
+fn Index.near_any(self, text: Str) -> List<Hit> { @near(text, [true]) }
+
+test "a text isn't near itself" {
+  expect index_of(["Hej", "Hej!"]).near_any("Hej") == [Hit { text: 1, score: 99 }]
 }
 
 test "a near text is found although the rarest word is the one that changed" {
@@ -28,11 +28,9 @@ test "a placeholder matches another placeholder, and never a word" {
 }
 
 test "a near text is passed over if it has no language that's wanted" {
-  var index = index_of(["Hej!", "Hej?", "Hej.", "Hej…"])
-  coverage = Coverage([[0], [0, 1], [0], []])
-  index.sort(coverage)
-  expect index.near("Hej", coverage, [false, true]).map(hit => hit.text) == [1]
-  expect index.near("Hej", coverage, [true, false]).map(hit => hit.text).sorted() == [0, 1, 2]
+  index = Index(corpus_of(["Hej!", "Hej?", "Hej.", "Hej…"]), [[0], [0, 1], [0], []])
+  expect index.near("Hej", [false, true]).map(hit => hit.text) == [1]
+  expect index.near("Hej", [true, false]).map(hit => hit.text).sorted() == [0, 1, 2]
 }
 
 // Each number's digits in base 3 make a different short line.

@@ -2,8 +2,8 @@
 
 part proofs/filing, proofs/memory
 
-import ./coverage { Coverage }
-import ./index { Index, TextId }
+import ./corpus { Corpus, TextId }
+import ./index { Index }
 import ./likeness
 import ./markup { TagList }
 import ./ranking
@@ -43,16 +43,16 @@ type Entry { translation: Size, language: Size }
 pub type Memory {
   pub readonly earlier: [Translation],
   pub readonly languages: [Text],
-  sources: Index,
+  index: Index,
   entries_of_source: List<List<Entry>>,
-  coverage: Coverage,
 }
-  claim @sources.is_sorted(@coverage)
-  claim are_covered(@entries_of_source, @coverage.languages_of_text)
-  claim are_filed_rightly(@entries_of_source, @sources.texts, @earlier, @languages, @sources.tags)
-  claim are_all_filed(@entries_of_source, @earlier, @languages, @sources.tags)
+  claim are_covered(@entries_of_source, @index.coverage.languages_of_text)
+  claim are_filed_rightly(
+    @entries_of_source, @index.corpus.texts, @earlier, @languages, @index.corpus.tags,
+  )
+  claim are_all_filed(@entries_of_source, @earlier, @languages, @index.corpus.tags)
 
-pub spec fn Memory.tags(self) -> TagList { @sources.tags }
+pub spec fn Memory.tags(self) -> TagList { @index.corpus.tags }
 
 pub spec fn Memory.are_best_matches(self, matches: [Match?], line: Utterance) -> Bool {
   matches.size == @languages.size and every at, found in matches {
@@ -65,7 +65,7 @@ pub fn Memory.new(earlier: [Translation], languages: [Text], tags: TagList) -> M
   claim result.earlier == earlier and result.languages == languages
   claim identical(result.tags(), tags)
 
-  var sources = Index(tags), entries_of_source = List<List<Entry>>()
+  var sources = Corpus(tags), entries_of_source = List<List<Entry>>()
   for at, translation in earlier {
     invariant are_filed_rightly(entries_of_source, sources.texts, earlier, languages, tags)
     invariant are_all_filed(entries_of_source, earlier[..at], languages, tags)
@@ -97,9 +97,8 @@ pub fn Memory.new(earlier: [Translation], languages: [Text], tags: TagList) -> M
     }
   }
 
-  coverage = Coverage(entries_of_source.map(entries => languages_of(entries)))
-  sources.sort(coverage)
-  Memory { earlier, languages, sources, entries_of_source, coverage }
+  index = Index(sources, entries_of_source.map(entries => languages_of(entries)))
+  Memory { earlier, languages, index, entries_of_source }
 }
 
 // Each language comes once and in order, so that the same languages always make the same list.
@@ -117,7 +116,7 @@ pub fn Memory.closest(self, utterance: Utterance) -> List<Match?> {
   claim @are_best_matches(result, utterance)
 
   var best = List<Match?>.filled(@languages.size, none)
-  if @sources.find(utterance.text) is some(source) {
+  if @index.corpus.find(utterance.text) is some(source) {
     @offer(edit best, source, identical_score, utterance)
     spec offered = best
     @mark_disputes(edit best, source, utterance)
@@ -131,7 +130,7 @@ pub fn Memory.closest(self, utterance: Utterance) -> List<Match?> {
   prove @are_exact_matches(exact, utterance)
   if best.any(found => found is none) {
     is_wanted = best.map(found => found is none)
-    hits = @sources.near(utterance.text, @coverage, is_wanted)
+    hits = @index.near(utterance.text, is_wanted)
     for done, hit in hits {
       invariant @are_graded(best, utterance)
       invariant every at, found in best {
@@ -143,9 +142,9 @@ pub fn Memory.closest(self, utterance: Utterance) -> List<Match?> {
       @offer(edit best, hit.text, hit.score, utterance)
     }
 
-    prove every source, text in @sources.texts {
+    prove every source, text in @index.corpus.texts {
       if 75 <= likeness.score(utterance.text, text, @tags()) <= 99
-          and @coverage.serves(source, is_wanted) {
+          and @index.coverage.serves(source, is_wanted) {
         @was_offered(source, best, utterance)
       }
     }
@@ -166,11 +165,11 @@ pub fn Memory.closest(self, utterance: Utterance) -> List<Match?> {
 
 // Lets each translation of a source text replace its language's best match, if it's better.
 fn Memory.offer(self, edit best: [Match?], source: TextId, score: Int, utterance: Utterance) {
-  proved require @are_graded(best, utterance) and source < @sources.texts.size
-  proved require score == likeness.score(utterance.text, @sources.texts[source], @tags())
+  proved require @are_graded(best, utterance) and source < @index.corpus.texts.size
+  proved require score == likeness.score(utterance.text, @index.corpus.texts[source], @tags())
   claim @are_improved(best, old best, score, utterance)
   claim @was_offered(source, best, utterance)
-  claim every other in 0..@sources.texts.size {
+  claim every other in 0..@index.corpus.texts.size {
     if @was_offered(other, old best, utterance) { @was_offered(other, best, utterance) }
   }
 
@@ -198,8 +197,8 @@ fn Memory.is_better(self, a: Match, b: Match, utterance: Utterance) -> Bool {
 }
 
 fn Memory.mark_disputes(self, edit best: [Match?], source: TextId, utterance: Utterance) {
-  proved require @are_graded(best, utterance) and source < @sources.texts.size
-  proved require @sources.texts[source] == utterance.text
+  proved require @are_graded(best, utterance) and source < @index.corpus.texts.size
+  proved require @index.corpus.texts[source] == utterance.text
   claim @are_marked(best, old best, @entries_of_source[source], utterance)
 
   for entry in @entries_of_source[source] {

@@ -48,9 +48,9 @@ spec fn Memory.was_offered(self, source: Int, matches: [Match?], line: Utterance
 
 // Each near source text that has a translation in this language was offered.
 spec fn Memory.were_near_offered(self, language: Int, matches: [Match?], line: Utterance) -> Bool {
-  every source, text in @sources.texts {
+  every source, text in @index.corpus.texts {
     if 75 <= likeness.score(line.text, text, @tags()) <= 99
-        and @coverage.languages_of_text[source].has(language) {
+        and @index.coverage.languages_of_text[source].has(language) {
       @was_offered(source, matches, line)
     }
   }
@@ -104,7 +104,7 @@ spec fn Memory.are_exact_matches(self, matches: [Match?], line: Utterance) -> Bo
 }
 
 proof fn nothing_is_exact(known: Memory, matches: [Match?], line: Utterance) {
-  require every text in known.sources.texts { text != line.text }
+  require every text in known.index.corpus.texts { text != line.text }
   require matches.size == known.languages.size, every found in matches { found is none }
   claim known.are_exact_matches(matches, line)
 }
@@ -117,7 +117,7 @@ proof fn exact_matches_are_best(
   line: Utterance,
 ) {
   require known.are_graded(offered, line) and known.was_offered(source, offered, line)
-  require every id, text in known.sources.texts { (text == line.text) == (id == source) }
+  require every id, text in known.index.corpus.texts { (text == line.text) == (id == source) }
   require every found in offered {
     if found is some(best) { best.score == 100 and not best.is_disputed }
   }
