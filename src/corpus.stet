@@ -11,24 +11,27 @@ import ./words { Token }
 // Texts are numbered from 0, in the order that they were first added.
 pub type TextId = Size
 
+// Every other id is a word's.
+const placeholder_id: TokenId = 0
+
 pub type Corpus {
   pub readonly tags: TagList,
   // Each id's text, for the claims.
   pub readonly texts: ProofOnly<List<Text>> = proof_only([]),
-  pub readonly word_counts: List<Size> = [],
   pub readonly tokens_of_text: List<List<TokenId>> = [],
   text_ids: Map<Text, TextId> = Map(),
-  token_ids: Map<Token, TokenId> = Map(),
+  token_ids: Map<Token, TokenId> = Map.of_pairs([(:placeholder, placeholder_id)]),
 }
   claim @tokens_of_text.size == @texts.size
-  claim @word_counts.size == @texts.size
-    and every id, text in @texts { @word_counts[id] == grammar.word_count(text, @tags.entries) }
   claim every id, text in @texts { @text_ids.get(text) == id }
   claim every text, id in @text_ids { id < @texts.size and @texts[id] == text }
-  claim are_numbered(@token_ids)
+  claim are_numbered(@token_ids) and @token_ids.get(:placeholder) == placeholder_id
   claim every id, text in @texts {
     id < @tokens_of_text.size
       and stand_for(@tokens_of_text[id], words.tokens(text, @tags), @token_ids)
+  }
+  claim every id, text in @texts {
+    id < @tokens_of_text.size and tell_of_words(@tokens_of_text[id], text, @tags)
   }
 
 pub fn Corpus.new(take tags: TagList) -> Corpus {
@@ -55,9 +58,9 @@ pub fn Corpus.add(edit self, text: Str) -> TextId {
     tokens.push(@token_ids.get_or_insert(token, unused_id))
   }
 
+  prove tell_of_words(tokens, text, @tags)
   id = @tokens_of_text.size
   @texts = proof_only(@texts + [text])
-  @word_counts.push(spelled.count(token => token is :word(_)))
   @text_ids[text] = id
   @tokens_of_text.push(tokens)
   id
@@ -69,6 +72,13 @@ pub fn Corpus.find(self, text: Str) -> TextId? {
   claim every id, other in @texts { (other == text) == (result == id) }
 
   @text_ids.get(text)
+}
+
+pub fn Corpus.has_word(self, text: TextId) -> Bool {
+  proved require text < @texts.size
+  claim result == (grammar.word_count(@texts[text], @tags.entries) != 0)
+
+  @tokens_of_text[text].any(token => token != placeholder_id)
 }
 
 // Returns how many ids `tokens_of` can give. The last is for words that no text has.

@@ -103,7 +103,7 @@ pub fn split(text: Str, tags: TagList) -> List<Span> {
 }
 
 // Returns where the tag ends, if the < at `start` begins one.
-pub fn tag_end(text: Str, start: Size, tags: TagList) -> Size? {
+pub inline fn tag_end(text: Str, start: Size, tags: TagList) -> Size? {
   proved require grammar.is_bracket(text, start)
   claim result == grammar.tag_end(text, start, tags.entries)
 

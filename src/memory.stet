@@ -2,6 +2,7 @@
 
 part proofs/filing, proofs/memory
 
+import unicode
 import ./corpus { Corpus, TextId }
 import ./index { Index }
 import ./likeness
@@ -71,25 +72,14 @@ pub fn Memory.new(earlier: [Translation], languages: [Text], tags: TagList) -> M
     invariant are_all_filed(entries_of_source, earlier[..at], languages, tags)
 
     language = languages.find(translation.language) else continue
-    if translation.is_blank() { continue }
-
     spec before = entries_of_source
-    source = sources.add(translation.source)
-    if source == entries_of_source.size { entries_of_source.push([]) }
-    prove every i in 0..at {
-      every j in 0..languages.size {
-        if is_filed(i, j, before) { is_filed(i, j, entries_of_source) }
-      }
+    source = add_source_unless_ignored(edit sources, translation)
+    if entries_of_source.size < sources.tokens_of_text.size { entries_of_source.push([]) }
+    if source is some(id) {
+      entries_of_source[id].push(Entry { translation: at, language })
     }
 
-    // Exports often hold a dash, or just the tags, for a line that nobody has translated.
-    if not reading.has_something_to_read(translation.target, tags)
-        and sources.word_counts[source] > 0 {
-      continue
-    }
-
-    entries_of_source[source].push(Entry { translation: at, language })
-    prove is_filed(at, language, entries_of_source)
+    prove if source is not none { is_filed(at, language, entries_of_source) }
     prove every i in 0..at {
       every j in 0..languages.size {
         if is_filed(i, j, before) { is_filed(i, j, entries_of_source) }
@@ -99,6 +89,24 @@ pub fn Memory.new(earlier: [Translation], languages: [Text], tags: TagList) -> M
 
   index = Index(sources, entries_of_source.map(entries => languages_of(entries)))
   Memory { earlier, languages, index, entries_of_source }
+}
+
+// Returns the id of a translation's source, or none if the translation is ignored. Exports often
+// hold an empty cell, a dash or just the tags for a line that nobody has translated.
+fn add_source_unless_ignored(edit sources: Corpus, done: Translation) -> TextId? {
+  claim (result is not none) == ranking.counts_for(done, done.language, sources.tags)
+  claim if result is some(id) { id < sources.texts.size and sources.texts[id] == done.source }
+
+  // A blank is ignored whatever its source says, so that needn't be split into words.
+  if unicode.trim(done.target).is_empty() and not unicode.trim(done.source).is_empty() {
+    return none
+  }
+
+  // Marks and tags can only translate a source without words. The corpus is asked about that, since
+  // it splits each source just once, however many languages have a dash for it.
+  source = sources.add(done.source)
+  is_readable = reading.has_something_to_read(done.target, sources.tags)
+  if is_readable or not sources.has_word(source) { source } else { none }
 }
 
 // Each language comes once and in order, so that the same languages always make the same list.

@@ -14,3 +14,8 @@ spec fn are_numbered(token_ids: Map<Token, TokenId>) -> Bool {
 spec fn stand_for(ids: [TokenId], tokens: [Token], token_ids: Map<Token, TokenId>) -> Bool {
   ids.size == tokens.size and every at, token in tokens { token_ids.get(token) == ids[at] }
 }
+
+// The ids show whether the text has a word.
+spec fn tell_of_words(ids: [TokenId], text: Str, tags: TagList) -> Bool {
+  (any id in ids { id != placeholder_id }) == (grammar.word_count(text, tags.entries) != 0)
+}
