@@ -1,10 +1,19 @@
 # workquote
 
-A library for a game's C++ build tool. Give it the current lines, the earlier translations, the
-speaker notes, the translators' rates and any markup tags, and it returns a work list and an
-itemized quote for each language. It reads no files and keeps no state.
+workquote is a library that tells a game studio what it will cost to translate an update. Most of an
+update's lines have been translated before, or differ only a little from lines that have. The
+library finds each line's closest earlier translation, and decides whether the line can be reused,
+needs a review or a revision, or is new.
 
-## Build it, and try the caller
+Your C++ build tool passes in the current lines, the earlier translations, the notes on the speakers
+and the translators' rates. It gets back a work list and an itemized quote for each language. The
+library reads no files and keeps no state. It comes with a small program, *the caller*, which quotes
+a folder of tables.
+
+## Quote an update
+
+Run these commands in this folder. They build the library and the caller, and quote the sample,
+whose lines are in Swedish.
 
 ```sh
 stet release --lib c workquote.stet -o dist
@@ -31,18 +40,38 @@ Quote for de
 …
 ```
 
-Your own files need the same headings as the sample's, in the same order, though lines.tsv may add
-[a column `hold`](#lines-on-hold). Each line needs its own id, and ids are compared byte for byte.
-If one is repeated, the caller names it and the first row that repeats it, prints no quote and exits
-with 1.
+The work list says what to do with each line, and shows the earlier translation to start from. The
+quote charges the words in each [price band](#the-price-bands) at that band's rate. The English work
+list and quote follow the German ones.
 
-Every table must end with a newline, even if it has only headings. If it doesn't, it may have been
-cut short, so the caller names the table and its last row, says that the newline is missing, prints
-no quote and exits with 1. A cut exactly between two rows can't be seen.
+## Write your own tables
 
-## Call it
+Put these tables in a folder, and give the caller that folder. Each is a UTF-8 file with tabs
+between its columns. Its first row has the headings below, in that order.
 
-Build your program as quote_update is built above.
+| Table | Headings | Each row is |
+|-|-|-|
+| lines.tsv | `id`, `speaker`, `text`, and optionally [`hold`](#lines-on-hold) | a line of the game as it is now |
+| translations.tsv | `language`, `speaker`, `note`, `source`, `target` | an earlier translation, with the speaker and the note as they were when it was made |
+| notes.tsv | `speaker`, `note` | what translators are told about a speaker, such as gender and tone |
+| rates.tsv | `language`, `currency`, `reused`, `repeated`, `review`, `95-99%`, `85-94%`, `75-84%`, `new` | a *rate card*, which names a language to quote for and the price of one word in each band |
+| tags.tsv, which is optional | `name`, `kind` | one of the game's [markup tags](#markup-tags) |
+
+A rate is written as 1 to 14 digits, which may be followed by a point or a comma and 1 to 4
+decimals. So `0`, `1.45` and `0,0125` are rates, and `-1`, `1.`, `.5` and an empty cell aren't.
+
+Each line needs its own id, and ids are compared byte for byte. Every table must end with a newline,
+even if it has only headings, since it may otherwise have been cut short. A cut exactly between two
+rows can't be seen. Blank rows are skipped, and a byte order mark and CR LF are accepted.
+
+If a table is missing or breaks one of these rules, the caller says what's wrong, prints no quote
+and exits with 1. It names the first row that repeats an id, and the last row of a table that lacks
+its newline. Unless it's given exactly one folder, it prints its usage and exits with 2.
+
+## Call the library from C++
+
+Save this program as dist/example.cpp. It has a translation of its first line, which is reused for
+free, and its second line is two new words.
 
 ```cpp
 #include <iostream>
@@ -59,9 +88,16 @@ int main() {
   update.cards = {{"de", "SEK", {0, 1500, 4000, 5000, 9000, 1'1000, 1'4500}}};
 
   for (const workquote::Quote& quote : workquote::quote(update)) {
-    std::cout << quote.language << ": " << quote.total << " öre\n";  // de: 290 öre
+    std::cout << quote.language << ": " << quote.total << " öre\n";
   }
 }
+```
+```sh
+c++ -std=c++17 -O2 -Idist -Ihosts/cpp dist/example.cpp dist/libworkquote.a -pthread -o dist/example
+dist/example
+```
+```text
+de: 290 öre
 ```
 
 `quote.work[i]` says what to do with `update.lines[i]`, and refers to other lines and to earlier
@@ -75,7 +111,7 @@ doesn't fit in 64 bits.
 ## The price bands
 
 A line that isn't on hold goes in the first band that fits. Its *context* is its speaker and that
-speaker's note.
+speaker's note, so any edit to a note sends that speaker's translated lines to review.
 
 | Band | The line |
 |-|-|
@@ -98,52 +134,7 @@ even if they're soft hyphens. Reuse and repeats need the same text, byte for byt
 Placeholders look like `{name}`, `{0:>3}`, `{}`, `%d` or `%1$s`. They're never charged, and never
 match a word. A translation keeps them intact if it has the same ones as its source, with the
 unnamed ones in the same order. A named one may be said more or fewer times.
-
-A brace is *loose* if it isn't part of a placeholder. In every line, the placeholders are intact
-only if the translation has as many loose `{` as its source, and as many loose `}`, in any order.
-That changes no word count, score or choice of closest match.
-
-A `%` directly after a digit 0–9, or directly after a placeholder in braces, is a percent sign, as
-in `10%ige` and `{n}%-os`. It begins no placeholder, and what follows it is ordinary text. The
-exception is a source text that has `%%`, or a printf placeholder in any other position. The game
-formats that line with printf, so there `1%d` has a placeholder, both in the source and in its
-translations. The source decides this, and never the translation.
-
-A source is also formatted with printf if one of its placeholders in braces holds a printf
-placeholder with no colon before it in those braces. So `{%s}` and `{color=%s}` mark a source as
-printf's, and `{start:%F}` and `{n:.0%}` don't.
-
-In a line that's formatted with printf, a `%` is *stray* if, reading from left to right, it's neither
-half of a `%%` nor part of a placeholder, as in `%s deals 10% damage`. If the translation or its
-source has a stray `%`, the placeholders aren't intact, so an earlier translation of that same text
-goes to review for broken placeholders. That changes no word count, score or choice of closest match.
-
-printf knows nothing of braces. So in such a line, braces that hold an unnamed printf placeholder,
-as `{color=%s}` does, count as unnamed too, and have to keep their order.
-
-These rules have limits:
-- The library doesn't know printf's rarer forms, such as `% d`, `%'d`, `%a`, `%n`, `%p`, `%S` or
-  `%I64d`, so their `%` is stray. A printf source with a stray `%`, such as `%s har %'d mynt`, is
-  never reused until the studio rewrites it.
-- A source isn't seen as formatted with printf if it has only unknown forms, as `%S vann` does, or
-  only placeholders that stand where a percent sign would, as `Spelare1%s` does. So a translation
-  that loses or adds one of those, or has a lone `%`, can be reused.
-- Nor is a source whose printf placeholders all follow a colon in braces, since they can't be told
-  from a date's format. So `{size:%d} {color:%s}` can be reused for `{color:%s} {size:%d}`, which
-  would crash printf.
-- `10 %ige`, `10 %-chans` and `%10dan` are read as having the placeholders `%i`, `%-c` and `%10d`,
-  and a source with one of them as formatted with printf. So a sound translation can go to review,
-  which is the smaller harm.
-- Doubled braces escape nothing, so `{{name}}` has the placeholder `{name}` and two loose braces.
-- A `%` inside a placeholder in braces, as in `{n:.0%}`, is never stray.
-- `%2$d for %1$s` goes to review for `%s har %d`, since not every printf knows that form. If the
-  game's does, the studio can number the source's placeholders, as in `%1$s har %2$d`.
-- Braces aren't a placeholder if they're unpaired, or hold other braces or any whitespace, such as a
-  no-break space. What stands between loose braces is ordinary text. So the `n` and the `5` of
-  `{n: >5}` are charged as words, and a translation that changes them can be reused.
-- A plural in ICU's style that gains or loses a branch goes to review, even if the language needs
-  that. A branch without spaces, such as `{#}`, is read as a named placeholder, so it may be said
-  more or fewer times.
+[Percent signs and braces](#percent-signs-and-braces) has the fine points.
 
 ## Translations that are ignored
 
@@ -212,9 +203,9 @@ update.tags = {{"b", workquote_TagKind_style},
                {"br", workquote_TagKind_break}};
 ```
 
-The caller reads the list from tags.tsv, if that's beside its other files. Its headings are `name`
-and `kind`, and a kind is `style`, `icon` or `break`. For any other kind, the caller names the row,
-prints no quote and exits with 1. hosts/cpp/markup has the four tags above, and these lines:
+The caller reads the list from tags.tsv, where a kind is `style`, `icon` or `break`. For any other
+kind, it names the row, prints no quote and exits with 1. hosts/cpp/markup has the four tags above,
+and these lines:
 
 ```text
 lift     <b>Lyft</b> den nu
@@ -249,9 +240,9 @@ A *tag* is `<`, an optional `/` and a listed name. Then comes either `>`, or a s
 everything up to the next `>`, with no other `<` in it. Anything else is ordinary text, such as
 `<skrattar>` or `3 < 5`.
 
-The game fills in placeholders before it draws markup. So placeholders, loose braces and each `%`
-are read and checked in the whole text, inside tags too. A `<` or `>` within a placeholder neither
-begins nor ends a tag, so `<size={n:>3}>` is one tag.
+The game fills in placeholders before it draws markup. So placeholders, [loose braces and each
+`%`](#percent-signs-and-braces) are read and checked in the whole text, inside tags too. A `<` or
+`>` within a placeholder neither begins nor ends a tag, so `<size={n:>3}>` is one tag.
 
 | Kind | For words and scores, the whole tag is | A translation's markup is *intact* if it has |
 |-|-|-|
@@ -283,23 +274,13 @@ These rules have limits:
   formatted with printf, `<b>10</b>%ige` has the placeholder `%i`, and a translation that splits a
   phrase in `<color=%s>` has a placeholder too many.
 
-## Other limits
-
-- Other engines' placeholders, such as `%player%`, `%(name)s`, `%@`, `$name` and `[name]`, aren't
-  protected, and nor is the order of `{!r}` and `{!s}`. A translation that loses one can be reused.
-- `</>` and `<#ff0000>` can't be listed as tags, so they're ordinary text.
-- Escapes such as `\n` and `&nbsp;` are charged as words, and a zero-width character splits a word.
-- Signs count as punctuation, so `+5 styrka` scores 99% against `-5 styrka`.
-- `ß` and `SS` are different spellings, and not just a change of case.
-- Languages are compared byte for byte, so a translation that's filed under `DE` isn't used for `de`.
-- The caller knows nothing of a spreadsheet's quoting, so quotation marks are part of the text. It
-  prints nothing if there's no rate card.
-
 ## What's proved, and what's tested
 
-These are proved of every quote that the library returns (workquote.stet and src/rules.stet).
+The rules in this section are proved of every quote that the library returns. They're stated in
+workquote.stet and src/rules.stet. Loose braces, a stray `%` and printf lines are explained
+[further down](#percent-signs-and-braces).
 
-Counts and prices:
+These are proved of counts and prices:
 - Each line is on the work list once, with all of its words in the band that the table gives. Its
   words are those outside its placeholders and tags, and braces that hold whitespace of any kind are
   never a placeholder.
@@ -309,7 +290,7 @@ Counts and prices:
 - Just the lines that are marked are on hold. Their band has all of their words and no others, and
   its rate and its amount are 0.
 
-Matches and repeats:
+These are proved of matches and repeats:
 - A translation is ignored if it's blank and its source isn't, or if its source has a word and it
   has neither a word nor a placeholder outside its tags. The rules below are about the other
   translations.
@@ -330,7 +311,7 @@ A line that isn't on hold is reused if, and only if, it has a translation that m
 - It has as many loose braces of each kind as the source, and its markup is intact.
 - If the line is formatted with printf, neither text has a stray `%`.
 
-What a reused translation gives the game:
+A reused translation is proved to be safe for the game in these ways:
 - If the line has words, it has a word or a placeholder outside its tags.
 - It has just its source's icons. If the source's styles nest, it closes each style as often as it
   opens it.
@@ -349,21 +330,24 @@ with no tags listed, nothing is a tag and no markup is broken.
 
 The proofs stop here:
 - **They go by definitions,** which are written apart from the code: src/grammar.stet for words,
-  placeholders, loose braces, percent signs and tags, and src/likeness.stet for the score. They have
-  the limits given above, and nothing checks them against how the game formats and draws its text.
-  So the rules on printf protect only the lines that the library recognizes as printf's.
+  placeholders, loose braces, percent signs and tags, src/likeness.stet for the score, and
+  src/ranking.stet for which translations count and which is closest. They have the limits that this
+  page gives, and nothing checks them against how the game formats and draws its text. So the rules
+  on printf protect only the lines that the library recognizes as printf's.
 - **Picking out the words that a score compares is only tested,** and scores, closest matches and
   what counts as new all rest on that. How many words and placeholders a line has is proved. Their
   order and spelling aren't, nor that case, the encoding of accents and the edits that a reader can
   hardly see are ignored. Stet's Unicode tables are taken as right.
 - **They're about calls that end normally.** Indexes and sums are checked at run time where they
   aren't proved, and a failed check throws `workquote::Error`.
-- **The C++ header and caller are only tested** (by the scripts in test/), as are the check for UTF-8, the
-  wording of errors, calls from several threads, and speed.
+- **The C++ header and caller are only tested** (by the scripts in test/), as are the check for
+  UTF-8, the wording of errors, calls from several threads, and speed.
 
 Three slow models in tests/ check whole quotes without those definitions. One draws updates of
 sentences that are a few edits apart, with some on hold, one draws texts with percent signs and
 braces, and one draws texts with tags.
+
+To check all of this, run `stet prove --thorough` and then `stet test --thorough --scripts`.
 
 ## Speed
 
@@ -386,3 +370,64 @@ These kinds of update are still slow. Their time grows with the square of the nu
 - **Long texts that share half of their phrases or more,** or that are made of just a few dozen
   words. Each pair can take as long as such an edited text.
 - **Hundreds of edited or new books,** even if they're unrelated. 300 of 5,000 words take 20 s.
+
+## Percent signs and braces
+
+A brace is *loose* if it isn't part of a placeholder. In every line, the placeholders are intact
+only if the translation has as many loose `{` as its source, and as many loose `}`, in any order.
+That changes no word count, score or choice of closest match.
+
+A `%` directly after a digit 0–9, or directly after a placeholder in braces, is a percent sign, as
+in `10%ige` and `{n}%-os`. It begins no placeholder, and what follows it is ordinary text. The
+exception is a source text that has `%%`, or a printf placeholder in any other position. The game
+formats that line with printf, so there `1%d` has a placeholder, both in the source and in its
+translations. The source decides this, and never the translation.
+
+A source is also formatted with printf if one of its placeholders in braces holds a printf
+placeholder with no colon before it in those braces. So `{%s}` and `{color=%s}` mark a source as
+printf's, and `{start:%F}` and `{n:.0%}` don't.
+
+In a line that's formatted with printf, a `%` is *stray* if, reading from left to right, it's
+neither half of a `%%` nor part of a placeholder, as in `%s deals 10% damage`. If the translation or
+its source has a stray `%`, the placeholders aren't intact, so an earlier translation of that same
+text goes to review for broken placeholders. That changes no word count, score or choice of closest
+match.
+
+printf knows nothing of braces. So in such a line, braces that hold an unnamed printf placeholder,
+as `{color=%s}` does, count as unnamed too, and have to keep their order.
+
+These rules have limits:
+- The library doesn't know printf's rarer forms, such as `% d`, `%'d`, `%a`, `%n`, `%p`, `%S` or
+  `%I64d`, so their `%` is stray. A printf source with a stray `%`, such as `%s har %'d mynt`, is
+  never reused until the studio rewrites it.
+- A source isn't seen as formatted with printf if it has only unknown forms, as `%S vann` does, or
+  only placeholders that stand where a percent sign would, as `Spelare1%s` does. So a translation
+  that loses or adds one of those, or has a lone `%`, can be reused.
+- Nor is a source whose printf placeholders all follow a colon in braces, since they can't be told
+  from a date's format. So `{size:%d} {color:%s}` can be reused for `{color:%s} {size:%d}`, which
+  would crash printf.
+- `10 %ige`, `10 %-chans` and `%10dan` are read as having the placeholders `%i`, `%-c` and `%10d`,
+  and a source with one of them as formatted with printf. So a sound translation can go to review,
+  which is the smaller harm.
+- Doubled braces escape nothing, so `{{name}}` has the placeholder `{name}` and two loose braces.
+- A `%` inside a placeholder in braces, as in `{n:.0%}`, is never stray.
+- `%2$d for %1$s` goes to review for `%s har %d`, since not every printf knows that form. If the
+  game's does, the studio can number the source's placeholders, as in `%1$s har %2$d`.
+- Braces aren't a placeholder if they're unpaired, or hold other braces or any whitespace, such as a
+  no-break space. What stands between loose braces is ordinary text. So the `n` and the `5` of
+  `{n: >5}` are charged as words, and a translation that changes them can be reused.
+- A plural in ICU's style that gains or loses a branch goes to review, even if the language needs
+  that. A branch without spaces, such as `{#}`, is read as a named placeholder, so it may be said
+  more or fewer times.
+
+## Other limits
+
+- Other engines' placeholders, such as `%player%`, `%(name)s`, `%@`, `$name` and `[name]`, aren't
+  protected, and nor is the order of `{!r}` and `{!s}`. A translation that loses one can be reused.
+- `</>` and `<#ff0000>` can't be listed as tags, so they're ordinary text.
+- Escapes such as `\n` and `&nbsp;` are charged as words, and a zero-width character splits a word.
+- Signs count as punctuation, so `+5 styrka` scores 99% against `-5 styrka`.
+- `ß` and `SS` are different spellings, and not just a change of case.
+- Languages are compared byte for byte, so a translation that's filed under `DE` isn't used for `de`.
+- The caller knows nothing of a spreadsheet's quoting, so quotation marks are part of the text. It
+  prints nothing if there's no rate card.
