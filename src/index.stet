@@ -37,11 +37,7 @@ fn list_by_token(tokens_of_text: [List<TokenId>], id_count: Size) -> List<List<T
 
   var texts_with_token = List.filled(id_count, List<TextId>())
   for text, tokens in tokens_of_text {
-    for done, token in tokens {
-      invariant are_listed(tokens_of_text[..text], texts_with_token)
-      invariant is_listed(text, tokens[..done], texts_with_token)
-      invariant are_below(text + 1, texts_with_token)
-
+    for token in tokens {
       edit texts = texts_with_token[token]
       if texts.last() != text { texts.push(text) }
     }

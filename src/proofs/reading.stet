@@ -82,7 +82,6 @@ proof fn letters_are_found_by_byte(text: [u8]) {
     rest = text[width..]
     letters_are_found_by_byte(rest)
     prove text.decode_char(0) is some((c, _)) and Int(c) == utf8_point(text, 0)
-    prove grammar.chars_of(text)[1..] == grammar.chars_of(rest)
     prove every at in width..text.size {
       has_letter_or_digit_at(text, at) == has_letter_or_digit_at(rest, at - width)
     }

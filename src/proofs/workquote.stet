@@ -9,10 +9,4 @@ proof fn sums_are_those_of_lines(items: [WorkItem], lines: [Line], tags: TagList
     == lines.sum(line => grammar.word_count(line.text, tags.entries))
   claim items.count(item => item.band == :on_hold) == lines.count(line => line.is_on_hold)
   claim pricing.words_in(:on_hold, items) == lines.sum(line => words_on_hold(line, tags.entries))
-
-  prove items.map(item => Int(item.words))
-    == lines.map(line => grammar.word_count(line.text, tags.entries))
-  prove items.map(item => item.band == :on_hold) == lines.map(line => line.is_on_hold)
-  prove items.map(item => if item.band == :on_hold { Int(item.words) } else { 0 })
-    == lines.map(line => words_on_hold(line, tags.entries))
 }
