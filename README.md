@@ -276,7 +276,7 @@ These rules have limits:
 
 ## What's proved, and what's tested
 
-The rules in this section are proved of every quote that the library returns. They're stated in
+The rules that follow are proved of every quote that the library returns. They're stated in
 workquote.stet and src/rules.stet. Loose braces, a stray `%` and printf lines are explained
 [further down](#percent-signs-and-braces).
 
@@ -428,6 +428,6 @@ These rules have limits:
 - Escapes such as `\n` and `&nbsp;` are charged as words, and a zero-width character splits a word.
 - Signs count as punctuation, so `+5 styrka` scores 99% against `-5 styrka`.
 - `ß` and `SS` are different spellings, and not just a change of case.
-- Languages are compared byte for byte, so a translation that's filed under `DE` isn't used for `de`.
+- Languages are compared byte for byte, so a translation under `DE` isn't used for `de`.
 - The caller knows nothing of a spreadsheet's quoting, so quotation marks are part of the text. It
   prints nothing if there's no rate card.
